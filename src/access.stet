@@ -1,0 +1,93 @@
+// Decides from a way's OpenStreetMap tags whether a motorcycle may use it, and in which direction.
+
+pub type Tags = Map<Text, Text>
+
+// Forward is the order in which the map lists the way's nodes.
+pub type Heading = forward | backward
+
+pub data Access { forward: Bool, backward: Bool }
+
+pub fn Access.allows(self, heading: Heading) -> Bool {
+  match heading {
+    :forward => @forward
+    :backward => @backward
+  }
+}
+
+pub fn Access.is_closed(self) -> Bool { not @forward and not @backward }
+
+pub fn of(tags: Tags) -> Access {
+  // No other tag can override a ban on motorcycles.
+  claim if tags.get("motorcycle") == "no" { result.is_closed() }
+
+  // A toll road or a footpath is closed, unless the map says something about motorcycles there.
+  claim if not tags.has("motorcycle") {
+    if tags.get("highway") is some(kind) and kind is "motorway" | "motorway_link" | "footway" {
+      result.is_closed()
+    }
+  }
+
+  // A one-way street can't be ridden the other way, unless motorcycles have a rule of their own.
+  claim if not tags.has("oneway:motorcycle") {
+    (if tags.get("oneway") == "yes" { not result.backward })
+      and (if tags.get("oneway") == "-1" { not result.forward })
+  }
+
+  // An ordinary street is open.
+  claim if tags.get("highway") == "residential" and (every key, _ in tags { key == "highway" }) {
+    result.forward and result.backward
+  }
+
+  if not admits_motorcycles(tags) { return Access { forward: false, backward: false } }
+  flow = traffic_flow(tags)
+  Access {
+    forward: flow.forward and not forbids(tags, "motorcycle:forward"),
+    backward: flow.backward and not forbids(tags, "motorcycle:backward"),
+  }
+}
+
+type Kind = road | needs_permission | impassable
+
+table kind_of(highway: Str) -> Kind {
+  "trunk" or "primary" or "secondary" or "tertiary" => :road
+  "trunk_link" or "primary_link" or "secondary_link" or "tertiary_link" => :road
+  "unclassified" or "residential" or "living_street" => :road
+  "service" or "track" or "road"            => :road
+  "motorway" or "motorway_link" or "busway" => :needs_permission
+  "path" or "footway" or "pedestrian" or "cycleway" => :needs_permission
+  else                                      => :impassable
+}
+
+fn admits_motorcycles(tags: Tags) -> Bool {
+  kind = kind_of(tags.get("highway") else return false)
+  if kind is :impassable or tags.get("area") == "yes" { return false }
+  if tags.get("motorcycle") is some(value) { return grants_access(value) }
+  if kind is :needs_permission or tags.get("motorroad") == "yes" { return false }
+
+  // The most specific tag decides.
+  if tags.has("motor_vehicle") { return not forbids(tags, "motor_vehicle") }
+  if tags.has("vehicle") { return not forbids(tags, "vehicle") }
+  not forbids(tags, "access")
+}
+
+// A taxi has a reason to enter a street that's only for those with business there.
+fn grants_access(value: Str) -> Bool {
+  value is "yes" | "designated" | "permissive" | "destination" | "delivery" | "customers"
+}
+
+fn forbids(tags: Tags, key: Str) -> Bool {
+  tags.get(key) is some(value) and not grants_access(value)
+}
+
+fn traffic_flow(tags: Tags) -> Access {
+  if tags.get("oneway:motorcycle") is some(value) { return oneway_flow(value) }
+  if tags.get("oneway") is some(value) { return oneway_flow(value) }
+  is_circle = tags.get("junction") is some(junction) and junction is "roundabout" | "circular"
+  Access { forward: true, backward: not is_circle and tags.get("highway") != "motorway" }
+}
+
+table oneway_flow(value: Str) -> Access {
+  "yes" or "true" or "1" => Access { forward: true, backward: false }
+  "-1" or "reverse"      => Access { forward: false, backward: true }
+  else                   => Access { forward: true, backward: true }
+}
