@@ -1,0 +1,61 @@
+// Places on the earth's surface, and a way to find the ones that are near each other.
+
+// Meters from the earth's center. Over the length of a street, a straight line between two points
+// is as long as the ground, so no map projection is needed and none can stretch a distance.
+pub data Point { x: F64, y: F64, z: F64 }
+
+// The WGS 84 ellipsoid. A sphere would make a ride northward in Jakarta 0.6% too long.
+const equator_radius = 6_378_137.0
+const eccentricity_squared = 0.00669437999014
+
+// The arguments are in degrees.
+pub fn point(latitude: F64, longitude: F64) -> Point {
+  sine = latitude.to_radians().sin()
+  radius = equator_radius / (1.0 - eccentricity_squared * sine * sine).sqrt()
+  from_axis = radius * latitude.to_radians().cos()
+  Point {
+    x: from_axis * longitude.to_radians().cos(),
+    y: from_axis * longitude.to_radians().sin(),
+    z: radius * (1.0 - eccentricity_squared) * sine,
+  }
+}
+
+pub fn Point.distance_to(self, other: Point) -> F64 {
+  (dx, dy, dz) = (other.x - @x, other.y - @y, other.z - @z)
+  (dx * dx + dy * dy + dz * dz).sqrt()
+}
+
+// Returns the point that's `share` of the way to `other`.
+pub fn Point.toward(self, other: Point, share: F64) -> Point {
+  Point {
+    x: @x + (other.x - @x) * share,
+    y: @y + (other.y - @y) * share,
+    z: @z + (other.z - @z) * share,
+  }
+}
+
+pub fn whole(meters: F64) -> Int { meters.round().to_int() else panic("the earth is finite") }
+
+// Files numbers under the cube of space that their points are in.
+pub type Grid { cells: Map<(Int, Int, Int), List<u32>> = Map() }
+
+pub fn Grid.new() -> Grid { Grid {} }
+
+const cell_meters = 100.0
+
+fn cell_of(coordinate: F64) -> Int { whole(coordinate / cell_meters) }
+
+pub fn Grid.add(edit self, at: Point, id: u32) {
+  @cells.get_or_insert((cell_of(at.x), cell_of(at.y), cell_of(at.z)), []).push(id)
+}
+
+// Visits every number that was added within `radius` of `center`, and some that are farther away.
+pub fn Grid.visit_around(self, center: Point, radius: F64, visit: fn(u32)) {
+  for x in cell_of(center.x - radius)..=cell_of(center.x + radius) {
+    for y in cell_of(center.y - radius)..=cell_of(center.y + radius) {
+      for z in cell_of(center.z - radius)..=cell_of(center.z + radius) {
+        for id in @cells.get((x, y, z)) else continue { visit(id) }
+      }
+    }
+  }
+}
