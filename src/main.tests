@@ -2,12 +2,20 @@
 import server/scenarios { checkpoint, send_sigterm, udp_connect_to, write_bytes }
 import ./reply
 import ./request { Request }
+import ./town { Town }
 import ./trip { Sample }
 
 with scenarios
 
 fn with_server(scenario: fn()) {
-  scenarios.run(main, settings: ["--listen", "127.0.0.1:8090"], scenario)
+  var map = Town.new()
+  map.street("Sabang", [(0, 0), (1000, 0), (1000, 3000)])
+  scenarios.run(
+    main,
+    settings: ["--map", "town.opl", "--listen", "127.0.0.1:8090"],
+    files: [("town.opl", map.opl())],
+    scenario,
+  )
 }
 
 // Sends a datagram from the named phone, and returns the reply, which is empty if none came.
@@ -36,6 +44,14 @@ test "a datagram that isn't a request gets no reply" {
     expect send("phone", "GET / HTTP/1.1\r\n\r\n").is_empty()
     expect send("phone", trip_at_sea().encode()[..15]).is_empty()
     expect send("phone", reply.encode(7, :malformed) + List.filled(20, u8(0))).is_empty()
+  })
+}
+
+test "the server won't start on a faulty map" {
+  with_server(() => {
+    scenarios.write_file("bad.opl", "n1 x106.8 y-6.2\n<osm>")
+    result = scenarios.run_command("--map bad.opl --listen 127.0.0.1:8091")
+    expect result.exit_code == 2 and result.stderr.contains("line 2: this isn't a node")
   })
 }
 

@@ -1,0 +1,21 @@
+const nodes = "n1 x106.8 y-6.2\nn2 x106.8001 y-6.2\nn3 x106.8001 y-6.2001\n"
+
+test "ways that share a node are joined, and closed ones are left out" {
+  network = parse("""
+    w1 Thighway=primary,oneway=yes,name=Jalan%20%Satu Nn1,n2
+    w2 Thighway=living_street Nn2,n3
+    w3 Thighway=motorway,name=Tol Nn1,n3,n99
+    {nodes}
+    """)
+  expect network.ways.map(way => "{way.osm_id}:{way.name}") == ["1:Jalan Satu", "2:"]
+  expect network.segments.map(s => "{s.from}>{s.to} {s.meters}") == ["0>1 11", "1>2 11", "2>1 11"]
+}
+
+test "a faulty map is refused, with the place of the fault" {
+  expect parse("{nodes}\nn4 x1") fails :bad_line(5, :bad_position)
+  expect parse("{nodes}n2 x1 y1") fails :repeated_node(2)
+  expect parse("{nodes}w1 Thighway=road Nn1,n2\nw1 Thighway=motorway Nn1,n2") fails :repeated_way(1)
+  expect parse("{nodes}w1 Thighway=road Nn1,n4") fails :missing_node(1, 4)
+  expect parse("{nodes}w1 Thighway=motorway Nn1,n2") fails :no_open_ways
+  expect parse("") fails :no_open_ways
+}

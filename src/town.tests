@@ -1,0 +1,45 @@
+// Helpers for tests, which draw maps and trips in meters east and north of a spot in Jakarta.
+import ./earth { Point }
+import ./map_file
+import ./roads { Roads }
+import ./trip { Sample, units_per_degree }
+
+pub type Spot = (Int, Int)
+
+fn latitude(north: F64) -> F64 { -6.2 + north / 110_587.0 }
+fn longitude(east: F64) -> F64 { 106.82 + east / 110_673.0 }
+
+pub fn point(spot: Spot) -> Point { earth.point(latitude(F64(spot.1)), longitude(F64(spot.0))) }
+
+pub fn sample(second: Int, east: F64, north: F64, accuracy: u8 = 5) -> Sample {
+  Sample {
+    second,
+    latitude: earth.whole(latitude(north) * F64(units_per_degree)),
+    longitude: earth.whole(longitude(east) * F64(units_per_degree)),
+    accuracy,
+  }
+}
+
+// Ways are joined where they list the same spot. Their ids count from 1.
+pub type Town { nodes: Map<Spot, Int> = Map(), ways: List<Text> = [] }
+
+pub fn Town.new() -> Town { Town {} }
+
+pub fn Town.street(edit self, name: Str, spots: [Spot], tags: Str = "highway=residential") {
+  var ids = List<Text>()
+  for spot in spots {
+    next = @nodes.size + 1
+    ids.push("n{@nodes.get_or_insert(spot, next)}")
+  }
+
+  @ways.push("w{@ways.size + 1} T{tags},name={name} N{ids.join(",")}")
+}
+
+pub fn Town.opl(self) -> Text {
+  nodes = @nodes.map((spot, id) => "n{id} x{longitude(F64(spot.0))} y{latitude(F64(spot.1))}")
+  (nodes + @ways).join("\n")
+}
+
+pub fn Town.roads(self) -> Roads {
+  map_file.parse(@opl()) catch e { panic("{e}") }
+}
