@@ -1,0 +1,74 @@
+// Condenses samples into fixes. A fix is the average of a run of samples that are too close
+// together to show movement, so a wait at a light is one fix, however much its samples wander.
+import ./earth { Point }
+import ./trip { Sample, Second, units_per_degree }
+
+// A silence of more seconds than this is a gap.
+pub const max_silence = 30
+
+// A sample that's less accurate than this, in meters, probably came from a cell tower.
+const worst_useful_accuracy = 100
+const assumed_accuracy = 15.0
+const min_spacing = 25.0
+
+pub data Fix {
+  point: Point,
+  accuracy: F64,  // in meters
+  from: Second,   // the time of its first sample
+  until: Second,  // and of its last
+}
+
+// A fix that's being gathered. Its samples are weighted by how accurate they say they are.
+type Run { fix: Fix, start: Point, weight: F64, count: Int }
+
+fn Run.new(fix: Fix) -> Run {
+  Run { fix, start: fix.point, weight: weight_of(fix), count: 1 }
+}
+
+fn weight_of(fix: Fix) -> F64 { 1.0 / (fix.accuracy * fix.accuracy) }
+
+fn Run.accepts(self, next: Fix) -> Bool {
+  reach = max(min_spacing, 1.5 * next.accuracy)
+  next.from - @fix.until <= max_silence and @start.distance_to(next.point) < reach
+}
+
+// Errors among tall buildings last for many seconds, so more samples don't make a fix more
+// accurate.
+fn Run.add(edit self, next: Fix) {
+  @weight += weight_of(next)
+  @count += 1
+  @fix = Fix {
+    point: @fix.point.toward(next.point, weight_of(next) / @weight),
+    accuracy: (F64(@count) / @weight).sqrt(),
+    from: @fix.from,
+    until: next.until,
+  }
+}
+
+fn fix_of(sample: Sample) -> Fix {
+  degree = F64(units_per_degree)
+  Fix {
+    point: earth.point(F64(sample.latitude) / degree, F64(sample.longitude) / degree),
+    accuracy: if sample.accuracy == 0 { assumed_accuracy } else { F64(sample.accuracy) },
+    from: sample.second,
+    until: sample.second,
+  }
+}
+
+// The first and last samples stay on their own, since averaging them would shorten the trip.
+pub fn of(samples: [Sample]) -> List<Fix> {
+  singles = samples.filter(sample => sample.accuracy <= worst_useful_accuracy).map(fix_of)
+  if singles.size <= 2 { return singles }
+
+  var fixes: List<Fix> = [singles[0]], run = Run.new(singles[1])
+  for next in singles[2..singles.size - 1] {
+    if run.accepts(next) {
+      run.add(next)
+    } else {
+      fixes.push(run.fix)
+      run = Run.new(next)
+    }
+  }
+
+  fixes + [run.fix, singles[singles.size - 1]]
+}
