@@ -1,0 +1,82 @@
+// Finds the cheapest ways to ride from any of several starts to the area around a fix, by A*.
+import ./earth { Point }
+import ./roads { Segment, SegmentId }
+import ./trail { StepId, Trail }
+
+// Costs are in meters. Without this one, a stray sample would pull the path into a side street and
+// straight back out.
+const u_turn_cost = 60.0
+
+pub data Start { step: StepId, cost: F64 }
+pub data Goal { center: Point, radius: F64, max_meters: F64 }
+
+pub data Arrival {
+  step: StepId,
+  start: Size,  // the position of the start that it came from
+  cost: F64,    // which includes that start's
+}
+
+// A segment that has been reached. It only joins the trail if that was the cheapest way there.
+data Lead {
+  estimate: F64,  // the least that it can cost to reach the goal this way
+  cost: F64,
+  meters: Int,
+  start: Size,
+  segment: SegmentId,
+  after: StepId,
+  exit: u32?,  // or none for a start, which is in the trail already
+}
+
+fn is_before(a: Lead, b: Lead) -> Bool { a.estimate < b.estimate }
+
+pub type Search { goal: Goal, leads: Heap<Lead> = Heap(), settled: Set<SegmentId> = Set() }
+
+pub fn Search.new(trail: Trail, starts: [Start], goal: Goal) -> Search {
+  var search = Search { goal }
+  for start, Start { step, cost } in starts {
+    segment = trail.segment(step)
+    lead = Lead { estimate: cost, cost, meters: 0, start, segment, after: step, exit: none }
+    search.offer(trail, lead)
+  }
+
+  search
+}
+
+fn Search.offer(edit self, trail: Trail, lead: Lead) {
+  remaining = max(@goal_distance(trail, lead.segment) - @goal.radius, 0.0)
+  if F64(lead.meters) + remaining > @goal.max_meters { return }
+  @leads.push(Lead { ..lead, estimate: lead.cost + remaining }, is_before)
+}
+
+fn Search.goal_distance(self, trail: Trail, segment: SegmentId) -> F64 {
+  trail.roads.end_point(segment).distance_to(@goal.center)
+}
+
+// Returns the next cheapest arrival at a segment that ends inside the goal, if it costs no more
+// than `max_cost`. Each segment is returned once.
+pub fn Search.next(edit self, edit trail: Trail, max_cost: F64) -> Arrival? {
+  while @leads.pop(is_before) is some(lead) and lead.estimate <= max_cost {
+    if not @settled.add(lead.segment) { continue }
+    step = if lead.exit is some(exit) { trail.extend(lead.after, exit) } else { lead.after }
+    @offer_exits(trail, step, lead)
+    if @goal_distance(trail, lead.segment) <= @goal.radius {
+      return Arrival { step, start: lead.start, cost: lead.cost }
+    }
+  }
+
+  none
+}
+
+fn Search.offer_exits(edit self, trail: Trail, step: StepId, lead: Lead) {
+  for exit, segment in trail.exits(step) {
+    if @settled.has(segment) { continue }
+    next = trail.roads.segments[segment]
+    cost = lead.cost + cost_of(trail.roads.segments[lead.segment], next)
+    meters = lead.meters + next.meters
+    @offer(trail, Lead { ..lead, cost, meters, segment, after: step, exit: u32(exit) })
+  }
+}
+
+fn cost_of(previous: Segment, next: Segment) -> F64 {
+  F64(next.meters) + if next.to == previous.from { u_turn_cost } else { 0.0 }
+}
