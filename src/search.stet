@@ -5,7 +5,7 @@ import ./trail { StepId, Trail }
 
 // Costs are in meters. Without this one, a stray sample would pull the path into a side street and
 // straight back out.
-const u_turn_cost = 60.0
+const u_turn_cost = 200.0
 
 pub data Start { step: StepId, cost: F64 }
 pub data Goal { center: Point, radius: F64, max_meters: F64 }

@@ -1,0 +1,147 @@
+// Finds the most plausible path through a trip's fixes, by Viterbi's algorithm.
+//
+// A path pays for how far it passes from each fix, for every meter by which it's longer than the
+// straight lines between them, and for each fix that it sets aside. Those costs are negative log
+// likelihoods. Since a detour has to earn its length, noise seldom makes a path longer.
+import ./fixes { Fix }
+import ./roads { Roads, Segment, SegmentId, is_open }
+import ./search { Goal, Search, Start }
+import ./trail { StepId, Trail, is_connected }
+
+const skip_cost = 6.0      // to set a fix aside
+const beam = 15.0          // A guess that costs this much more than its best rival is dropped.
+const max_layers = 4       // how many earlier fixes a path may come from
+const max_detour = 1000.0  // A search looks only this many meters beyond its best arrival.
+const top_speed = 33.0     // in meters per second, so about 120 km/h
+const usual_speed = 17.0   // Going faster than this counts as a detour.
+
+// The path was at a fix after `depth` of its segments, and `miss` meters away from it.
+pub data Anchor { fix: Size, depth: Size, miss: F64 }
+
+pub data Match { path: List<Segment>, anchors: List<Anchor> }
+
+// One place where the rider may have been at a fix, and the cheapest way to have got there.
+data Guess { fix: Size, step: StepId, cost: F64, previous: Size? }
+
+// The guesses for one fix, as positions in `Lattice.guesses`. The first is the cheapest.
+data Layer { fix: Size, first: Size, end: Size, score: F64 }
+
+type Lattice {
+  trail: Trail,
+  fixes: [Fix],
+  guesses: List<Guess> = [],
+  layers: List<Layer> = [],  // those that a path may go on from, with the best score first
+}
+
+// Returns none unless at least two fixes lie on one path.
+pub fn best_match(roads: Roads, fixes: [Fix]) -> Match? {
+  claim if result is some(found) {
+    is_connected(found.path) and every segment in found.path { is_open(roads.ways, segment) }
+  }
+
+  var lattice = Lattice { trail: Trail.new(roads), fixes }
+  for fix in 0..fixes.size { lattice.advance(fix) }
+  best = try lattice.layers.first()
+  anchors = lattice.anchors_to(best.first)
+  if anchors.size < 2 { return none }
+  Match { path: lattice.trail.path_to(lattice.guesses[best.first].step), anchors }
+}
+
+// The standard deviation of a fix's error, with an allowance for the map's and a road's width.
+fn spread(fix: Fix) -> F64 { (0.7 * fix.accuracy).hypot(9.0) }
+
+// Beyond this distance, it's cheaper to set a fix aside than to match it.
+fn radius(fix: Fix) -> F64 { spread(fix) * (2.0 * skip_cost).sqrt() }
+
+fn Lattice.miss(self, fix: Size, segment: SegmentId) -> F64 {
+  @trail.roads.end_point(segment).distance_to(@fixes[fix].point)
+}
+
+fn Lattice.miss_cost(self, fix: Size, segment: SegmentId) -> F64 {
+  (@miss(fix, segment) / spread(@fixes[fix])).powi(2) / 2.0
+}
+
+// The cheapest guess so far for each segment near a fix.
+type Round { fix: Size, nearby: List<SegmentId>, guesses: Map<SegmentId, Guess>, best: F64 }
+
+fn Round.improves(self, segment: SegmentId, cost: F64) -> Bool {
+  cost <= @best + beam and not (@guesses.get(segment) is some(other) and other.cost <= cost)
+}
+
+fn Round.put(edit self, segment: SegmentId, guess: Guess) {
+  @guesses[segment] = guess
+  @best = min(@best, guess.cost)
+}
+
+fn Lattice.advance(edit self, fix: Size) {
+  nearby = @trail.roads.ending_near(@fixes[fix].point, radius(@fixes[fix]))
+  if nearby.is_empty() { return }
+
+  var round = Round { fix, nearby, guesses: Map(), best: F64.infinity() }
+  for layer in copy @layers { @continue_from(layer, edit round) }
+
+  // A path may also begin here, by setting aside all the fixes before this one.
+  for segment in copy round.nearby {
+    cost = skip_cost * F64(fix) + @miss_cost(fix, segment)
+    if round.improves(segment, cost) {
+      round.put(segment, Guess { fix, step: @trail.begin(segment), cost, previous: none })
+    }
+  }
+
+  @add_layer(round)
+}
+
+// Extends a layer's paths to the round's fix, setting aside any fixes in between.
+fn Lattice.continue_from(edit self, layer: Layer, edit round: Round) {
+  (from, to) = (@fixes[layer.fix], @fixes[round.fix])
+  seconds = F64(to.from - from.until)
+
+  // The longer the rider was out of sight, the less a detour should surprise us.
+  meters_per_cost = 25.0 + 2.0 * seconds
+  expected_meters = min(from.point.distance_to(to.point), usual_speed * seconds + radius(to))
+  fixed_cost = skip_cost * F64(round.fix - layer.fix - 1) - expected_meters / meters_per_cost
+  margin = min(beam, max_detour / meters_per_cost)
+
+  starts = @guesses[layer.first..layer.end].map(guess => Start {
+    step: guess.step,
+    cost: (guess.cost + fixed_cost) * meters_per_cost,
+  })
+
+  max_meters = top_speed * seconds + radius(from) + radius(to)
+  var search = Search.new(@trail, starts, Goal { center: to.point, radius: radius(to), max_meters })
+  for _ in 0..round.nearby.size {
+    arrival = search.next(edit @trail, (round.best + margin) * meters_per_cost) else break
+    segment = @trail.segment(arrival.step)
+    cost = arrival.cost / meters_per_cost + @miss_cost(round.fix, segment)
+    if round.improves(segment, cost) {
+      previous = layer.first + arrival.start
+      round.put(segment, Guess { fix: round.fix, step: arrival.step, cost, previous })
+    }
+  }
+}
+
+fn Lattice.add_layer(edit self, round: Round) {
+  kept = round.guesses.values().filter(guess => guess.cost <= round.best + beam)
+  first = @guesses.size
+  @guesses.extend(kept.sorted_by(guess => guess.cost))
+
+  // A layer's score is what its best path would cost if it set aside all the later fixes.
+  score = round.best + skip_cost * F64(@fixes.size - 1 - round.fix)
+
+  // The new layer stays whatever its score, since it may have just paid for a real detour.
+  @layers.retain(layer => layer.score <= score + beam)
+  @layers.truncate(max_layers - 1)
+  @layers.push(Layer { fix: round.fix, first, end: @guesses.size, score })
+  @layers.sort_by(layer => layer.score)
+}
+
+fn Lattice.anchors_to(self, last: Size) -> List<Anchor> {
+  var anchors = List<Anchor>(), next: Size? = last
+  while next is some(at) {
+    Guess { fix, step, previous, .. } = @guesses[at]
+    anchors.push(Anchor { fix, depth: @trail.depth(step), miss: @miss(fix, @trail.segment(step)) })
+    next = previous
+  }
+
+  anchors.reversed()
+}
