@@ -1,0 +1,76 @@
+// Cuts a matched path into legs, from each matched fix to the next, and judges the evidence for
+// each.
+import ./fixes { Fix, max_silence }
+import ./matcher { Anchor, Match }
+import ./roads { Roads, Segment, is_open }
+import ./trail { is_connected }
+import ./trip { Sample, Second }
+
+pub table Weakness | code: u8 | message: Str {
+  gap              | 1        | "a gap in the samples, so the distance is inferred"
+  uncovered        | 2        | "the path doesn't cover this time, so any distance is missing"
+  detour           | 3        | "the legal route is much longer than the line of the samples"
+  strays           | 4        | "the samples don't fit any open way, and were set aside"
+  noisy            | 5        | "the positions are poor, as among tall buildings"
+}
+
+// No sample was matched after `from` and before `until`.
+pub data Leg { from: Second, until: Second, segments: List<Segment>, weakness: Weakness? }
+
+pub fn Leg.meters(self) -> Int { @segments.sum(segment => Int(segment.meters)) }
+
+pub spec fn path_of(legs: [Leg]) -> [Segment] { legs.flat_map(leg => leg.segments) }
+
+// Returns no legs if the samples can't be matched.
+pub fn of(roads: Roads, samples: [Sample]) -> List<Leg> {
+  claim is_connected(path_of(result))
+  claim every segment in path_of(result) { is_open(roads.ways, segment) }
+  claim every leg in result { (leg.weakness == :gap) == (leg.until - leg.from > 30) }
+
+  trip_fixes = fixes.of(samples)
+  found = matcher.best_match(roads, trip_fixes) else return []
+  cut(found, trip_fixes)
+}
+
+fn cut(found: Match, trip_fixes: [Fix]) -> List<Leg> {
+  claim result.is_empty() or path_of(result) == found.path
+  claim every leg in result { (leg.weakness == :gap) == (leg.until - leg.from > 30) }
+
+  var legs = List<Leg>(), done = 0
+  for at in 1..found.anchors.size {
+    invariant 0 <= done <= found.path.size and path_of(legs) == found.path[..done]
+    invariant legs.is_empty() or at < found.anchors.size or done == found.path.size
+
+    (start, end) = (found.anchors[at - 1], found.anchors[at])
+    depth = if at == found.anchors.size - 1 { found.path.size } else { end.depth }
+    var leg = Leg {
+      from: trip_fixes[start.fix].until,
+      until: trip_fixes[end.fix].from,
+      segments: copy found.path[done..depth],
+      weakness: none,
+    }
+
+    leg.weakness = weakness_of(leg, start, end, trip_fixes)
+    legs.push(leg)
+    done = depth
+  }
+
+  legs
+}
+
+// An error of more meters than this can put a rider on the next street.
+const max_good_error = 25.0
+
+// If several weaknesses apply, this returns the one that matters most to the distance.
+fn weakness_of(leg: Leg, start: Anchor, end: Anchor, trip_fixes: [Fix]) -> Weakness? {
+  (from, to) = (trip_fixes[start.fix], trip_fixes[end.fix])
+  if leg.until - leg.from > max_silence { return :gap }
+
+  // Turning a corner makes a leg up to 1.41 times as long as the straight line.
+  if F64(leg.meters()) > 1.5 * from.point.distance_to(to.point) + 100.0 { return :detour }
+
+  // One stray fix leaves evidence that's no worse than a slower rate of sampling would.
+  if end.fix - start.fix > 2 { return :strays }
+  error = (max(from.accuracy, start.miss) + max(to.accuracy, end.miss)) / 2.0
+  if error > max_good_error { :noisy } else { none }
+}

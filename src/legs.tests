@@ -1,0 +1,57 @@
+import ./town { Town, ride, sample }
+
+fn straight() -> Town {
+  var map = Town.new()
+  map.street("Main", [(0, 0), (1000, 0)])
+  map
+}
+
+// Describes the weak legs, as in "gap 20-60".
+fn weak_legs(map: Town, samples: [Sample]) -> Text {
+  legs = of(map.roads(), samples)
+  expect not legs.is_empty()
+  legs.filter_map(leg => leg.weakness.map(why => "{why.name} {leg.from}-{leg.until}")).join(", ")
+}
+
+test "good samples leave no leg weak" {
+  expect weak_legs(straight(), ride([(0, 0), (1000, 0)], each(1, 5, 30))) == ""
+}
+
+test "a silence is a gap once it's over 30 seconds" {
+  samples = ride([(0, 0), (1000, 0)], 1)
+  expect weak_legs(straight(), samples[..=20] + samples[50..]) == ""
+  expect weak_legs(straight(), samples[..=20] + samples[51..]) == "gap 20-51"
+}
+
+test "a silence is a gap even if the rider is back at the same place after it" {
+  samples = ride([(0, 0), (500, 0)]) + ride([(500, 0), (1000, 0)], from_second: 900)
+  expect weak_legs(straight(), samples) == "gap 50-900"
+}
+
+test "samples that are set aside make a leg weak, and a gap if they last" {
+  last = each(10, 11, 15)
+  var samples = ride([(0, 0), (1000, 0)])
+  for i in 10..=last { samples[i] = sample(5 * i, 50.0 * F64(i), 200.0) }
+  expect weak_legs(straight(), samples) == match last {
+    10 => ""
+    11 => "strays 45-60"
+    else => "gap 45-80"
+  }
+}
+
+test "poor accuracy makes a leg weak" {
+  var samples = ride([(0, 0), (1000, 0)], 10)
+  for i in 4..=5 { samples[i].accuracy = 40 }
+  expect weak_legs(straight(), samples) == "noisy 40-50"
+}
+
+test "riding against a one-way street gives the legal way around, which is marked" {
+  var map = Town.new()
+  map.street("Around", [(0, 0), (500, 0), (500, 150), (600, 150), (600, 0), (1000, 0)])
+  map.street("Against", [(600, 0), (500, 0)], "highway=primary,oneway=yes")
+  samples = ride([(0, 0), (1000, 0)], 10)
+  expect weak_legs(map, samples) == "detour 50-60"
+  expect (of(map.roads(), samples).sum(leg => leg.meters()) - 1300).abs() <= 30
+}
+
+expect of(straight().roads(), ride([(0, 500), (1000, 500)])).is_empty()
