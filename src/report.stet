@@ -1,0 +1,172 @@
+// What a rider is told about a trip.
+import ./legs { Leg, Weakness, path_of }
+import ./roads { Segment, Way }
+import ./trip { Second }
+
+// Wherever a distance is reported, the meters that were inferred across gaps are kept apart.
+pub data Distance { observed: Int = 0, inferred: Int = 0 }
+
+pub fn Distance.total(self) -> Int { @observed + @inferred }
+
+fn Distance.add(edit self, meters: Int, is_inferred: Bool) {
+  if is_inferred { @inferred += meters } else { @observed += meters }
+}
+
+pub data Street { name: Text, distance: Distance }
+
+// A part of the trip where the evidence is weak. It begins `start` meters along the path.
+pub data Stretch { weakness: Weakness, from: Second, until: Second, start: Int, meters: Int }
+
+// Consecutive segments on one OpenStreetMap way, which are all observed or all inferred.
+pub data Section { way: Int, meters: Int, is_inferred: Bool }
+
+pub data Report {
+  distance: Distance,
+  streets: List<Street>,
+  stretches: List<Stretch>,
+  path: List<Section>,
+}
+
+pub spec fn length(path: [Segment]) -> Int { path.sum(segment => Int(segment.meters)) }
+
+pub spec fn gap_length(legs: [Leg]) -> Int {
+  legs.sum(leg => if leg.weakness == :gap { length(leg.segments) } else { 0 })
+}
+
+spec fn inferred_length(path: [Section]) -> Int {
+  path.sum(section => if section.is_inferred { section.meters } else { 0 })
+}
+
+spec fn gap_stretch_length(stretches: [Stretch]) -> Int {
+  stretches.sum(stretch => if stretch.weakness == :gap { stretch.meters } else { 0 })
+}
+
+spec fn says_uncovered(report: Report, from: Int, until: Int) -> Bool {
+  any stretch in report.stretches {
+    stretch.weakness == :uncovered and stretch.from == from and stretch.until == until
+  }
+}
+
+// `from` and `until` are the times of the trip's first and last samples, matched or not.
+pub fn of(ways: [Way], legs: [Leg], from: Second, until: Second) -> Report {
+  require not legs.is_empty()
+
+  // The segments' lengths add up exactly to the distance, and so does the path that's reported.
+  claim result.distance.observed + result.distance.inferred == length(path_of(legs))
+  claim result.path.sum(section => section.meters) == length(path_of(legs))
+
+  // The inferred meters are exactly those of the gaps, in the total, the path and the stretches.
+  claim result.distance.inferred == gap_length(legs)
+  claim inferred_length(result.path) == gap_length(legs)
+  claim gap_stretch_length(result.stretches) == gap_length(legs)
+
+  // If the path begins late or ends early, the rider is told.
+  claim if from < legs[0].from { says_uncovered(result, from, legs[0].from) }
+  claim if legs[legs.size - 1].until < until {
+    says_uncovered(result, legs[legs.size - 1].until, until)
+  }
+
+  distance = distance_of(legs)
+  Report {
+    distance,
+    streets: main_streets(ways, legs),
+    stretches: uncovered(from, legs[0].from, 0)
+      + weak_stretches(legs)
+      + uncovered(legs[legs.size - 1].until, until, distance.total()),
+    path: sections_of(ways, legs),
+  }
+}
+
+fn distance_of(legs: [Leg]) -> Distance {
+  claim result.observed + result.inferred == length(path_of(legs))
+  claim result.inferred == gap_length(legs)
+
+  var distance = Distance {}
+  for leg in legs { distance.add(leg.meters(), leg.weakness == :gap) }
+  distance
+}
+
+fn sections_of(ways: [Way], legs: [Leg]) -> List<Section> {
+  claim result.sum(section => section.meters) == length(path_of(legs))
+  claim inferred_length(result) == gap_length(legs)
+
+  var sections = List<Section>()
+  for leg in legs {
+    for segment in leg.segments {
+      way = ways[segment.way].osm_id
+      add_section(edit sections, Section {
+        way,
+        meters: segment.meters,
+        is_inferred: leg.weakness == :gap,
+      })
+    }
+  }
+
+  sections
+}
+
+fn add_section(edit sections: List<Section>, next: Section) {
+  if sections.last() is some(last)
+      and last.way == next.way
+      and last.is_inferred == next.is_inferred {
+    sections[sections.size - 1].meters += next.meters
+  } else {
+    sections.push(next)
+  }
+}
+
+const max_streets = 8
+const min_street_meters = 50  // Any less may be just a crossing.
+
+// Returns the named streets with the most meters, in the order that the rider first entered them.
+fn main_streets(ways: [Way], legs: [Leg]) -> List<Street> {
+  var distances = Map<Text, Distance>()
+  for leg in legs {
+    for segment in leg.segments {
+      name = ways[segment.way].name
+      if name.is_empty() { continue }
+      distances.get_or_insert(name, Distance {}).add(segment.meters, leg.weakness == :gap)
+    }
+  }
+
+  streets = distances
+    .map((name, distance) => Street { name, distance })
+    .filter(street => street.distance.total() >= min_street_meters)
+  longest = streets.sorted_by(street => -street.distance.total())
+  streets.filter(street => longest.first_items(max_streets).has(street))
+}
+
+fn uncovered(from: Second, until: Second, start: Int) -> List<Stretch> {
+  if from < until {
+    [Stretch { weakness: :uncovered, from, until, start, meters: 0 }]
+  } else {
+    []
+  }
+}
+
+// Neighboring legs with the same weakness make one stretch.
+fn weak_stretches(legs: [Leg]) -> List<Stretch> {
+  claim gap_stretch_length(result) == gap_length(legs)
+
+  var stretches = List<Stretch>(), start = 0, previous: Weakness? = none
+  for at, leg in legs {
+    invariant gap_stretch_length(stretches) == gap_length(legs[..at])
+    invariant previous is none or stretches.last()?.weakness == previous
+
+    meters = leg.meters()
+    if leg.weakness is some(weakness) {
+      if previous == weakness {
+        edit last = stretches[stretches.size - 1]
+        last.until = leg.until
+        last.meters += meters
+      } else {
+        stretches.push(Stretch { weakness, from: leg.from, until: leg.until, start, meters })
+      }
+    }
+
+    previous = leg.weakness
+    start += meters
+  }
+
+  stretches
+}
