@@ -42,6 +42,35 @@ A datagram gets no reply if it doesn't begin with `RIDE`, or has fewer than 16 b
 
 | Status | Meaning |
 |-|-|
+| 0 | The trip was measured, and its report follows |
+| 1 | The report needs more room. The next 2 bytes are the size to pad the request to |
 | 2 | The version is unknown |
 | 3 | The request is malformed |
 | 4 | The samples don't follow any ways that are open to motorcycles |
+| 5 | The trip is too much for one request, so send it in parts |
+
+**A reply is never larger than its request,** because anyone can forge a sender's address. A request that's padded to 1,200 bytes has room for most reports, unless it asks for the path.
+
+### The report
+All distances are in whole meters. A *distance* is two varints: the meters that were observed, and the meters that were inferred across gaps. A *list* is a varint count, and then that many items.
+
+1. The trip's distance. Its total is the sum of the two numbers.
+2. A list of the main streets, in the order that they were first entered. Each has a varint size, a name of that many bytes in UTF-8, and a distance.
+3. A list of the weak stretches, in order. Each has a byte for the reason, and four varints: the seconds when it begins and ends, the meters along the path where it begins, and its length.
+4. A list of the path's sections, in order, which is empty unless the path was asked for. Each has a zigzag for its OpenStreetMap way, a varint for its length, and a byte that's 1 if it's inferred and 0 if it's observed. The lengths add up exactly to the total.
+
+| Reason | Name | Meaning |
+|-|-|-|
+| 1 | gap | No sample was matched for over 30 seconds. These stretches add up to the inferred meters |
+| 2 | uncovered | The path begins after the first sample, or ends before the last. **What was ridden then is missing from the distance** |
+| 3 | detour | The legal route is much longer than the line of the samples |
+| 4 | strays | Several samples in a row fit no open way, and were set aside |
+| 5 | noisy | The positions are poor, as among tall buildings |
+
+If a stretch has several reasons, it's given the one with the lowest number.
+
+    524f4445 0000000000000007 00
+    ac02 64                      300 m observed, and 100 m inferred
+    01 06536162616e67 ac02 64    one street, Sabang, with all of that
+    01 01 1e 46 ac02 64          one gap, from second 30 to 70, which begins at 300 m and is 100 m long
+    02 12 ac02 00 12 64 01       two sections of way 9: 300 m observed, and then 100 m inferred

@@ -25,6 +25,6 @@ fn main() -> u8 {
   socket = net.listen_udp(address.host, address.port) catch e { return io.report(2, "howfar: {e}") }
   Console.line("listening on {address}")
   was_told_to_stop =
-    tasks.cancel_when(() => server.serve(socket), () => { _ = Signal.wait_for_term() })
+    tasks.cancel_when(() => server.serve(socket, roads), () => { _ = Signal.wait_for_term() })
   if was_told_to_stop { 0 } else { io.report(1, "howfar: the socket failed") }
 }

@@ -1,8 +1,9 @@
 // These tests run the real main on a simulated network and clock.
 import server/scenarios { checkpoint, send_sigterm, udp_connect_to, write_bytes }
-import ./reply
+import ./reply { Reply }
+import ./report { Report, Street }
 import ./request { Request }
-import ./town { Town }
+import ./town { Town, ride }
 import ./trip { Sample }
 
 with scenarios
@@ -24,26 +25,68 @@ fn send(phone: Str, datagram: [u8]) -> List<u8> {
   write_bytes(phone, datagram, 1s).bytes()
 }
 
-fn trip_at_sea() -> Request {
-  samples = List.filled_by(2, second => Sample { second, latitude: 0, longitude: 0, accuracy: 5 })
-  Request { id: 7, wants_path: false, samples }
+fn ask(phone: Str, request: Request, size: Size = 1200) -> Reply? {
+  reply.decode(request.id, send(phone, request.encode(size)))
+}
+
+fn request_for(samples: [Sample]) -> Request {
+  Request { id: 7, wants_path: false, samples: copy samples }
+}
+
+fn measured(reply: Reply?) -> Report {
+  some(:measured(report)) = reply else panic("the trip wasn't measured")
+  report
+}
+
+test "a trip is measured, with its gap kept apart, and its path if that's asked for" {
+  samples = ride([(0, 0), (1000, 0)]) + ride([(1000, 1500), (1000, 2400)], from_second: 300)
+  with_server(() => {
+    report = measured(ask("phone", request_for(samples)))
+    expect (report.distance.observed - 1900).abs() <= 30
+    expect (report.distance.inferred - 1500).abs() <= 30
+    expect report.streets == [Street { name: "Sabang", distance: report.distance }]
+    expect report.stretches.map(s => "{s.weakness.name} {s.from}-{s.until}") == ["gap 100-300"]
+    expect report.path.is_empty()
+
+    path = measured(ask("phone", Request { ..request_for(samples), wants_path: true })).path
+    expect path.map(section => section.is_inferred) == [false, true, false]
+    expect path.sum(section => section.meters) == report.distance.total()
+  })
+}
+
+test "a trip that leaves the map says which time isn't covered" {
+  with_server(() => {
+    stretches = measured(ask("phone", request_for(ride([(1000, 0), (0, 0), (0, -900)])))).stretches
+    expect stretches.map(s => "{s.weakness.name} {s.from}-{s.until}") == ["uncovered 100-190"]
+  })
+}
+
+test "a request that's smaller than its reply has to be padded" {
+  request = request_for(ride([(0, 0), (1000, 0)], 100))
+  with_server(() => {
+    some(:needs_room(size)) = ask("phone", request, 0) else panic("it should need padding")
+    expect ask("phone", request, size - 1) == :needs_room(size)
+    expect ask("phone", request, size) == ask("phone", request)
+    expect ask("phone", request, size) is some(:measured(_))
+  })
 }
 
 test "a request that can't be answered is refused, with its id and the reason" {
   with_server(() => {
-    var datagram = trip_at_sea().encode()
+    var datagram = request_for(ride([(0, 900), (100, 900)])).encode()
     expect send("phone", datagram) == "RODE\0\0\0\0\0\0\0".bytes + [7, 4]
-    expect send("phone", datagram[..20]) == reply.encode(7, :malformed)
+    expect reply.decode(7, send("phone", datagram[..20])) == :refused(:malformed)
     datagram[12] = 2
-    expect send("phone", datagram) == reply.encode(7, :unknown_version)
+    expect reply.decode(7, send("phone", datagram)) == :refused(:unknown_version)
   })
 }
 
 test "a datagram that isn't a request gets no reply" {
+  datagram = request_for(ride([(0, 0), (1000, 0)])).encode()
   with_server(() => {
     expect send("phone", "GET / HTTP/1.1\r\n\r\n").is_empty()
-    expect send("phone", trip_at_sea().encode()[..15]).is_empty()
-    expect send("phone", reply.encode(7, :malformed) + List.filled(20, u8(0))).is_empty()
+    expect send("phone", datagram[..15]).is_empty()
+    expect send("phone", send("phone", datagram)).is_empty()
   })
 }
 

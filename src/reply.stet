@@ -1,17 +1,138 @@
 // The datagram that the server sends back. PROTOCOL.md gives its layout.
+import cursor
+import leb128
+import ./legs { Weakness }
+import ./report { Distance, Report, Section, Street, Stretch }
+import ./request
+import ./trip { Second }
 
 // This differs from a request's, so that two servers can't be made to answer each other forever.
 const magic = "RODE"
+
+const measured_status: u8 = 0
+const needs_room_status: u8 = 1
 
 pub table Refusal | status: u8 | message: Str {
   unknown_version | 2          | "the server doesn't speak this version of the protocol"
   malformed       | 3          | "the server couldn't read the request"
   no_match        | 4          | "the samples don't follow any ways that are open to motorcycles"
+  too_large       | 5          | "the trip is too much for one request, so send it in parts"
 }
 
-pub fn encode(id: u64, refusal: Refusal) -> List<u8> {
+pub type Reply = measured(Report) | needs_room(u16) | refused(Refusal)
+
+// Anyone can put someone else's address on a request, so a reply is no larger than `room`, which is
+// the request's size. A report is never trimmed to fit: the phone is asked to pad its request.
+pub fn encode_within(id: u64, reply: Reply, room: Size) -> List<u8> {
+  require room >= request.header_size
+  claim result.size <= room
+
+  whole = encode(id, reply)
+  if whole.size <= room { return whole }
+  if whole.size > request.max_datagram_size { return encode(id, :refused(:too_large)) }
+  encode(id, :needs_room(u16(whole.size)))
+}
+
+fn encode(id: u64, reply: Reply) -> List<u8> {
+  claim reply is :measured(_) or result.size <= request.header_size
+
   var out = copy magic.bytes
   out.put_be64(id)
-  out.push(refusal.status)
+  match reply {
+    :measured(report) => {
+      out.push(measured_status)
+      put_report(edit out, report)
+    }
+    :needs_room(size) => {
+      out.push(needs_room_status)
+      out.put_be16(size)
+    }
+    :refused(refusal) => out.push(refusal.status)
+  }
+
   out
+}
+
+fn put_number(edit out: List<u8>, number: Int) { leb128.put(edit out, u64(number)) }
+
+fn put_distance(edit out: List<u8>, distance: Distance) {
+  put_number(edit out, distance.observed)
+  put_number(edit out, distance.inferred)
+}
+
+fn put_report(edit out: List<u8>, report: Report) {
+  put_distance(edit out, report.distance)
+
+  put_number(edit out, report.streets.size)
+  for street in report.streets {
+    cursor.put_length_prefixed(edit out, street.name)
+    put_distance(edit out, street.distance)
+  }
+
+  put_number(edit out, report.stretches.size)
+  for Stretch { weakness, from, until, start, meters } in report.stretches {
+    out.push(weakness.code)
+    for number in [Int(from), until, start, meters] { put_number(edit out, number) }
+  }
+
+  put_number(edit out, report.path.size)
+  for section in report.path {
+    leb128.put_zigzag(edit out, section.way)
+    put_number(edit out, section.meters)
+    out.push(if section.is_inferred { 1 } else { 0 })
+  }
+}
+
+type Unreadable {}
+
+// Returns none unless the datagram is a whole reply to the request with this id.
+pub fn decode(id: u64, datagram: [u8]) -> Reply? {
+  var input = cursor.new(try datagram.strip_prefix(concat([magic, id.be_bytes()])))
+  reply = read_reply(edit input) catch _ { return none }
+  if input.is_at_end() { reply } else { none }
+}
+
+fn read_reply(edit input: cursor.Cursor) -> Reply {
+  status = input.u8()
+  if status == measured_status { return :measured(read_report(edit input)) }
+  if status == needs_room_status { return :needs_room(input.be16()) }
+  :refused(Refusal.all.first_where(refusal => refusal.status == status) else fail Unreadable {})
+}
+
+fn read_number(edit input: cursor.Cursor) -> Int { Int.of(input.varint()) else fail Unreadable {} }
+
+fn read_second(edit input: cursor.Cursor) -> Second {
+  Second.of(read_number(edit input)) else fail Unreadable {}
+}
+
+fn read_distance(edit input: cursor.Cursor) -> Distance {
+  distance = Distance { observed: read_number(edit input), inferred: read_number(edit input) }
+  if distance.observed.checked_add(distance.inferred) is none { fail Unreadable {} }
+  distance
+}
+
+fn read_report(edit input: cursor.Cursor) -> Report {
+  var report = Report { distance: read_distance(edit input), streets: [], stretches: [], path: [] }
+  for _ in 0..read_number(edit input) {
+    name = input.length_prefixed().utf8() else fail Unreadable {}
+    report.streets.push(Street { name, distance: read_distance(edit input) })
+  }
+
+  for _ in 0..read_number(edit input) {
+    code = input.u8()
+    report.stretches.push(Stretch {
+      weakness: Weakness.all.first_where(weakness => weakness.code == code) else fail Unreadable {},
+      from: read_second(edit input),
+      until: read_second(edit input),
+      start: read_number(edit input),
+      meters: read_number(edit input),
+    })
+  }
+
+  for _ in 0..read_number(edit input) {
+    (way, meters) = (input.zigzag_varint(), read_number(edit input))
+    report.path.push(Section { way, meters, is_inferred: input.u8() != 0 })
+  }
+
+  report
 }

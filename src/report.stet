@@ -1,7 +1,7 @@
 // What a rider is told about a trip.
 import ./legs { Leg, Weakness, path_of }
-import ./roads { Segment, Way }
-import ./trip { Second }
+import ./roads { Roads, Segment, Way }
+import ./trip { Sample, Second }
 
 // Wherever a distance is reported, the meters that were inferred across gaps are kept apart.
 pub data Distance { observed: Int = 0, inferred: Int = 0 }
@@ -47,8 +47,15 @@ spec fn says_uncovered(report: Report, from: Int, until: Int) -> Bool {
   }
 }
 
+// Returns none if the samples can't be matched.
+pub fn measure(roads: Roads, samples: [Sample]) -> Report? {
+  trip_legs = legs.of(roads, samples)
+  if trip_legs.is_empty() { return none }
+  of(roads.ways, trip_legs, samples[0].second, samples[samples.size - 1].second)
+}
+
 // `from` and `until` are the times of the trip's first and last samples, matched or not.
-pub fn of(ways: [Way], legs: [Leg], from: Second, until: Second) -> Report {
+fn of(ways: [Way], legs: [Leg], from: Second, until: Second) -> Report {
   require not legs.is_empty()
 
   // The segments' lengths add up exactly to the distance, and so does the path that's reported.
