@@ -34,6 +34,18 @@ pub fn Point.toward(self, other: Point, share: F64) -> Point {
   }
 }
 
+// Takes the middle value of each coordinate.
+pub fn median(a: Point, b: Point, c: Point) -> Point {
+  Point { x: middle(a.x, b.x, c.x), y: middle(a.y, b.y, c.y), z: middle(a.z, b.z, c.z) }
+}
+
+fn middle(a: F64, b: F64, c: F64) -> F64 { max(min(a, b), min(max(a, b), c)) }
+
+// Returns how many meters longer it is to go by way of `via` than to go straight.
+pub fn detour(from: Point, via: Point, to: Point) -> F64 {
+  from.distance_to(via) + via.distance_to(to) - from.distance_to(to)
+}
+
 pub fn whole(meters: F64) -> Int { meters.round().to_int() else panic("the earth is finite") }
 
 // Files numbers under the cube of space that their points are in.

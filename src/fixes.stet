@@ -55,9 +55,26 @@ fn fix_of(sample: Sample) -> Fix {
   }
 }
 
+// A spike jumps away and straight back, faster than a rider could. It would cut a run in two.
+fn is_spike(before: Fix, fix: Fix, after: Fix) -> Bool {
+  after.from - before.until <= 6
+    and earth.detour(before.point, fix.point, after.point) > fix.accuracy + 30.0
+}
+
+fn without_spikes(fixes: [Fix]) -> List<Fix> {
+  var kept = List<Fix>()
+  for at, fix in fixes {
+    if 0 < at < fixes.size - 1 and is_spike(fixes[at - 1], fix, fixes[at + 1]) { continue }
+    kept.push(fix)
+  }
+
+  kept
+}
+
 // The first and last samples stay on their own, since averaging them would shorten the trip.
 pub fn of(samples: [Sample]) -> List<Fix> {
-  singles = samples.filter(sample => sample.accuracy <= worst_useful_accuracy).map(fix_of)
+  useful = samples.filter(sample => sample.accuracy <= worst_useful_accuracy)
+  singles = without_spikes(useful.map(fix_of))
   if singles.size <= 2 { return singles }
 
   var fixes: List<Fix> = [singles[0]], run = Run.new(singles[1])

@@ -11,6 +11,11 @@ test "a wait becomes one fix, in the middle of its samples" {
   expect of(samples)[1].point.distance_to(town.point((0, 0))) < 1.0
 }
 
+test "a spike doesn't cut a wait in two" {
+  samples = List.filled_by(12, second => sample(second, if second == 5 { 90.0 } else { 0.0 }, 0.0))
+  expect spans(samples) == [(0, 0), (1, 10), (11, 11)]
+}
+
 test "samples that show movement stay apart" {
   samples = List.filled_by(4, i => sample(5 * i, 30.0 * F64(i), 0.0))
   expect spans(samples) == [(0, 0), (5, 5), (10, 10), (15, 15)]

@@ -3,7 +3,8 @@
 // A path pays for how far it passes from each fix, for every meter by which it's longer than the
 // straight lines between them, and for each fix that it sets aside. Those costs are negative log
 // likelihoods. Since a detour has to earn its length, noise seldom makes a path longer.
-import ./fixes { Fix }
+import ./earth { Point }
+import ./fixes { Fix, max_silence }
 import ./roads { Roads, Segment, SegmentId, is_open }
 import ./search { Goal, Search, Start }
 import ./trail { StepId, Trail, is_connected }
@@ -48,10 +49,20 @@ pub fn best_match(roads: Roads, fixes: [Fix]) -> Match? {
 }
 
 // The standard deviation of a fix's error, with an allowance for the map's and a road's width.
-fn spread(fix: Fix) -> F64 { (0.7 * fix.accuracy).hypot(9.0) }
+fn spread(fix: Fix) -> F64 { (0.7 * fix.accuracy).hypot(8.0) }
 
 // Beyond this distance, it's cheaper to set a fix aside than to match it.
 fn radius(fix: Fix) -> F64 { spread(fix) * (2.0 * skip_cost).sqrt() }
+
+// The rider's progress is measured between these points, each the median of a fix and its
+// neighbors. Otherwise a stray fix would lengthen the straight lines, and so excuse the detour to
+// it.
+fn steadied(fixes: [Fix], at: Size) -> Point {
+  if at == 0 or at == fixes.size - 1 { return fixes[at].point }
+  (before, fix, after) = (fixes[at - 1], fixes[at], fixes[at + 1])
+  if max(fix.from - before.until, after.from - fix.until) > max_silence { return fix.point }
+  earth.median(before.point, fix.point, after.point)
+}
 
 fn Lattice.miss(self, fix: Size, segment: SegmentId) -> F64 {
   @trail.roads.end_point(segment).distance_to(@fixes[fix].point)
@@ -97,8 +108,9 @@ fn Lattice.continue_from(edit self, layer: Layer, edit round: Round) {
   seconds = F64(to.from - from.until)
 
   // The longer the rider was out of sight, the less a detour should surprise us.
-  meters_per_cost = 25.0 + 2.0 * seconds
-  expected_meters = min(from.point.distance_to(to.point), usual_speed * seconds + radius(to))
+  meters_per_cost = 35.0 + 2.0 * seconds
+  progress = steadied(@fixes, layer.fix).distance_to(steadied(@fixes, round.fix))
+  expected_meters = min(progress, usual_speed * seconds + radius(to))
   fixed_cost = skip_cost * F64(round.fix - layer.fix - 1) - expected_meters / meters_per_cost
   margin = min(beam, max_detour / meters_per_cost)
 

@@ -40,6 +40,11 @@ test "a sample that a tall building throws into an alley or far away adds nothin
   expect_match(ladder(), samples, "Main", 1000)
 }
 
+test "a lone sample between two gaps is believed, even at the far end of a round trip" {
+  samples = [sample(0, 0.0, 0.0), sample(100, 950.0, 0.0), sample(200, 0.0, 0.0)]
+  expect_match(ladder(), samples, "Main", 1900, ends: 4)
+}
+
 test "ten minutes at a crossing add nothing" {
   var samples = ride([(0, 0), (500, 0)])
   for i in 1..120 {

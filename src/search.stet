@@ -3,8 +3,9 @@ import ./earth { Point }
 import ./roads { Segment, SegmentId }
 import ./trail { StepId, Trail }
 
-// Costs are in meters. Without this one, a stray sample would pull the path into a side street and
-// straight back out.
+// Costs are in meters. Without these, drifting samples would make the path weave between alleys,
+// and a stray one would pull it into a side street and straight back out.
+const turn_cost = 20.0
 const u_turn_cost = 200.0
 
 pub data Start { step: StepId, cost: F64 }
@@ -71,12 +72,18 @@ fn Search.offer_exits(edit self, trail: Trail, step: StepId, lead: Lead) {
   for exit, segment in trail.exits(step) {
     if @settled.has(segment) { continue }
     next = trail.roads.segments[segment]
-    cost = lead.cost + cost_of(trail.roads.segments[lead.segment], next)
+    cost = lead.cost
+      + F64(next.meters)
+      + steering_cost(trail.roads.points, trail.roads.segments[lead.segment], next)
     meters = lead.meters + next.meters
     @offer(trail, Lead { ..lead, cost, meters, segment, after: step, exit: u32(exit) })
   }
 }
 
-fn cost_of(previous: Segment, next: Segment) -> F64 {
-  F64(next.meters) + if next.to == previous.from { u_turn_cost } else { 0.0 }
+fn steering_cost(points: [Point], previous: Segment, next: Segment) -> F64 {
+  if next.to == previous.from { return u_turn_cost }
+
+  // Cutting a corner of over 45 degrees or so would save this much.
+  (from, via, to) = (points[previous.from], points[next.from], points[next.to])
+  if earth.detour(from, via, to) > 0.085 * from.distance_to(to) { turn_cost } else { 0.0 }
 }

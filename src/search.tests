@@ -44,6 +44,8 @@ test "a farther start wins if the nearer one has cost more already" {
 
 test "a path that's too long or too costly isn't found" {
   expect meters(block(), [((300, 0), 0.0)], (0, 0), max_meters: 499.0) is none
-  expect meters(block(), [((300, 0), 0.0)], (0, 0), max_cost: 499.0) is none
-  expect meters(block(), [((300, 0), 0.0)], (0, 0), max_meters: 500.0, max_cost: 500.0) == 500
+
+  // Each of the three corners costs 20 m.
+  expect meters(block(), [((300, 0), 0.0)], (0, 0), max_cost: 559.0) is none
+  expect meters(block(), [((300, 0), 0.0)], (0, 0), max_meters: 500.0, max_cost: 560.0) == 500
 }

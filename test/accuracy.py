@@ -1,0 +1,65 @@
+#!/usr/bin/env python3
+"""Sends noisy rides to the built server, and compares its reports with what was really ridden."""
+import random
+import statistics
+
+from support import city, phone
+
+GAP = 1
+RIDES = 40
+MAX_AVERAGE_ERROR = 2  # percent
+
+# Each has the seconds between samples, their error in meters, the share of strays, whether some
+# minutes are lost, and the limit on the worst error, in percent of the distance.
+CONDITIONS = {
+    "open sky, every second": (1, 4, 0, False, 3),
+    "open sky, every 5 s": (5, 4, 0, False, 3),
+    "streets, every 5 s": (5, 10, 0.02, False, 5),
+    "streets, every 15 s": (15, 10, 0.02, False, 12),
+    "streets, every 30 s": (30, 10, 0.02, False, 12),
+    "towers, every second": (1, 25, 0.08, False, 12),
+    "towers, every 5 s": (5, 25, 0.08, False, 12),
+    "streets, with gaps": (5, 10, 0.02, True, 12),
+}
+
+
+def check_rules(town, samples, report):
+    ways = [way for way, _, _ in report.path]
+    assert all(way in town.open_ways for way in ways), "the path uses a closed way"
+    for a, b in zip(ways, ways[1:]):
+        assert set(town.ways[a][1]) & set(town.ways[b][1]), "the path jumps"
+    assert report.observed == sum(meters for _, meters, is_inferred in report.path if not is_inferred)
+    assert report.inferred == sum(meters for _, meters, is_inferred in report.path if is_inferred)
+    assert report.inferred == sum(stretch[4] for stretch in report.stretches if stretch[0] == GAP)
+    for a, b in zip(samples, samples[1:]):
+        if b[0] - a[0] > 30:
+            assert any(why <= 2 and start <= a[0] and b[0] <= end for why, start, end, _, _ in report.stretches)
+
+
+def main():
+    town, rng, failures = city.City(120, 120), random.Random(2), []
+    town.save("city.opl")
+    routes = [town.random_route(rng, 4) for _ in range(RIDES)]
+    with phone.server("city.opl"):
+        for name, (interval, error, strays, has_gaps, max_worst) in CONDITIONS.items():
+            errors, raw_errors, weak = [], [], []
+            for route in routes:
+                samples = city.observe(rng, city.ride(rng, route), interval, error, strays)
+                if has_gaps:
+                    samples = [each for each in samples[:-1] if each[0] % 400 < 310] + samples[-1:]
+                report = phone.ask(phone.request(samples))
+                check_rules(town, samples, report)
+                total, truth = report.observed + report.inferred, city.length(route)
+                raw = city.length([(each[1] * 110_587, each[2] * 110_673) for each in samples])
+                errors.append(100 * (total / truth - 1))
+                raw_errors.append(100 * (raw / truth - 1))
+                weak.append(100 * sum(stretch[4] for stretch in report.stretches) / total)
+            average = statistics.mean(errors)
+            print(f"{name:24} {average:+5.1f}% (from {min(errors):+.1f} to {max(errors):+.1f}),",
+                  f"{statistics.mean(weak):.0f}% weak. Joining the samples gives {statistics.mean(raw_errors):+.0f}%")
+            if abs(average) > MAX_AVERAGE_ERROR or max(map(abs, errors)) > max_worst:
+                failures.append(name)
+    assert not failures, failures
+
+
+main()

@@ -1,0 +1,75 @@
+"""A client that's written from PROTOCOL.md alone, and a way to run the built server."""
+import contextlib
+import io
+import os
+import socket
+import struct
+import subprocess
+from collections import namedtuple
+
+PORT = int(os.environ["PORT"])
+Report = namedtuple("Report", "observed inferred streets stretches path")
+
+
+@contextlib.contextmanager
+def server(map_path):
+    command = [os.environ["PROGRAM"], "--map", map_path, "--listen", f"127.0.0.1:{PORT}"]
+    process = subprocess.Popen(command, stdout=subprocess.PIPE)
+    try:
+        assert process.stdout.readline().startswith(b"listening"), "the server didn't start"
+        yield process
+        process.terminate()
+        assert process.wait(10) == 0, "the server didn't stop cleanly"
+    finally:
+        process.kill()
+
+
+def varint(n):
+    return bytes([n]) if n < 128 else bytes([n & 127 | 128]) + varint(n >> 7)
+
+
+def zigzag(n):
+    return varint(2 * n if n >= 0 else -2 * n - 1)
+
+
+def request(samples):
+    """Packs (second, latitude, longitude, accuracy) samples, with the most room for the reply."""
+    parts, last = [b"RIDE", os.urandom(8), struct.pack(">BBH", 1, 1, len(samples))], (0, 0, 0)
+    for second, latitude, longitude, accuracy in samples:
+        now = (second, round(latitude * 1e5), round(longitude * 1e5))
+        parts += [varint(now[0] - last[0]), zigzag(now[1] - last[1]), zigzag(now[2] - last[2]), bytes([accuracy])]
+        last = now
+    return b"".join(parts).ljust(65_507, b"\0")
+
+
+def connect(address="127.0.0.1"):
+    phone = socket.socket(socket.AF_INET, socket.SOCK_DGRAM)
+    phone.bind((address, 0))
+    phone.connect(("127.0.0.1", PORT))
+    phone.settimeout(30)
+    return phone
+
+
+def ask(datagram):
+    """Returns a Report, or else the reply's status."""
+    with connect() as phone:
+        phone.send(datagram)
+        reply = phone.recv(65_536)
+    assert reply[:12] == b"RODE" + datagram[4:12] and len(reply) <= len(datagram)
+    if reply[12] != 0:
+        return reply[12]
+    rest = io.BytesIO(reply[13:])
+
+    def number():
+        byte = rest.read(1)[0]
+        return byte if byte < 128 else byte - 128 + (number() << 7)
+
+    report = Report(
+        number(),
+        number(),
+        [(rest.read(number()).decode(), number(), number()) for _ in range(number())],
+        [tuple(number() for _ in range(5)) for _ in range(number())],
+        [(number() // 2, number(), number()) for _ in range(number())],
+    )
+    assert rest.read() == b""
+    return report
