@@ -66,6 +66,7 @@ All distances are in whole meters. A *distance* is two varints: the meters that 
 | 3 | detour | The legal route is much longer than the line of the samples |
 | 4 | strays | Several samples in a row fit no open way, and were set aside |
 | 5 | noisy | The positions are poor, as among tall buildings |
+| 6 | parallel | Another way nearby fits the samples nearly as well |
 
 If a stretch has several reasons, it's given the one with the lowest number.
 

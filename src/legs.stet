@@ -12,6 +12,7 @@ pub table Weakness | code: u8 | message: Str {
   detour           | 3        | "the legal route is much longer than the line of the samples"
   strays           | 4        | "the samples don't fit any open way, and were set aside"
   noisy            | 5        | "the positions are poor, as among tall buildings"
+  parallel         | 6        | "another way nearby fits the samples nearly as well"
 }
 
 // No sample was matched after `from` and before `until`.
@@ -29,10 +30,10 @@ pub fn of(roads: Roads, samples: [Sample]) -> List<Leg> {
 
   trip_fixes = fixes.of(samples)
   found = matcher.best_match(roads, trip_fixes) else return []
-  cut(found, trip_fixes)
+  cut(found, trip_fixes, matcher.contested_fixes(roads, trip_fixes, found))
 }
 
-fn cut(found: Match, trip_fixes: [Fix]) -> List<Leg> {
+fn cut(found: Match, trip_fixes: [Fix], contested: Set<Size>) -> List<Leg> {
   claim result.is_empty() or path_of(result) == found.path
   claim every leg in result { (leg.weakness == :gap) == (leg.until - leg.from > 30) }
 
@@ -50,7 +51,7 @@ fn cut(found: Match, trip_fixes: [Fix]) -> List<Leg> {
       weakness: none,
     }
 
-    leg.weakness = weakness_of(leg, start, end, trip_fixes)
+    leg.weakness = weakness_of(leg, start, end, trip_fixes, contested)
     legs.push(leg)
     done = depth
   }
@@ -62,7 +63,13 @@ fn cut(found: Match, trip_fixes: [Fix]) -> List<Leg> {
 const max_good_error = 25.0
 
 // If several weaknesses apply, this returns the one that matters most to the distance.
-fn weakness_of(leg: Leg, start: Anchor, end: Anchor, trip_fixes: [Fix]) -> Weakness? {
+fn weakness_of(
+  leg: Leg,
+  start: Anchor,
+  end: Anchor,
+  trip_fixes: [Fix],
+  contested: Set<Size>,
+) -> Weakness? {
   (from, to) = (trip_fixes[start.fix], trip_fixes[end.fix])
   if leg.until - leg.from > max_silence { return :gap }
 
@@ -72,5 +79,6 @@ fn weakness_of(leg: Leg, start: Anchor, end: Anchor, trip_fixes: [Fix]) -> Weakn
   // One stray fix leaves evidence that's no worse than a slower rate of sampling would.
   if end.fix - start.fix > 2 { return :strays }
   error = (max(from.accuracy, start.miss) + max(to.accuracy, end.miss)) / 2.0
-  if error > max_good_error { :noisy } else { none }
+  if error > max_good_error { return :noisy }
+  if contested.has(start.fix) and contested.has(end.fix) { :parallel } else { none }
 }

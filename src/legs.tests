@@ -45,6 +45,26 @@ test "poor accuracy makes a leg weak" {
   expect weak_legs(straight(), samples) == "noisy 40-50"
 }
 
+// Main has a side lane from 300 m to 700 m.
+fn with_side_lane(north: Int, tags: Str = "highway=service") -> Town {
+  var map = Town.new()
+  map.street("Main", [(0, 0), (300, 0), (700, 0), (1000, 0)])
+  map.street("Lane", [(300, 0), (330, north), (670, north), (700, 0)], tags)
+  map
+}
+
+test "a lane that fits the samples nearly as well is marked" {
+  along_lane = List.filled_by(7, i => "parallel {35 + 5 * i}-{40 + 5 * i}")
+  expect weak_legs(with_side_lane(12), ride([(0, 4), (1000, 4)])) == along_lane.join(", ")
+}
+
+test "a lane isn't marked if it's clearly farther, closed, or leads the other way" {
+  samples = ride([(0, 4), (1000, 4)])
+  expect weak_legs(with_side_lane(30), samples) == ""
+  expect weak_legs(with_side_lane(12, "highway=busway"), samples) == ""
+  expect weak_legs(with_side_lane(12, "highway=service,oneway=-1"), samples) == ""
+}
+
 test "riding against a one-way street gives the legal way around, which is marked" {
   var map = Town.new()
   map.street("Around", [(0, 0), (500, 0), (500, 150), (600, 150), (600, 0), (1000, 0)])

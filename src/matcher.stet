@@ -5,19 +5,20 @@
 // likelihoods. Since a detour has to earn its length, noise seldom makes a path longer.
 import ./earth { Point }
 import ./fixes { Fix, max_silence }
-import ./roads { Roads, Segment, SegmentId, is_open }
+import ./roads { NodeId, Roads, Segment, SegmentId, is_open }
 import ./search { Goal, Search, Start }
 import ./trail { StepId, Trail, is_connected }
 
 const skip_cost = 6.0      // to set a fix aside
+const shun_cost = 0.5      // A rival within this of each fix is a real possibility.
 const beam = 15.0          // A guess that costs this much more than its best rival is dropped.
 const max_layers = 4       // how many earlier fixes a path may come from
 const max_detour = 1000.0  // A search looks only this many meters beyond its best arrival.
 const top_speed = 33.0     // in meters per second, so about 120 km/h
 const usual_speed = 17.0   // Going faster than this counts as a detour.
 
-// The path was at a fix after `depth` of its segments, and `miss` meters away from it.
-pub data Anchor { fix: Size, depth: Size, miss: F64 }
+// The path was at a fix when it reached `node`, after `depth` segments, and `miss` meters away.
+pub data Anchor { fix: Size, node: NodeId, depth: Size, miss: F64 }
 
 pub data Match { path: List<Segment>, anchors: List<Anchor> }
 
@@ -30,22 +31,33 @@ data Layer { fix: Size, first: Size, end: Size, score: F64 }
 type Lattice {
   trail: Trail,
   fixes: [Fix],
+  shunned: read Set<NodeId>,
   guesses: List<Guess> = [],
   layers: List<Layer> = [],  // those that a path may go on from, with the best score first
 }
 
-// Returns none unless at least two fixes lie on one path.
-pub fn best_match(roads: Roads, fixes: [Fix]) -> Match? {
+// Returns none unless at least two fixes lie on one path. It costs a little extra to match a fix to
+// one of the `shunned` nodes.
+pub fn best_match(roads: Roads, fixes: [Fix], shunned: Set<NodeId> = Set()) -> Match? {
   claim if result is some(found) {
     is_connected(found.path) and every segment in found.path { is_open(roads.ways, segment) }
   }
 
-  var lattice = Lattice { trail: Trail.new(roads), fixes }
+  var lattice = Lattice { trail: Trail.new(roads), fixes, shunned }
   for fix in 0..fixes.size { lattice.advance(fix) }
   best = try lattice.layers.first()
   anchors = lattice.anchors_to(best.first)
   if anchors.size < 2 { return none }
   Match { path: lattice.trail.path_to(lattice.guesses[best.first].step), anchors }
+}
+
+// Returns the fixes that fit some other way nearly as well. It matches the trip again with a small
+// handicap on the path that was found, so only a way that the rider could have reached is a rival.
+pub fn contested_fixes(roads: Roads, fixes: [Fix], found: Match) -> Set<Size> {
+  var nodes = Set.of(found.anchors.map(anchor => anchor.node))
+  for segment in found.path { nodes.add(segment.to) }
+  rival = best_match(roads, fixes, nodes) else return Set()
+  Set.of(rival.anchors.filter(anchor => not nodes.has(anchor.node)).map(anchor => anchor.fix))
 }
 
 // The standard deviation of a fix's error, with an allowance for the map's and a road's width.
@@ -69,7 +81,8 @@ fn Lattice.miss(self, fix: Size, segment: SegmentId) -> F64 {
 }
 
 fn Lattice.miss_cost(self, fix: Size, segment: SegmentId) -> F64 {
-  (@miss(fix, segment) / spread(@fixes[fix])).powi(2) / 2.0
+  handicap = if @shunned.has(@trail.roads.segments[segment].to) { shun_cost } else { 0.0 }
+  (@miss(fix, segment) / spread(@fixes[fix])).powi(2) / 2.0 + handicap
 }
 
 // The cheapest guess so far for each segment near a fix.
@@ -151,7 +164,9 @@ fn Lattice.anchors_to(self, last: Size) -> List<Anchor> {
   var anchors = List<Anchor>(), next: Size? = last
   while next is some(at) {
     Guess { fix, step, previous, .. } = @guesses[at]
-    anchors.push(Anchor { fix, depth: @trail.depth(step), miss: @miss(fix, @trail.segment(step)) })
+    segment = @trail.segment(step)
+    node = @trail.roads.segments[segment].to
+    anchors.push(Anchor { fix, node, depth: @trail.depth(step), miss: @miss(fix, segment) })
     next = previous
   }
 
