@@ -58,6 +58,11 @@ test "a lane that fits the samples nearly as well is marked" {
   expect weak_legs(with_side_lane(12), ride([(0, 4), (1000, 4)])) == along_lane.join(", ")
 }
 
+test "a lane is marked after a gap too" {
+  samples = ride([(0, 4), (100, 4)]) + ride([(400, 4), (500, 4)], 10, from_second: 100)
+  expect weak_legs(with_side_lane(12), samples) == "gap 10-100, parallel 100-110"
+}
+
 test "a lane isn't marked if it's clearly farther, closed, or leads the other way" {
   samples = ride([(0, 4), (1000, 4)])
   expect weak_legs(with_side_lane(30), samples) == ""

@@ -41,6 +41,7 @@ pub fn parse(text: Str) -> Roads fails Error {
   }
 
   if network.segments.is_empty() { fail :no_open_ways }
+  network.find_mainland()
   network
 }
 

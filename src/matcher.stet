@@ -56,8 +56,22 @@ pub fn best_match(roads: Roads, fixes: [Fix], shunned: Set<NodeId> = Set()) -> M
 pub fn contested_fixes(roads: Roads, fixes: [Fix], found: Match) -> Set<Size> {
   var nodes = Set.of(found.anchors.map(anchor => anchor.node))
   for segment in found.path { nodes.add(segment.to) }
-  rival = best_match(roads, fixes, nodes) else return Set()
-  Set.of(rival.anchors.filter(anchor => not nodes.has(anchor.node)).map(anchor => anchor.fix))
+
+  // A gap is slow to search across, and says little about the way after it, so each part between
+  // gaps is matched by itself.
+  var contested = Set<Size>(), start = 0
+  for end in 1..=fixes.size {
+    if end < fixes.size and fixes[end].from - fixes[end - 1].until <= max_silence { continue }
+    if best_match(roads, fixes[start..end], nodes) is some(rival) {
+      for anchor in rival.anchors {
+        if not nodes.has(anchor.node) { contested.add(start + anchor.fix) }
+      }
+    }
+
+    start = end
+  }
+
+  contested
 }
 
 // The standard deviation of a fix's error, with an allowance for the map's and a road's width.
@@ -132,8 +146,14 @@ fn Lattice.continue_from(edit self, layer: Layer, edit round: Round) {
     cost: (guess.cost + fixed_cost) * meters_per_cost,
   })
 
-  max_meters = top_speed * seconds + radius(from) + radius(to)
-  var search = Search.new(@trail, starts, Goal { center: to.point, radius: radius(to), max_meters })
+  goal = Goal {
+    center: to.point,
+    radius: radius(to),
+    max_meters: top_speed * seconds + radius(from) + radius(to),
+    touches_mainland: round.nearby.any(segment => @trail.roads.ends_on_mainland(segment)),
+  }
+
+  var search = Search.new(@trail, starts, goal)
   for _ in 0..round.nearby.size {
     arrival = search.next(edit @trail, (round.best + margin) * meters_per_cost) else break
     segment = @trail.segment(arrival.step)

@@ -86,6 +86,14 @@ test "where the map doesn't join two parts of a trip, the larger part is matched
   expect_match(map, ride([(1400, 0), (0, 0)]), "Main", 1000)
 }
 
+test "a ride off the mainland is matched, and so is one that enters it by a one-way street" {
+  var map = ladder()
+  map.street("Island", [(1100, 0), (1400, 0)])
+  map.street("Inbound", [(0, -500), (0, 0)], "highway=primary,oneway=yes")
+  expect_match(map, ride([(1100, 0), (1400, 0)]), "Island", 300)
+  expect_match(map, ride([(0, -500), (0, 0), (300, 0)]), "Inbound Main", 800)
+}
+
 test "samples that are far from any street, or too far apart for their times, have no match" {
   roads = ladder().roads()
   expect best_match(roads, fixes.of(ride([(0, 500), (1000, 500)]))) is none

@@ -1,5 +1,6 @@
 // The network that a motorcycle may ride on. Each way is cut into short segments, with one for each
 // direction that's open, so nothing that's closed is here to be matched.
+import graph
 import ./access { Access, Heading }
 import ./earth { Grid, Point }
 
@@ -19,7 +20,8 @@ pub type Roads {
   pub readonly ways: List<Way> = [],
   pub readonly segments: List<Segment> = [],
   pub readonly exits: List<List<SegmentId>> = [],  // for each node, the segments that leave it
-  ends: Grid = Grid.new(),                         // each segment, by where it ends
+  mainland: List<Bool>? = none,  // for each node, once `find_mainland` has been called
+  ends: Grid = Grid.new(),  // each segment, by where it ends
 }
   claim every segment in @segments { is_open(@ways, segment) }
   claim every node, ids in @exits {
@@ -69,6 +71,29 @@ fn Roads.add_if_open(edit self, segment: Segment) {
   @segments.push(segment)
   @exits[segment.from].push(id)
   @ends.add(@points[segment.to], id)
+}
+
+// The mainland is the largest part of the map that can be ridden all around, and all that can be
+// reached from there. Real maps have many scraps besides, such as streets behind a private gate.
+// Call this after adding the last way.
+pub fn Roads.find_mainland(edit self) {
+  require not @points.is_empty()
+
+  links = graph.Graph.of(@exits, (edit links, exits) => {
+    for id in exits { links.add(@segments[id].to) }
+  })
+
+  parts = links.strongly_connected_components()
+  var largest = 0
+  for part in 0..parts.count {
+    if parts.members(part).size > parts.members(largest).size { largest = part }
+  }
+
+  @mainland = links.reached([Int(parts.members(largest)[0])])
+}
+
+pub fn Roads.ends_on_mainland(self, id: SegmentId) -> Bool {
+  (@mainland else panic("the map is finished"))[@segments[id].to]
 }
 
 pub fn Roads.end_point(self, id: SegmentId) -> Point { @points[@segments[id].to] }

@@ -9,7 +9,7 @@ const turn_cost = 20.0
 const u_turn_cost = 200.0
 
 pub data Start { step: StepId, cost: F64 }
-pub data Goal { center: Point, radius: F64, max_meters: F64 }
+pub data Goal { center: Point, radius: F64, max_meters: F64, touches_mainland: Bool = true }
 
 pub data Arrival {
   step: StepId,
@@ -36,6 +36,9 @@ pub fn Search.new(trail: Trail, starts: [Start], goal: Goal) -> Search {
   var search = Search { goal }
   for start, Start { step, cost } in starts {
     segment = trail.segment(step)
+
+    // There's no way off the mainland, and it would take a search of the whole city to learn that.
+    if not goal.touches_mainland and trail.roads.ends_on_mainland(segment) { continue }
     lead = Lead { estimate: cost, cost, meters: 0, start, segment, after: step, exit: none }
     search.offer(trail, lead)
   }

@@ -42,6 +42,17 @@ test "a farther start wins if the nearer one has cost more already" {
   expect meters(block(), [((0, 0), 0.0), ((300, 100), 250.0)], (300, 0)) == 300
 }
 
+test "the mainland takes in what can be reached from it, and nothing else" {
+  var map = Town.new()
+  map.street("Main", [(0, 0), (300, 0)])
+  map.street("Out", [(300, 0), (400, 0)], "highway=primary,oneway=yes")
+  map.street("In", [(-200, 0), (-100, 0), (0, 0)], "highway=primary,oneway=yes")
+  map.street("Island", [(500, 0), (600, 0)])
+  roads = map.roads()
+  ends = [-100, 0, 400, 600].map(east => roads.ending_near(town.point((east, 0)), 1.0)[0])
+  expect ends.map(id => roads.ends_on_mainland(id)) == [false, true, true, false]
+}
+
 test "a path that's too long or too costly isn't found" {
   expect meters(block(), [((300, 0), 0.0)], (0, 0), max_meters: 499.0) is none
 
