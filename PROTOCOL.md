@@ -48,6 +48,8 @@ A datagram gets no reply if it doesn't begin with `RIDE`, or has fewer than 16 b
 | 3 | The request is malformed |
 | 4 | The samples don't follow any ways that are open to motorcycles |
 | 5 | The trip is too much for one request, so send it in parts |
+| 6 | The server is busy, or this address has asked too often. Try again later |
+| 7 | The server has a bug |
 
 **A reply is never larger than its request,** because anyone can forge a sender's address. A request that's padded to 1,200 bytes has room for most reports, unless it asks for the path.
 

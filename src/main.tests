@@ -1,4 +1,5 @@
 // These tests run the real main on a simulated network and clock.
+import tasks
 import server/scenarios { checkpoint, send_sigterm, udp_connect_to, write_bytes }
 import ./reply { Reply }
 import ./report { Report, Street }
@@ -87,6 +88,21 @@ test "a datagram that isn't a request gets no reply" {
     expect send("phone", "GET / HTTP/1.1\r\n\r\n").is_empty()
     expect send("phone", datagram[..15]).is_empty()
     expect send("phone", send("phone", datagram)).is_empty()
+  })
+}
+
+test "riders who ask at once each get their own answer, and the same one as if they'd asked alone" {
+  requests = List.filled_by(3, i => Request {
+    ..request_for(ride([(0, 0), (200 + 200 * i, 0)])),
+    id: u64(i),
+  })
+
+  with_server(() => {
+    together = simulate(only: [], () => tasks.map_index(3, i => ask("phone-{i}", requests[i])))
+    for i, request in requests {
+      expect (measured(together[i]).distance.total() - (200 + 200 * i)).abs() <= 30
+      expect together[i] == ask("alone", request)
+    }
   })
 }
 

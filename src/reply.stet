@@ -17,6 +17,8 @@ pub table Refusal | status: u8 | message: Str {
   malformed       | 3          | "the server couldn't read the request"
   no_match        | 4          | "the samples don't follow any ways that are open to motorcycles"
   too_large       | 5          | "the trip is too much for one request, so send it in parts"
+  busy            | 6          | "the server is busy, so try again later"
+  server_fault    | 7          | "the server has a bug"
 }
 
 pub type Reply = measured(Report) | needs_room(u16) | refused(Refusal)

@@ -32,27 +32,27 @@ def zigzag(n):
     return varint(2 * n if n >= 0 else -2 * n - 1)
 
 
-def request(samples):
-    """Packs (second, latitude, longitude, accuracy) samples, with the most room for the reply."""
+def request(samples, size=8000):
+    """Packs (second, latitude, longitude, accuracy) samples, and asks for the path."""
     parts, last = [b"RIDE", os.urandom(8), struct.pack(">BBH", 1, 1, len(samples))], (0, 0, 0)
     for second, latitude, longitude, accuracy in samples:
         now = (second, round(latitude * 1e5), round(longitude * 1e5))
         parts += [varint(now[0] - last[0]), zigzag(now[1] - last[1]), zigzag(now[2] - last[2]), bytes([accuracy])]
         last = now
-    return b"".join(parts).ljust(65_507, b"\0")
+    return b"".join(parts).ljust(size, b"\0")
 
 
-def connect(address="127.0.0.1"):
+def connect(address):
     phone = socket.socket(socket.AF_INET, socket.SOCK_DGRAM)
     phone.bind((address, 0))
     phone.connect(("127.0.0.1", PORT))
-    phone.settimeout(30)
+    phone.settimeout(40)
     return phone
 
 
-def ask(datagram):
+def ask(datagram, address="127.0.0.1"):
     """Returns a Report, or else the reply's status."""
-    with connect() as phone:
+    with connect(address) as phone:
         phone.send(datagram)
         reply = phone.recv(65_536)
     assert reply[:12] == b"RODE" + datagram[4:12] and len(reply) <= len(datagram)

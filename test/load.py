@@ -1,0 +1,85 @@
+#!/usr/bin/env python3
+"""Tries the built server on a map of Jakarta's size, with the largest requests and hostile ones."""
+import os
+import random
+import time
+from concurrent.futures import ThreadPoolExecutor
+
+from support import city, phone
+
+TOO_LARGE, BUSY = 5, 6
+
+
+def expect_distance(name, samples, meters, tolerance):
+    start = time.monotonic()
+    report = phone.ask(phone.request(samples, 65_507))
+    assert isinstance(report, phone.Report), f"{name}: status {report}"
+    total = report.observed + report.inferred
+    print(f"{name}: {len(samples)} samples, {total} m of {meters:.0f}, in {time.monotonic() - start:.2f} s")
+    assert abs(total / meters - 1) <= tolerance
+
+
+def sample(second, place, accuracy=5):
+    return (second, *city.degrees(place), accuracy)
+
+
+def beside_riders(hostile_requests, address, request, expected):
+    """Returns the answers to hostile requests, while a rider keeps asking from another address."""
+    with ThreadPoolExecutor(len(hostile_requests)) as pool:
+        answers, slowest = [], 0
+        for each in hostile_requests:
+            answers.append(pool.submit(phone.ask, each, address))
+            time.sleep(0.005)  # so that the socket's buffer doesn't overflow
+        while not all(each.done() for each in answers):
+            start = time.monotonic()
+            assert phone.ask(request, "127.0.0.4") == expected, "a hostile caller crowded out a rider"
+            slowest = max(slowest, time.monotonic() - start)
+            time.sleep(0.5)
+    print(f"beside {len(answers)} hostile requests, the slowest ordinary one took {slowest:.2f} s")
+    return [each.result() for each in answers]
+
+
+def cpu_seconds(process):
+    with open(f"/proc/{process.pid}/stat") as stat:
+        return sum(map(int, stat.read().split()[13:15])) / os.sysconf("SC_CLK_TCK")
+
+
+def main():
+    town, rng = city.City(430, 360), random.Random(3)  # 30 km by 25 km, with 18,000 km of ways
+    town.places |= {"gate": (-500, 0), "yard": (-500, 9000)}
+    town.ways.append(("highway=service", ["gate", "yard"]))
+    town.save("city.opl")
+    route = town.random_route(rng, 6)
+    ordinary = city.observe(rng, city.ride(rng, route), 5, 10, 0.02)
+    ordinary_request = phone.request(ordinary)
+
+    with phone.server("city.opl") as server:
+        expect_distance("an ordinary trip", ordinary, city.length(route), 0.05)
+        alone = phone.ask(ordinary_request)
+
+        track = city.ride(rng, town.random_route(rng, 60))[:16_370]
+        expect_distance("the most samples that fit", city.observe(rng, track, 1, 4), city.length(track), 0.03)
+
+        ends = [sample(0, town.places[0, 100]), sample(3600, town.places[420, 100])]
+        straight_across = city.length([town.places[x, 100] for x in range(421)])
+        expect_distance("a gap across the city", ends, straight_across, 0.03)
+
+        cut_off = [sample(5 * i, (0, 40 * i)) for i in range(50)]
+        cut_off += [sample(3600 + 5 * i, (-500, 40 * i)) for i in range(200)]
+        expect_distance("a trip that ends where no street leads", cut_off, 199 * 40, 0.01)
+
+        with ThreadPoolExecutor(3) as pool:
+            answers = list(pool.map(phone.ask, [ordinary_request] * 30, ["127.0.0.5"] * 30))
+        assert answers == [alone] * 30, "riders who asked at once got different answers"
+
+        # This would take minutes, since it crosses the city a hundred times.
+        hostile = phone.request([sample(7200 * i, (29_400 * (i % 2), 24_500 * (i % 2)), 100) for i in range(100)], 0)
+        assert beside_riders([hostile], "127.0.0.2", ordinary_request, alone) == [TOO_LARGE]
+
+        # Quick tries alone would come to 50 s, but one address has only 15 s to spend at once.
+        before = cpu_seconds(server)
+        assert beside_riders([hostile] * 100, "127.0.0.3", ordinary_request, alone) == [BUSY] * 100
+        assert cpu_seconds(server) - before < 35
+
+
+main()
