@@ -1,22 +1,45 @@
-// A UDP server that tells a motorcycle rider how far a trip really was.
+// A UDP server that tells a motorcycle rider how far a trip really was, and a client to try it
+// with.
 import cli
 import io
 import net
 import serving
+import settings
 import tasks
+import ./client
 import ./map_file
 import ./server
 
-// Matches riders' position samples to a map, and replies with the distance.
-data Options is cli.Cli {
+// Every reply is sent by the function whose claims limit its size.
+claim never uses Udp.reply except [server.handle_datagram]
+
+// Matches a rider's position samples to a map, to find the distance.
+type Command is cli.Cli =
+  | serve(Serve)  // run the server
+  | ask(Ask)      // send a trip to a server, and print its report
+
+data Serve {
   map: cli.File,        // OpenStreetMap data in the OPL format
   listen: net.Address,  // the UDP address to listen on
 }
 
-// The exit code is 2 if it can't start, and 1 if the socket fails later.
+data Ask {
+  server: settings.Peer,  // the server's address
+  trip: cli.File,         // a CSV file of second, latitude, longitude and accuracy
+  path: Bool,             // also list the ways of the whole path
+}
+
 fn main() -> u8 {
-  Options { map, listen: address } = cli.read<Options>("howfar") catch e { return cli.report(e) }
-  roads = map_file.parse(io.read_text(map.path())) catch e {
+  command = cli.read<Command>("howfar") catch e { return cli.report(e) }
+  match command {
+    :serve(options) => run_server(options.map.path(), options.listen)
+    :ask(options) => run_client(options.server, options.trip.path(), options.path)
+  }
+}
+
+// The exit code is 2 if it can't start, and 1 if the socket fails later.
+fn run_server(map: Path, address: net.Address) -> u8 {
+  roads = map_file.parse(io.read_text(map)) catch e {
     return io.report(2, "howfar: can't load the map: {e}")
   }
 
@@ -27,4 +50,20 @@ fn main() -> u8 {
   was_told_to_stop =
     tasks.cancel_when(() => server.serve(socket, roads), () => { _ = Signal.wait_for_term() })
   if was_told_to_stop { 0 } else { io.report(1, "howfar: the socket failed") }
+}
+
+// The exit code is 2 if the trip can't be read, and 1 if it wasn't measured.
+fn run_client(peer: settings.Peer, trip: Path, wants_path: Bool) -> u8 {
+  samples = client.read_samples(io.read_text(trip)) catch e {
+    return io.report(2, "howfar: can't read the trip: {e}")
+  }
+
+  reply = client.ask(peer, samples, wants_path) catch e { return io.report(1, "howfar: {e}") }
+  match reply {
+    :measured(report) => Console.print(client.describe(report))
+    :refused(refusal) => return io.report(1, "howfar: {refusal.message}")
+    :needs_room(_) => return io.report(1, "howfar: the server keeps asking for more padding")
+  }
+
+  0
 }

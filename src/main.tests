@@ -14,7 +14,7 @@ fn with_server(scenario: fn()) {
   map.street("Sabang", [(0, 0), (1000, 0), (1000, 3000)])
   scenarios.run(
     main,
-    settings: ["--map", "town.opl", "--listen", "127.0.0.1:8090"],
+    settings: ["serve", "--map", "town.opl", "--listen", "127.0.0.1:8090"],
     files: [("town.opl", map.opl())],
     scenario,
   )
@@ -109,8 +109,31 @@ test "riders who ask at once each get their own answer, and the same one as if t
 test "the server won't start on a faulty map" {
   with_server(() => {
     scenarios.write_file("bad.opl", "n1 x106.8 y-6.2\n<osm>")
-    result = scenarios.run_command("--map bad.opl --listen 127.0.0.1:8091")
+    result = scenarios.run_command("serve --map bad.opl --listen 127.0.0.1:8091")
     expect result.exit_code == 2 and result.stderr.contains("line 2: this isn't a node")
+  })
+}
+
+test "the client pads its request when the report is long" {
+  // Every leg is weak, and takes more bytes to report than its sample took.
+  var rows = "second,latitude,longitude,accuracy\n", second = 100_000
+  for i in 0..200 {
+    rows.add("{second},-6.2,{106.82 + 0.002 * F64(i / 2 % 2)},40\n")
+    second += if i % 2 == 0 { 60 } else { 20 }
+  }
+
+  with_server(() => {
+    scenarios.write_file("trip.csv", rows)
+    result = scenarios.run_command("ask --server 127.0.0.1:8090 --trip trip.csv --path")
+    expect result.exit_code == 0 and result.stdout.count("a gap in the samples") == 100
+  })
+}
+
+test "the client fails if no server replies" {
+  with_server(() => {
+    scenarios.write_file("trip.csv", "second,latitude,longitude,accuracy\n0,1,1,5\n9,1,1,5\n")
+    result = scenarios.run_command("ask --server 127.0.0.1:8091 --trip trip.csv")
+    expect result.exit_code == 1 and result.stderr.contains("didn't reply")
   })
 }
 

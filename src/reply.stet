@@ -12,7 +12,7 @@ const magic = "RODE"
 const measured_status: u8 = 0
 const needs_room_status: u8 = 1
 
-pub table Refusal | status: u8 | message: Str {
+pub table Refusal | status: u8 | message: Literal {
   unknown_version | 2          | "the server doesn't speak this version of the protocol"
   malformed       | 3          | "the server couldn't read the request"
   no_match        | 4          | "the samples don't follow any ways that are open to motorcycles"

@@ -13,7 +13,7 @@ Report = namedtuple("Report", "observed inferred streets stretches path")
 
 @contextlib.contextmanager
 def server(map_path):
-    command = [os.environ["PROGRAM"], "--map", map_path, "--listen", f"127.0.0.1:{PORT}"]
+    command = [os.environ["PROGRAM"], "serve", "--map", map_path, "--listen", f"127.0.0.1:{PORT}"]
     process = subprocess.Popen(command, stdout=subprocess.PIPE)
     try:
         assert process.stdout.readline().startswith(b"listening"), "the server didn't start"
