@@ -49,6 +49,22 @@ spec fn says_uncovered(report: Report, from: Int, until: Int) -> Bool {
 
 // Returns none if the samples can't be matched.
 pub fn measure(roads: Roads, samples: [Sample]) -> Report? {
+  // The distance is that of the matched path, and the inferred part is that of its gaps.
+  claim (result is none) == legs.of(roads, samples).is_empty()
+  claim if result is some(report) {
+    report.distance.observed + report.distance.inferred == length(path_of(legs.of(roads, samples)))
+      and report.distance.inferred == gap_length(legs.of(roads, samples))
+  }
+
+  // The rider is told if the path leaves out either end of the samples.
+  claim if result is some(report) {
+    matched = legs.of(roads, samples)
+    (first, last) = (samples[0].second, samples[samples.size - 1].second)
+    (from, until) = (matched[0].from, matched[matched.size - 1].until)
+    (from <= first or says_uncovered(report, first, from))
+      and (last <= until or says_uncovered(report, until, last))
+  }
+
   trip_legs = legs.of(roads, samples)
   if trip_legs.is_empty() { return none }
   of(roads.ways, trip_legs, samples[0].second, samples[samples.size - 1].second)

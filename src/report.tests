@@ -1,4 +1,5 @@
 import ./access { Access }
+import ./town { Town }
 
 // Way 0 has no name, and ways 1 and 11 are both called S1.
 fn ways() -> List<Way> {
@@ -53,4 +54,49 @@ test "weak legs are joined only with their neighbors, and missing ends are repor
     "strays 40-50 100+50",
     "uncovered 50-99 150+0",
   ]
+}
+
+// Row 0 is one-way eastward, column 2 is a toll road, and one street is cut off from the rest.
+fn awkward_town() -> Town {
+  var map = Town.new()
+  for line in 0..4 {
+    row_tags = if line == 0 { "highway=primary,oneway=yes" } else { "highway=residential" }
+    column_tags = if line == 2 { "highway=motorway" } else { "highway=living_street" }
+    map.street("Row{line}", List.filled_by(4, i => (60 * i, 60 * line)), row_tags)
+    map.street("Column{line}", List.filled_by(4, i => (60 * line, 60 * i)), column_tags)
+  }
+
+  map.street("Island", [(240, 0), (240, 180)])
+  map
+}
+
+test "the rules hold for any samples at all" (steps: List<(u8, u8, u8, u8)>) {
+  roads = awkward_town().roads()
+  var samples = List<Sample>(), second = 0
+  for (elapsed, east, north, accuracy) in steps {
+    second += elapsed % 64
+    samples.push(town.sample(second, F64(east), F64(north), accuracy % 110))
+  }
+
+  report = measure(roads, samples) else return
+  path = legs.of(roads, samples).flat_map(leg => leg.segments)
+  var ground = 0.0
+  for at, segment in path {
+    (from, to) = (roads.points[segment.from], roads.points[segment.to])
+    name = roads.ways[segment.way].name
+    east = town.point((1000, 0))
+    expect name != "Column2" and (name != "Row0" or to.distance_to(east) < from.distance_to(east))
+    expect at == 0 or roads.points[path[at - 1].to] == from
+    ground += from.distance_to(to)
+  }
+
+  expect ground.is_near(F64(report.distance.total()), 1.0 + 0.01 * ground)
+
+  // Every silence lies in a stretch that's inferred, or that the path doesn't cover.
+  for at in 1..samples.size {
+    (from, until) = (samples[at - 1].second, samples[at].second)
+    expect until - from <= 30 or report.stretches.any(stretch => {
+      stretch.weakness is :gap | :uncovered and stretch.from <= from and until <= stretch.until
+    })
+  }
 }
