@@ -17,7 +17,9 @@ const quick: Budget = Budget { cpu: 500ms, memory: 128 << 20 }
 const slow: Budget = Budget { cpu: 10s, memory: 512 << 20 }
 const slow_lane_wait = 5s
 const deadline = 30s
-const max_requests_at_once = 256
+
+// This is about a second of ordinary work. A longer queue would only make a flood outlast its end.
+const max_requests_at_once = 64
 
 shared port SlowLane = semaphore.Semaphore
 
