@@ -18,9 +18,11 @@ const slow: Budget = Budget { cpu: 10s, memory: 512 << 20 }
 const slow_lane_wait = 5s
 const deadline = 30s
 
-// This is about a second of ordinary work. A longer queue would only make a flood outlast its end.
+// This is about a second of ordinary work. Any more are refused at once, and not left in the
+// socket's buffer, where they would keep the server silent long after a flood had ended.
 const max_requests_at_once = 64
 
+shared port Seats = semaphore.Semaphore
 shared port SlowLane = semaphore.Semaphore
 
 // Each address may keep half a core busy, since many phones share each of a mobile network's.
@@ -30,9 +32,9 @@ data Datagram { sender: net.Peer, bytes: List<u8> }
 
 // Returns true if it was canceled, and false if the socket failed.
 pub fn serve(socket: net.Socket, roads: Roads) -> Bool {
-  with SlowLane = semaphore.Semaphore.new(1) {
+  with Seats = semaphore.Semaphore.new(max_requests_at_once),
+      SlowLane = semaphore.Semaphore.new(1) {
     tasks.workers<Datagram>(
-      max_tasks: max_requests_at_once,
       limits: tasks.request_limits,
       () => next_datagram(socket),
       datagram => handle_datagram(socket, roads, datagram),
@@ -59,7 +61,7 @@ fn handle_datagram(socket: net.Socket, roads: Roads, datagram: Datagram) {
   }
 
   id = request.id_of(datagram.bytes) else return
-  outcome = tasks.limit_waits(deadline, () => answer_in_turn(roads, datagram))
+  outcome = tasks.limit_waits(deadline, () => answer_if_seated(roads, datagram))
   bytes = reply.encode_within(id, outcome, datagram.bytes.size)
 
   // If the reply is lost, the phone asks again.
@@ -72,6 +74,12 @@ fn quota_key(sender: net.Peer) -> Text {
   match endpoint.address.unmapped() {
     :v4(address) => "v4 {address}"
     :v6(network, _) => "v6 {network}"
+  }
+}
+
+fn answer_if_seated(roads: Roads, datagram: Datagram) -> Reply {
+  semaphore.with_permit(Seats, 0s, () => answer_in_turn(roads, datagram)) catch _ {
+    :refused(:busy)
   }
 }
 

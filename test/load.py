@@ -7,7 +7,7 @@ from concurrent.futures import ThreadPoolExecutor
 
 from support import city, phone
 
-TOO_LARGE, BUSY = 5, 6
+UNKNOWN_VERSION, TOO_LARGE, BUSY = 2, 5, 6
 
 
 def expect_distance(name, samples, meters, tolerance):
@@ -80,6 +80,15 @@ def main():
         before = cpu_seconds(server)
         assert beside_riders([hostile] * 100, "127.0.0.3", ordinary_request, alone) == [BUSY] * 100
         assert cpu_seconds(server) - before < 35
+
+        # A flood from many addresses fills the server, which still says so, and can be stopped.
+        for i in range(300):
+            with phone.connect(f"127.1.{i // 200}.{i % 200 + 1}") as stranger:
+                stranger.send(hostile)
+                time.sleep(0.002)
+        start = time.monotonic()
+        assert phone.ask(b"RIDE" + bytes(12)) in (BUSY, UNKNOWN_VERSION)  # A seat may have just come free.
+        assert time.monotonic() - start < 15, "the flood was left waiting in the socket's buffer"
 
 
 main()
