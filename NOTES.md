@@ -3,7 +3,9 @@
 ## Open questions about the spec
 - **How long a silence is a gap?** The spec doesn't say. It's more than 30 seconds without a sample that could be matched.
 - **What form does the map take?** OpenStreetMap data in its OPL text format, since that covers Jakarta's alleys and says where motorcycles are banned.
-- **What if a rider really went the wrong way, or on a closed road?** The spec allows only open ways, so the path takes a legal route, which may be longer than the ride. That stretch is reported as weak.
+- **What if a rider really went the wrong way, or on a closed road?** The spec allows only open ways, so the path takes a legal route, which may be longer than the ride. That stretch is reported as weak if it's much longer or the samples don't fit it, but not if a legal way runs close beside.
+- **Is an alley open if the map doesn't say?** A `path`, `footway`, `pedestrian` or `cycleway` is closed unless it has a `motorcycle` tag that allows it. Riders use many such alleys in Jakarta, so this should be checked against a real map.
+- **Do bans at certain hours, turn restrictions or barriers count?** The spec speaks only of ways, so they're ignored, and a request has no time of day.
 
 ## Rules that must always hold
 1. My path is one unbroken line. It never jumps from one street to another.
@@ -13,3 +15,16 @@
 5. If the path leaves out the start or the end of my trip, I'm told, so that I don't take a part for the whole.
 6. Noise doesn't make my trip much longer or shorter than it was. Waiting at a light adds nothing.
 7. Nobody can use the server to flood someone else: a reply is never larger than its request.
+
+## Other rules
+- Roads from `trunk` down to `living_street`, `service` and `track` are open. Motorways, busways and `motorroad=yes` need a `motorcycle` tag that allows them. Steps, areas and roads under construction are always closed.
+- The first of `motorcycle`, `motor_vehicle`, `vehicle` and `access` that a road has decides. `yes`, `designated`, `permissive`, `destination`, `delivery` and `customers` allow it, and any other value closes it.
+- `oneway:motorcycle` overrides `oneway`. Roundabouts and motorways are one-way by default, and a reversible street is open both ways.
+- The server won't start on a map with a malformed line, a repeated id, an open way that lacks a node, or no open way.
+- A sample whose accuracy is worse than 100 m is ignored, and one with no accuracy is taken as good to 15 m.
+- A gap is crossed by the cheapest legal route, where a turn counts as 20 m more and a U-turn as 200 m. No route may need more than about 120 km/h.
+- If the map doesn't join two parts of a trip, the part with more evidence is measured, and the rest is reported as uncovered.
+- A path's two ends are placed on points that are up to 15 m apart.
+- The main streets are the eight names with the most meters, leaving out any with under 50 m.
+- A trip may take 10 s of processor time and 512 MB, and is refused as too large beyond that. Those that need over 0.5 s run one at a time, and leave a "task stopped" entry in the log.
+- An address may use half a core, with 15 s in hand, and 64 requests are worked on at once. Beyond that the reply is "busy". A flood from forged addresses can keep the server busy for as long as it lasts.

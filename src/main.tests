@@ -144,3 +144,18 @@ test "a shutdown is prompt" {
     expect since.exit_codes() == [0] and checkpoint().at - since.at < 1000
   })
 }
+
+const demo_map: [u8] = embed "../demo/map.opl"
+const demo_trip: [u8] = embed "../demo/trip.csv"
+
+test "the example in README.md" {
+  scenarios.run(
+    main,
+    settings: ["serve", "--map", "map.opl", "--listen", "127.0.0.1:8090"],
+    files: [("map.opl", demo_map), ("trip.csv", demo_trip)],
+    () => {
+      result = scenarios.run_command("ask --server 127.0.0.1:8090 --trip trip.csv")
+      expect result.stdout.starts_with("Distance: 4483 m (2475 m observed, 2008 m inferred)\n")
+    },
+  )
+}
