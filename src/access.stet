@@ -8,6 +8,8 @@ pub type Heading = forward | backward
 pub data Access { forward: Bool, backward: Bool }
 
 pub fn Access.allows(self, heading: Heading) -> Bool {
+  claim result == (heading == :forward and @forward or heading == :backward and @backward)
+
   match heading {
     :forward => @forward
     :backward => @backward
@@ -18,12 +20,12 @@ pub fn Access.is_closed(self) -> Bool { not @forward and not @backward }
 
 pub fn of(tags: Tags) -> Access {
   // No other tag can override a ban on motorcycles.
-  claim if tags.get("motorcycle") == "no" { result.is_closed() }
+  claim if tags.get("motorcycle") == "no" { not result.forward and not result.backward }
 
   // A toll road or a footpath is closed, unless the map says something about motorcycles there.
   claim if not tags.has("motorcycle") {
     if tags.get("highway") is some(kind) and kind is "motorway" | "motorway_link" | "footway" {
-      result.is_closed()
+      not result.forward and not result.backward
     }
   }
 
