@@ -1,11 +1,7 @@
 # Notes
 
 ## Open questions about the spec
-- **How long a silence is a gap?** The spec doesn't say. It's more than 30 seconds without a sample that could be matched.
-- **What form does the map take?** OpenStreetMap data in its OPL text format, since that covers Jakarta's alleys and says where motorcycles are banned.
-- **What if a rider really went the wrong way, or on a closed road?** The spec allows only open ways, so the path takes a legal route, which may be longer than the ride. That stretch is reported as weak if it's much longer or the samples don't fit it, but not if a legal way runs close beside.
-- **Is an alley open if the map doesn't say?** A `path`, `footway`, `pedestrian` or `cycleway` is closed unless it has a `motorcycle` tag that allows it. Riders use many such alleys in Jakarta, so this should be checked against a real map.
-- **Do bans at certain hours, turn restrictions or barriers count?** The spec speaks only of ways, so they're ignored, and a request has no time of day.
+None.
 
 ## Rules that must always hold
 1. My path is one unbroken line. It never jumps from one street to another.
@@ -17,6 +13,9 @@
 7. Nobody can use the server to flood someone else: a reply is never larger than its request.
 
 ## Other rules
+- A gap is more than 30 seconds without a sample that could be matched.
+- A ride the wrong way or on a closed road gets a legal route, which may be longer than the ride. That stretch is reported as weak if it's much longer or the samples don't fit it, but not if a legal way runs close beside.
+- A `path`, `footway`, `pedestrian` or `cycleway` is closed unless it has a `motorcycle` tag that allows it.
 - Roads from `trunk` down to `living_street`, `service` and `track` are open. Motorways, busways and `motorroad=yes` need a `motorcycle` tag that allows them. Steps, areas and roads under construction are always closed.
 - The first of `motorcycle`, `motor_vehicle`, `vehicle` and `access` that a road has decides. `yes`, `designated`, `permissive`, `destination`, `delivery` and `customers` allow it, and any other value closes it.
 - `oneway:motorcycle` overrides `oneway`. Roundabouts and motorways are one-way by default, and a reversible street is open both ways.

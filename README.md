@@ -21,7 +21,7 @@ In another terminal, send it a ride of 4,500 m through that made-up neighborhood
 
 Add `--path` to list every way with its length. To write a phone's side, see [PROTOCOL.md](PROTOCOL.md). Datagrams aren't encrypted, so anyone on their route can read a trip.
 
-The map is OpenStreetMap data in the OPL text format, which osmium can write. Keep just the `highway` ways and their nodes, since the whole file is read into memory. [NOTES.md](NOTES.md) says which of them count as open.
+The map is OpenStreetMap data in the OPL text format, which osmium can write. Keep just the `highway` ways and their nodes, since the whole file is read into memory. [NOTES.md](NOTES.md) says which of them count as open. Turn restrictions, barriers and bans at certain hours are ignored, so a path may make a forbidden turn, pass a gate, or use a street at a time when it's closed.
 
 ## How good the distance is
 These are the errors on 40 simulated rides through a made-up grid of main roads and alleys, 70 m apart. The matcher was tuned on the same kind of simulation, and **hasn't been tried on real rides or a real map.**
