@@ -44,12 +44,12 @@ pub fn Town.roads(self) -> Roads {
   map_file.parse(@opl()) catch e { panic("{e}") }
 }
 
-// Returns exact samples of a ride at 10 m/s through these spots, from its start to its end.
-pub fn ride(spots: [Spot], every_seconds: Int = 5, from_second: Int = 0) -> List<Sample> {
+// Returns exact samples of a ride through these spots, from its start to its end. `speed` is in m/s.
+pub fn ride(spots: [Spot], every_seconds: Int = 5, from_second: Int = 0, speed: Int = 10, accuracy: u8 = 5) -> List<Sample> {
   var track: List<(F64, F64)> = [(F64(spots[0].0), F64(spots[0].1))]
   for at in 1..spots.size {
     (east, north) = (F64(spots[at].0 - spots[at - 1].0), F64(spots[at].1 - spots[at - 1].1))
-    seconds = earth.whole(east.hypot(north) / 10.0)
+    seconds = earth.whole(east.hypot(north) / F64(speed))
     for second in 1..=seconds {
       share = F64(second) / F64(seconds)
       track.push((F64(spots[at - 1].0) + east * share, F64(spots[at - 1].1) + north * share))
@@ -59,7 +59,7 @@ pub fn ride(spots: [Spot], every_seconds: Int = 5, from_second: Int = 0) -> List
   var samples = List<Sample>()
   for second, (east, north) in track {
     if second % every_seconds == 0 or second == track.size - 1 {
-      samples.push(sample(from_second + second, east, north))
+      samples.push(sample(from_second + second, east, north, accuracy))
     }
   }
 
