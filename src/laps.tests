@@ -29,25 +29,30 @@ fn streets_of(measured: Report) -> Text {
   ways.map(way => ["West", "East", "Against", "Round"].get(way - 1) else "Side").join(" ")
 }
 
-// Expects the path to go by Round once, with all of that in one weak stretch and nothing uncovered.
 fn expect_one_crossing(measured: Report, round_meters: Int) {
   expect streets_of(measured) == "West Round East"
   expect (measured.distance.total() - (1000 + round_meters)).abs() <= 30
   expect measured.stretches.all(stretch => stretch.weakness != :uncovered)
-  expect measured.stretches.any(stretch => {
-    stretch.start <= 530 and stretch.start + stretch.meters >= 470 + round_meters
+}
+
+// A sample may be matched to a place up to `reach` meters away, which can be on either end of
+// Round.
+fn is_round_weak(measured: Report, round_meters: Int, reach: Int = 30) -> Bool {
+  measured.stretches.any(stretch => {
+    stretch.start <= 500 + reach and stretch.start + stretch.meters >= 500 + round_meters - reach
   })
 }
 
 test "a ride against a one-way street goes around the block once" {
-  samples = ride([(-500, 0), (1100, 0)], speed: each(5, 10))
-  expect_one_crossing(measure(block(600, 200), samples), 1000)
+  measured = measure(block(600, 200), ride([(-500, 0), (1100, 0)], speed: each(5, 10)))
+  expect_one_crossing(measured, 1000)
+  expect is_round_weak(measured, 1000)
 }
 
 test "a ride against a long one-way street is inferred, and the street after it is covered" {
   measured = measure(block(2000, 300), ride([(-500, 0), (2500, 0)], speed: each(5, 10)))
   expect_one_crossing(measured, 2600)
-  expect (measured.distance.inferred - 2600).abs() <= 30
+  expect is_round_weak(measured, 2600) and (measured.distance.inferred - 2600).abs() <= 30
 }
 
 test "a lap that was really ridden counts" {
@@ -56,4 +61,91 @@ test "a lap that was really ridden counts" {
   expect streets_of(measured) == "West Round Against Round East"
   expect (measured.distance.observed - 3600).abs() <= 30
   expect measured.distance.inferred == 0 and measured.stretches.is_empty()
+}
+
+// The street that the rider shouldn't have taken, and the side streets that leave it every 100 m.
+type Ban = one_way_street | closed_road | not_in_the_map
+type Sides = no_sides | dead_ends | up_to_round
+
+type Shortcut {
+  ban: Ban,
+  sides: Sides,
+  hundreds_wide: Int where 1 <= it <= 12,
+  height: Int where 60 <= it <= 300,
+  speed: Int where 2 <= it <= 14,
+  every_seconds: Int where 1 <= it <= 10,
+  knows_accuracy: Bool,
+  laps: Int where 0 <= it <= 2,
+}
+
+fn Shortcut.map(self) -> Town {
+  width = 100 * @hundreds_wide
+  crossings = List.filled_by(@hundreds_wide + 1, i => (100 * i, 0))
+  var map = Town.new()
+  map.street("West", [(-500, 0), (0, 0)])
+  map.street("East", [(width, 0), (width + 500, 0)])
+  map.street("Against", crossings.reversed(), match @ban {
+    :one_way_street => one_way
+    :closed_road => "highway=motorway"
+    :not_in_the_map => "railway=rail"
+  })
+
+  map.street("Round", [(0, 0)] + crossings.map(((east, _)) => (east, @height)) + [(width, 0)])
+  for (east, _) in crossings[1..@hundreds_wide] {
+    match @sides {
+      :no_sides => {}
+      :dead_ends => map.street("Side", [(east, 0), (east, -100)])
+      :up_to_round => map.street("Side", [(east, 0), (east, @height)])
+    }
+  }
+
+  map
+}
+
+fn Shortcut.measure(self, spots: [Spot]) -> Report {
+  accuracy: u8 = if @knows_accuracy { 5 } else { 0 }
+  measure(@map(), ride(spots, @every_seconds, speed: @speed, accuracy: accuracy))
+}
+
+test "any forbidden shortcut is crossed once, by the cheapest legal route" (shortcut: Shortcut) {
+  width = 100 * shortcut.hundreds_wide
+  round_meters = width + 2 * shortcut.height
+  measured = shortcut.measure([(-500, 0), (width + 500, 0)])
+  if round_meters <= 33 * width / shortcut.speed {
+    expect_one_crossing(measured, round_meters)
+
+    // Only a sample that's well clear of both ends can show the shortcut, and one alone that's on
+    // no open way could be a stray.
+    spacing = max(shortcut.speed * shortcut.every_seconds, 25)
+    needed = if shortcut.ban == :one_way_street { 1 } else { 2 }
+    reach = if shortcut.knows_accuracy { 30 } else { 45 }
+
+    // The path may begin a segment late.
+    if width - 90 >= needed * spacing { expect is_round_weak(measured, round_meters, reach + 15) }
+  } else {
+    // There wasn't time for the legal route, so some of the trip may be set aside or uncovered.
+    expect measured.distance.total() <= 1030 + round_meters
+  }
+}
+
+test "any laps that were really ridden count in full" (shortcut: Shortcut) {
+  width = 100 * shortcut.hundreds_wide
+  var spots: List<Spot> = [(-500, 0)]
+  for _ in 0..=shortcut.laps { spots += round_of(width, shortcut.height) }
+  measured = Shortcut { ..shortcut, ban: :one_way_street }.measure(spots + [(width + 500, 0)])
+  meters = 1000 + width + 2 * shortcut.height + shortcut.laps * 2 * (width + shortcut.height)
+  expect (measured.distance.observed - meters).abs() <= 30 and measured.distance.inferred == 0
+}
+
+test "a single sample against a one-way street makes the way around weak" {
+  measured = measure(block(100, 50), ride([(-500, 0), (600, 0)]))
+  expect_one_crossing(measured, 200)
+  expect is_round_weak(measured, 200)
+}
+
+test "no crossing is faster than a motorcycle" {
+  // The legal route is 4,100 m, and the whole ride took 110 s.
+  measured = measure(block(100, 2000), ride([(-500, 0), (600, 0)]))
+  expect measured.distance.total() <= 600
+  expect measured.stretches.any(stretch => stretch.weakness == :uncovered)
 }
