@@ -18,6 +18,25 @@ pub data Fix {
   until: Second,  // and of its last
 }
 
+// What a path pays to set a fix aside, as a negative log likelihood.
+pub const skip_cost = 6.0
+
+// The standard deviation of a fix's error, with an allowance for the map's and a road's width.
+pub fn spread(fix: Fix) -> F64 { (0.7 * fix.accuracy).hypot(8.0) }
+
+// Beyond this distance, it's cheaper to set a fix aside than to match it.
+pub fn radius(fix: Fix) -> F64 { spread(fix) * (2.0 * skip_cost).sqrt() }
+
+// The rider's progress is measured between these points, each the median of a fix and its
+// neighbors. Otherwise a stray fix would lengthen the straight lines, and so excuse the detour to
+// it.
+pub fn steadied(fixes: [Fix], at: Size) -> Point {
+  if at == 0 or at == fixes.size - 1 { return fixes[at].point }
+  (before, fix, after) = (fixes[at - 1], fixes[at], fixes[at + 1])
+  if max(fix.from - before.until, after.from - fix.until) > max_silence { return fix.point }
+  earth.median(before.point, fix.point, after.point)
+}
+
 // A fix that's being gathered. Its samples are weighted by how accurate they say they are.
 type Run { fix: Fix, start: Point, weight: F64, count: Int }
 

@@ -3,13 +3,11 @@
 // A path pays for how far it passes from each fix, for every meter by which it's longer than the
 // straight lines between them, and for each fix that it sets aside. Those costs are negative log
 // likelihoods. Since a detour has to earn its length, noise seldom makes a path longer.
-import ./earth { Point }
-import ./fixes { Fix, max_silence }
+import ./fixes { Fix, max_silence, radius, skip_cost, spread, steadied }
 import ./roads { NodeId, Roads, Segment, SegmentId, is_open }
 import ./search { Goal, Search, Start }
 import ./trail { StepId, Trail, is_connected }
 
-const skip_cost = 6.0      // to set a fix aside
 const shun_cost = 0.5      // A rival within this of each fix is a real possibility.
 const beam = 15.0          // A guess that costs this much more than its best rival is dropped.
 const max_layers = 4       // how many earlier fixes a path may come from
@@ -72,22 +70,6 @@ pub fn contested_fixes(roads: Roads, fixes: [Fix], found: Match) -> Set<Size> {
   }
 
   contested
-}
-
-// The standard deviation of a fix's error, with an allowance for the map's and a road's width.
-fn spread(fix: Fix) -> F64 { (0.7 * fix.accuracy).hypot(8.0) }
-
-// Beyond this distance, it's cheaper to set a fix aside than to match it.
-fn radius(fix: Fix) -> F64 { spread(fix) * (2.0 * skip_cost).sqrt() }
-
-// The rider's progress is measured between these points, each the median of a fix and its
-// neighbors. Otherwise a stray fix would lengthen the straight lines, and so excuse the detour to
-// it.
-fn steadied(fixes: [Fix], at: Size) -> Point {
-  if at == 0 or at == fixes.size - 1 { return fixes[at].point }
-  (before, fix, after) = (fixes[at - 1], fixes[at], fixes[at + 1])
-  if max(fix.from - before.until, after.from - fix.until) > max_silence { return fix.point }
-  earth.median(before.point, fix.point, after.point)
 }
 
 fn Lattice.miss(self, fix: Size, segment: SegmentId) -> F64 {

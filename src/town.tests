@@ -44,8 +44,15 @@ pub fn Town.roads(self) -> Roads {
   map_file.parse(@opl()) catch e { panic("{e}") }
 }
 
-// Returns exact samples of a ride through these spots, from its start to its end. `speed` is in m/s.
-pub fn ride(spots: [Spot], every_seconds: Int = 5, from_second: Int = 0, speed: Int = 10, accuracy: u8 = 5) -> List<Sample> {
+// Returns exact samples of a ride through these spots, from its start to its end. `speed` is in
+// m/s.
+pub fn ride(
+  spots: [Spot],
+  every_seconds: Int = 5,
+  from_second: Int = 0,
+  speed: Int = 10,
+  accuracy: u8 = 5,
+) -> List<Sample> {
   var track: List<(F64, F64)> = [(F64(spots[0].0), F64(spots[0].1))]
   for at in 1..spots.size {
     (east, north) = (F64(spots[at].0 - spots[at - 1].0), F64(spots[at].1 - spots[at - 1].1))
