@@ -10,11 +10,12 @@ None.
 4. Distance that was inferred across a gap in my samples is always shown separately, and never passed off as observed.
 5. If the path leaves out the start or the end of my trip, I'm told, so that I don't take a part for the whole.
 6. Noise doesn't make my trip much longer or shorter than it was. Waiting at a light adds nothing.
-7. Nobody can use the server to flood someone else: a reply is never larger than its request.
+7. I'm never credited with a lap that I didn't ride.
+8. Nobody can use the server to flood someone else: a reply is never larger than its request.
 
 ## Other rules
 - A gap is more than 30 seconds without a sample that could be matched.
-- A ride the wrong way or on a closed road gets a legal route, which may be longer than the ride. That stretch is reported as weak if it's much longer or the samples don't fit it, but not if a legal way runs close beside.
+- A ride the wrong way, on a closed road or off the map is crossed once, by the cheapest legal route, which may be longer than the ride. Its samples are set aside, even where they touch an open way for under about 100 m, and that stretch is reported as weak. But if a legal way runs close beside, that's matched instead, and needn't be weak.
 - A `path`, `footway`, `pedestrian` or `cycleway` is closed unless it has a `motorcycle` tag that allows it.
 - Roads from `trunk` down to `living_street`, `service` and `track` are open. Motorways, busways and `motorroad=yes` need a `motorcycle` tag that allows them. Steps, areas and roads under construction are always closed.
 - The first of `motorcycle`, `motor_vehicle`, `vehicle` and `access` that a road has decides. `yes`, `designated`, `permissive`, `destination`, `delivery` and `customers` allow it, and any other value closes it.

@@ -34,6 +34,22 @@ pub fn Point.toward(self, other: Point, share: F64) -> Point {
   }
 }
 
+// A step of one meter.
+pub type Direction { x: F64, y: F64, z: F64 }
+
+// Returns none if the points are the same.
+pub fn Point.direction_to(self, other: Point) -> Direction? {
+  meters = @distance_to(other)
+  if meters == 0.0 { return none }
+  Direction { x: (other.x - @x) / meters, y: (other.y - @y) / meters, z: (other.z - @z) / meters }
+}
+
+// Returns the cosine of the angle between them, which is 1 for the same way and -1 for the
+// opposite.
+pub fn Direction.agreement(self, other: Direction) -> F64 {
+  @x * other.x + @y * other.y + @z * other.z
+}
+
 // Takes the middle value of each coordinate.
 pub fn median(a: Point, b: Point, c: Point) -> Point {
   Point { x: middle(a.x, b.x, c.x), y: middle(a.y, b.y, c.y), z: middle(a.z, b.z, c.z) }

@@ -55,6 +55,17 @@ test "a ride against a long one-way street is inferred, and the street after it 
   expect is_round_weak(measured, 2600) and (measured.distance.inferred - 2600).abs() <= 30
 }
 
+test "a ride against a one-way alley that twists goes around once" {
+  alley = List.filled_by(10, i => (60 * (i / 2 + i % 2), if i / 2 % 2 == 0 { 0 } else { -60 }))
+  var map = Town.new()
+  map.street("West", [(-500, 0), (0, 0)])
+  map.street("East", [(300, 0), (800, 0)])
+  map.street("Against", alley.reversed(), one_way)
+  map.street("Round", round_of(300, 200))
+  samples = ride([(-500, 0)] + alley + [(800, 0)], each(1, 5, 10), speed: each(3, 6, 10))
+  expect_one_crossing(measure(map, samples), 700)
+}
+
 test "a lap that was really ridden counts" {
   spots = [(-500, 0)] + round_of(600, 200) + round_of(600, 200) + [(1100, 0)]
   measured = measure(block(600, 200), ride(spots, speed: 5))

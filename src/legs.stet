@@ -1,5 +1,6 @@
 // Cuts a matched path into legs, from each matched fix to the next, and judges the evidence for
 // each.
+import ./courses { Course }
 import ./fixes { Fix, max_silence }
 import ./matcher { Anchor, Match }
 import ./roads { Roads, Segment, is_open }
@@ -51,7 +52,7 @@ fn cut(found: Match, trip_fixes: [Fix], contested: Set<Size>) -> List<Leg> {
       weakness: none,
     }
 
-    leg.weakness = weakness_of(leg, start, end, trip_fixes, contested)
+    leg.weakness = weakness_of(leg, start, end, trip_fixes, found.courses, contested)
     legs.push(leg)
     done = depth
   }
@@ -68,6 +69,7 @@ fn weakness_of(
   start: Anchor,
   end: Anchor,
   trip_fixes: [Fix],
+  courses: [Course],
   contested: Set<Size>,
 ) -> Weakness? {
   (from, to) = (trip_fixes[start.fix], trip_fixes[end.fix])
@@ -76,8 +78,10 @@ fn weakness_of(
   // Turning a corner makes a leg up to 1.41 times as long as the straight line.
   if F64(leg.meters()) > 1.5 * from.point.distance_to(to.point) + 100.0 { return :detour }
 
-  // One stray fix leaves evidence that's no worse than a slower rate of sampling would.
-  if end.fix - start.fix > 2 { return :strays }
+  // One stray fix leaves evidence that's no worse than a slower rate of sampling would, unless it
+  // shows that the rider had left the open ways.
+  set_aside = courses[start.fix + 1..end.fix]
+  if set_aside.size > 1 or set_aside.any(course => course is not :free) { return :strays }
   error = (max(from.accuracy, start.miss) + max(to.accuracy, end.miss)) / 2.0
   if error > max_good_error { return :noisy }
   if contested.has(start.fix) and contested.has(end.fix) { :parallel } else { none }

@@ -3,6 +3,7 @@
 // A path pays for how far it passes from each fix, for every meter by which it's longer than the
 // straight lines between them, and for each fix that it sets aside. Those costs are negative log
 // likelihoods. Since a detour has to earn its length, noise seldom makes a path longer.
+import ./courses { Course }
 import ./fixes { Fix, max_silence, radius, skip_cost, spread, steadied }
 import ./roads { NodeId, Roads, Segment, SegmentId, is_open }
 import ./search { Goal, Search, Start }
@@ -18,7 +19,7 @@ const usual_speed = 17.0   // Going faster than this counts as a detour.
 // The path was at a fix when it reached `node`, after `depth` segments, and `miss` meters away.
 pub data Anchor { fix: Size, node: NodeId, depth: Size, miss: F64 }
 
-pub data Match { path: List<Segment>, anchors: List<Anchor> }
+pub data Match { path: List<Segment>, anchors: List<Anchor>, courses: List<Course> }
 
 // One place where the rider may have been at a fix, and the cheapest way to have got there.
 data Guess { fix: Size, step: StepId, cost: F64, previous: Size? }
@@ -29,6 +30,7 @@ data Layer { fix: Size, first: Size, end: Size, score: F64 }
 type Lattice {
   trail: Trail,
   fixes: [Fix],
+  courses: List<Course>,  // for each fix
   shunned: read Set<NodeId>,
   guesses: List<Guess> = [],
   layers: List<Layer> = [],  // those that a path may go on from, with the best score first
@@ -41,12 +43,19 @@ pub fn best_match(roads: Roads, fixes: [Fix], shunned: Set<NodeId> = Set()) -> M
     is_connected(found.path) and every segment in found.path { is_open(roads.ways, segment) }
   }
 
-  var lattice = Lattice { trail: Trail.new(roads), fixes, shunned }
+  var lattice = Lattice {
+    trail: Trail.new(roads),
+    fixes,
+    courses: courses.of(roads, fixes),
+    shunned,
+  }
+
   for fix in 0..fixes.size { lattice.advance(fix) }
   best = try lattice.layers.first()
   anchors = lattice.anchors_to(best.first)
   if anchors.size < 2 { return none }
-  Match { path: lattice.trail.path_to(lattice.guesses[best.first].step), anchors }
+  path = lattice.trail.path_to(lattice.guesses[best.first].step)
+  Match { path, anchors, courses: lattice.courses }
 }
 
 // Returns the fixes that fit some other way nearly as well. It matches the trip again with a small
@@ -94,7 +103,8 @@ fn Round.put(edit self, segment: SegmentId, guess: Guess) {
 }
 
 fn Lattice.advance(edit self, fix: Size) {
-  nearby = @trail.roads.ending_near(@fixes[fix].point, radius(@fixes[fix]))
+  var nearby = @trail.roads.ending_near(@fixes[fix].point, radius(@fixes[fix]))
+  nearby.retain(segment => @courses[fix].allows(@trail.roads, segment))
   if nearby.is_empty() { return }
 
   var round = Round { fix, nearby, guesses: Map(), best: F64.infinity() }
@@ -135,10 +145,12 @@ fn Lattice.continue_from(edit self, layer: Layer, edit round: Round) {
     touches_mainland: round.nearby.any(segment => @trail.roads.ends_on_mainland(segment)),
   }
 
-  var search = Search.new(@trail, starts, goal)
-  for _ in 0..round.nearby.size {
+  var search = Search.new(@trail, starts, goal), unreached = round.nearby.size
+  while unreached > 0 {
     arrival = search.next(edit @trail, (round.best + margin) * meters_per_cost) else break
     segment = @trail.segment(arrival.step)
+    if not @courses[round.fix].allows(@trail.roads, segment) { continue }
+    unreached -= 1
     cost = arrival.cost / meters_per_cost + @miss_cost(round.fix, segment)
     if round.improves(segment, cost) {
       previous = layer.first + arrival.start

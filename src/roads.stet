@@ -2,7 +2,7 @@
 // direction that's open, so nothing that's closed is here to be matched.
 import graph
 import ./access { Access, Heading }
-import ./earth { Grid, Point }
+import ./earth { Direction, Grid, Point }
 
 // A path begins and ends at a node, so this is how finely a trip's two ends are placed.
 pub const max_segment_meters = 15.0
@@ -97,6 +97,10 @@ pub fn Roads.ends_on_mainland(self, id: SegmentId) -> Bool {
 }
 
 pub fn Roads.end_point(self, id: SegmentId) -> Point { @points[@segments[id].to] }
+
+pub fn Roads.direction(self, id: SegmentId) -> Direction? {
+  @points[@segments[id].from].direction_to(@end_point(id))
+}
 
 // Returns the segments that end within `radius` meters of `center`.
 pub fn Roads.ending_near(self, center: Point, radius: F64) -> List<SegmentId> {
