@@ -22,6 +22,14 @@ CONDITIONS = {
     "streets, with gaps": (5, 10, 0.02, True, 12),
 }
 
+# These rides are sent again with each accuracy replaced by one that's unknown, or too hopeful.
+POOR_CONDITIONS = ["towers, every second", "towers, every 5 s"]
+FALSE_ACCURACIES = {"unknown": 0, "said to be 10 m": 10}
+MAX_FALSE_AVERAGE_ERROR, MAX_FALSE_ERROR, MIN_FALSE_WEAK = 5, 15, 50  # percent
+
+# Each set of rides comes from its own address, so that none uses up its share of the server.
+ADDRESSES = (f"127.0.1.{number}" for number in range(1, 255))
+
 
 def check_rules(town, samples, report):
     ways = [way for way, _, _ in report.path]
@@ -36,29 +44,43 @@ def check_rules(town, samples, report):
             assert any(why <= 2 and start <= a[0] and b[0] <= end for why, start, end, _, _ in report.stretches)
 
 
+def measure(town, name, routes, trips):
+    """Returns the average error, the worst error and the share that's weak, all in percent."""
+    errors, raw_errors, weak = [], [], []
+    address = next(ADDRESSES)
+    for route, samples in zip(routes, trips):
+        report = phone.ask(phone.request(samples), address)
+        check_rules(town, samples, report)
+        total, truth = report.observed + report.inferred, city.length(route)
+        raw = city.length([(each[1] * 110_587, each[2] * 110_673) for each in samples])
+        errors.append(100 * (total / truth - 1))
+        raw_errors.append(100 * (raw / truth - 1))
+        weak.append(100 * sum(stretch[4] for stretch in report.stretches) / total)
+    average = statistics.mean(errors)
+    print(f"{name:38} {average:+5.1f}% (from {min(errors):+.1f} to {max(errors):+.1f}),",
+          f"{statistics.mean(weak):.0f}% weak. Joining the samples gives {statistics.mean(raw_errors):+.0f}%")
+    return average, max(map(abs, errors)), statistics.mean(weak)
+
+
 def main():
     town, rng, failures = city.City(120, 120), random.Random(2), []
     town.save("city.opl")
     routes = [town.random_route(rng, 4) for _ in range(RIDES)]
     with phone.server("city.opl"):
         for name, (interval, error, strays, has_gaps, max_worst) in CONDITIONS.items():
-            errors, raw_errors, weak = [], [], []
-            for route in routes:
-                samples = city.observe(rng, city.ride(rng, route), interval, error, strays)
-                if has_gaps:
-                    samples = [each for each in samples[:-1] if each[0] % 400 < 310] + samples[-1:]
-                report = phone.ask(phone.request(samples))
-                check_rules(town, samples, report)
-                total, truth = report.observed + report.inferred, city.length(route)
-                raw = city.length([(each[1] * 110_587, each[2] * 110_673) for each in samples])
-                errors.append(100 * (total / truth - 1))
-                raw_errors.append(100 * (raw / truth - 1))
-                weak.append(100 * sum(stretch[4] for stretch in report.stretches) / total)
-            average = statistics.mean(errors)
-            print(f"{name:24} {average:+5.1f}% (from {min(errors):+.1f} to {max(errors):+.1f}),",
-                  f"{statistics.mean(weak):.0f}% weak. Joining the samples gives {statistics.mean(raw_errors):+.0f}%")
-            if abs(average) > MAX_AVERAGE_ERROR or max(map(abs, errors)) > max_worst:
+            trips = [city.observe(rng, city.ride(rng, route), interval, error, strays) for route in routes]
+            if has_gaps:
+                trips = [[each for each in trip[:-1] if each[0] % 400 < 310] + trip[-1:] for trip in trips]
+            average, worst, _ = measure(town, name, routes, trips)
+            if abs(average) > MAX_AVERAGE_ERROR or worst > max_worst:
                 failures.append(name)
+            if name not in POOR_CONDITIONS:
+                continue
+            for label, accuracy in FALSE_ACCURACIES.items():
+                changed = [[(*each[:3], accuracy) for each in trip] for trip in trips]
+                average, worst, weak = measure(town, f"{name}, {label}", routes, changed)
+                if abs(average) > MAX_FALSE_AVERAGE_ERROR or worst > MAX_FALSE_ERROR or weak <= MIN_FALSE_WEAK:
+                    failures.append(f"{name}, {label}")
     assert not failures, failures
 
 
