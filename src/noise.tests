@@ -1,4 +1,5 @@
 // Scatter isn't counted as riding, whatever the phone says of its accuracy, and real turns are.
+import random
 import ./report { Report }
 import ./town { Spot, Town, ride, sample }
 import ./trip { Sample }
@@ -29,18 +30,23 @@ fn ride_with_wait(errors: [(F64, F64)], every_seconds: Int, accuracy: u8) -> Lis
   samples + ride([(600, 0), (1200, 0)], every_seconds, end, accuracy: accuracy)
 }
 
-// Expects one noisy stretch and no other, whose ends are within 15 s of these.
-fn expect_noisy(measured: Report, from: Int, until: Int) {
-  expect measured.stretches.map(stretch => stretch.weakness) == [:noisy]
-  expect (measured.stretches[0].from - from).abs() <= 15
-  expect (measured.stretches[0].until - until).abs() <= 15
+// A stretch begins and ends at a good sample, so it may take in a few seconds more.
+fn expect_only_weak_between(measured: Report, from: Int, until: Int) {
+  expect measured.stretches.all(
+    stretch => from - 20 <= stretch.from and stretch.until <= until + 20
+  )
+}
+
+fn noisy_seconds(measured: Report) -> Int {
+  measured.stretches.sum(each => if each.weakness == :noisy { each.until - each.from } else { 0 })
 }
 
 test "ten minutes of scatter add nothing, if the accuracy is unknown or too hopeful" {
   errors = List.filled_by(119, at => (30.0 * F64(at + 1).sin(), 30.0 * F64((at + 1).pow(2)).cos()))
   measured = measure_on_grid(ride_with_wait(errors, 5, each(0, 10)))
   expect 1140 <= measured.distance.total() <= 1260
-  expect_noisy(measured, 60, 660)
+  expect_only_weak_between(measured, 60, 660)
+  expect noisy_seconds(measured) >= 590
 }
 
 // Goes east from (0, 0), by turns on that street and on the one 60 m north of it.
@@ -57,4 +63,61 @@ test "good samples of a ride that twists keep their length" {
   measured = measure_on_grid(ride(twists(10), speed: 6, accuracy: each(5, 0)))
   expect 2340 <= measured.distance.total() <= 2460
   expect measured.stretches.all(stretch => stretch.weakness != :noisy)
+}
+
+// Each sample is off by up to `meters` east or west, and north or south.
+type Scatter {
+  seed: u64,
+  meters: Int where 0 <= it <= 80,
+  minutes: Int where 1 <= it <= 10,
+  every_seconds: Int where 1 <= it <= 5,
+  accuracy: u8 where it <= 10,
+}
+
+fn Scatter.errors(self) -> List<(F64, F64)> {
+  var rng = random.new(@seed)
+  List.filled_by(60 * @minutes / @every_seconds, _ => {
+    (F64(rng.between(-@meters, @meters)), F64(rng.between(-@meters, @meters)))
+  })
+}
+
+test "any wait in scatter adds nothing, and only the wait is noisy" (scatter: Scatter) {
+  samples = ride_with_wait(scatter.errors(), scatter.every_seconds, scatter.accuracy)
+  measured = measure_on_grid(samples)
+  expect 1140 <= measured.distance.total() <= 1260
+  expect_only_weak_between(measured, 60, 60 + 60 * scatter.minutes)
+
+  // Any less may be within what the phone admits, or look like it by chance.
+  if scatter.meters >= 30 { expect noisy_seconds(measured) > 30 * scatter.minutes }
+}
+
+type GoodRide {
+  seed: u64,
+  speed: Int where 3 <= it <= 10,
+  every_seconds: Int where 1 <= it <= 10,
+  accuracy: u8 where it <= 10,
+}
+
+test "any good samples of a ride that twists keep their length" (good: GoodRide) {
+  var rng = random.new(good.seed)
+  var samples = ride(twists(10), good.every_seconds, speed: good.speed, accuracy: good.accuracy)
+  for edit each in samples {
+    each.latitude += rng.between(-4, 4)
+    each.longitude += rng.between(-4, 4)
+  }
+
+  measured = measure_on_grid(samples)
+  expect 2340 <= measured.distance.total() <= 2460
+  expect measured.stretches.all(stretch => stretch.weakness != :noisy)
+}
+
+test "good twists on either side of scatter keep their length, and aren't noisy" {
+  errors = Scatter { seed: 1, meters: 30, minutes: 5, every_seconds: 5, accuracy: 0 }.errors()
+  var samples = ride(twists(5), speed: 6, accuracy: 0)
+  for at, (east, north) in errors { samples.push(sample(205 + 5 * at, 600.0 + east, north, 0)) }
+  onward = twists(5).map(((east, north)) => (600 + east, north))
+  measured = measure_on_grid(samples + ride(onward, 5, 505, speed: 6, accuracy: 0))
+  expect 2340 <= measured.distance.total() <= 2460
+  expect_only_weak_between(measured, 200, 505)
+  expect noisy_seconds(measured) >= 290
 }
