@@ -49,25 +49,31 @@ fn travel_at(fix: Fix, earlier: [Point], later: [Point]) -> Travel? {
   Travel { arrival: overall, departure: overall }
 }
 
-// A fix at which no way close by leads where the rider was going. Between sparse samples that may
-// just be a jog through a side street, so unless it's plain, it takes two in a row to count.
-data Misfit { travel: Travel, is_plain: Bool }
+// A fix at which no way close by leads where the rider was going. A run of them counts if its
+// weights add up to `enough_weight`.
+data Misfit { travel: Travel, weight: Int }
+
+const enough_weight = 3
+
+table weight_of(is_straight: Bool, is_against_one_way: Bool, is_on_a_way: Bool) -> Int {
+  true  | true  | _     => 3
+  false | true  | _     => 2  // Between sparse samples, this could be a lap of a small block.
+  true  | false | false => 2  // This could be a stray.
+  true  | false | true  => 1  // This could be a jog through a side street.
+  false | false | _     => 0  // Strays and waits are full of sharp turns.
+}
 
 fn misfit_at(roads: Roads, fix: Fix, earlier: [Point], later: [Point]) -> Misfit? {
   travel = try travel_at(fix, earlier, later)
   close = roads.ending_near(fix.point, 2.0 * spread(fix))
   if close.any(segment => travel.follows(roads, segment)) { return none }
   is_against_one_way = close.any(segment => travel.opposes(roads, segment))
-  if travel.arrival == travel.departure { return Misfit { travel, is_plain: is_against_one_way } }
-
-  // Strays and waits make sharp turns too, so such a turn says less.
-  if is_against_one_way { Misfit { travel, is_plain: false } } else { none }
+  weight = weight_of(travel.arrival == travel.departure, is_against_one_way, not close.is_empty())
+  if weight == 0 { none } else { Misfit { travel, weight } }
 }
 
-fn course_at(roads: Roads, fixes: [Fix], misfits: [Misfit?], at: Size) -> Course {
-  Misfit { travel, is_plain } = misfits[at] else return :free
-  if not is_plain and misfits[at - 1] is none and misfits[at + 1] is none { return :free }
-  nearby = roads.ending_near(fixes[at].point, radius(fixes[at]))
+fn course_of(roads: Roads, fix: Fix, travel: Travel) -> Course {
+  nearby = roads.ending_near(fix.point, radius(fix))
   if nearby.any(segment => travel.follows(roads, segment)) { :along(travel) } else { :lost }
 }
 
@@ -85,7 +91,16 @@ pub fn of(roads: Roads, fixes: [Fix]) -> List<Course> {
   points = List.filled_by(fixes.size, at => track_point(fixes, at))
   misfits =
     List.filled_by(fixes.size, at => misfit_at(roads, fixes[at], points[..at], points[at + 1..]))
-  var courses = List.filled_by(fixes.size, at => course_at(roads, fixes, misfits, at))
+  var courses = List<Course>()
+  for run in misfits.chunks_by(misfit => misfit is none) {
+    counts = run.sum(misfit => misfit?.weight else 0) >= enough_weight
+    for each in run {
+      fix = fixes[courses.size]
+      courses.push(
+        if counts and each is some(misfit) { course_of(roads, fix, misfit.travel) } else { :free }
+      )
+    }
+  }
 
   // A rider who is lost stays lost until the fixes follow the open ways for farther than they could
   // by chance, as they may at a crossing or during a wait.

@@ -39,6 +39,16 @@ test "a rider stays lost through a stray sample" {
   expect letters(street(), samples) == wrong_way
 }
 
+test "two samples on side streets may be jogs, but three are a closed road that crosses them" {
+  var map = Town.new()
+  map.street("West", [(0, 0), (200, 0)])
+  for east in 300..=500 by 100 { map.street("Side", [(east, -100), (east, 100)]) }
+  map.street("East", [(600, 0), (1000, 0)])
+  samples = ride([(0, 0), (1000, 0)], 10)
+  expect letters(map, samples) == "...LLL....."
+  expect letters(map, samples[..4] + samples[5..]) == ".........."
+}
+
 test "an open stretch between two forbidden ones is kept" {
   var map = street()
   map.street("Open", [(400, 5), (600, 5)])
