@@ -9,7 +9,7 @@ None.
 3. The lengths of my path's segments add up to exactly the meters that I'm told.
 4. Distance that was inferred across a gap in my samples is always shown separately, and never passed off as observed.
 5. If the path leaves out the start or the end of my trip, I'm told, so that I don't take a part for the whole.
-6. Noise doesn't make my trip much longer or shorter than it was. Waiting at a light adds nothing.
+6. Noise doesn't make my trip much longer or shorter than it was. Waiting adds nothing. That holds even if my phone doesn't know how poor its positions are.
 7. I'm never credited with a lap that I didn't ride.
 8. Nobody can use the server to flood someone else: a reply is never larger than its request.
 
@@ -22,6 +22,7 @@ None.
 - `oneway:motorcycle` overrides `oneway`. Roundabouts and motorways are one-way by default, and a reversible street is open both ways.
 - The server won't start on a map with a malformed line, a repeated id, an open way that lacks a node, or no open way.
 - A sample whose accuracy is worse than 100 m is ignored, and one with no accuracy is taken as good to 15 m.
+- Where four or more samples both jump about and miss the streets by more than the phone admits, they're given the accuracy that their scatter shows, and that stretch is reported as noisy. Scatter of under about 10 m goes unmarked.
 - A gap is crossed by the cheapest legal route, where a turn counts as 20 m more and a U-turn as 200 m. No route may need more than about 120 km/h.
 - If the map doesn't join two parts of a trip, the part with more evidence is measured, and the rest is reported as uncovered.
 - A path's two ends are placed on points that are up to 15 m apart.

@@ -7,15 +7,16 @@ import ./trip { Sample, Second, units_per_degree }
 pub const max_silence = 30
 
 // A sample that's less accurate than this, in meters, probably came from a cell tower.
-const worst_useful_accuracy = 100
+pub const worst_useful_accuracy = 100
 const assumed_accuracy = 15.0
 const min_spacing = 25.0
 
 pub data Fix {
   point: Point,
-  accuracy: F64,  // in meters
-  from: Second,   // the time of its first sample
-  until: Second,  // and of its last
+  accuracy: F64,               // in meters
+  from: Second,                // the time of its first sample
+  until: Second,               // and of its last
+  is_scattered: Bool = false,  // true if a sample's accuracy had to be corrected
 }
 
 // What a path pays to set a fix aside, as a negative log likelihood.
@@ -61,6 +62,7 @@ fn Run.add(edit self, next: Fix) {
     accuracy: (F64(@count) / @weight).sqrt(),
     from: @fix.from,
     until: next.until,
+    is_scattered: @fix.is_scattered or next.is_scattered,
   }
 }
 
@@ -90,10 +92,16 @@ fn without_spikes(fixes: [Fix]) -> List<Fix> {
   kept
 }
 
+pub fn of(samples: [Sample]) -> List<Fix> { condense(readings_of(samples)) }
+
+// A reading is a fix of just one sample.
+pub fn readings_of(samples: [Sample]) -> List<Fix> {
+  samples.filter(sample => sample.accuracy <= worst_useful_accuracy).map(fix_of)
+}
+
 // The first and last samples stay on their own, since averaging them would shorten the trip.
-pub fn of(samples: [Sample]) -> List<Fix> {
-  useful = samples.filter(sample => sample.accuracy <= worst_useful_accuracy)
-  singles = without_spikes(useful.map(fix_of))
+pub fn condense(readings: [Fix]) -> List<Fix> {
+  singles = without_spikes(readings)
   if singles.size <= 2 { return singles }
 
   var fixes: List<Fix> = [singles[0]], run = Run.new(singles[1])

@@ -4,6 +4,7 @@ import ./courses { Course }
 import ./fixes { Fix, max_silence }
 import ./matcher { Anchor, Match }
 import ./roads { Roads, Segment, is_open }
+import ./scatter
 import ./trail { is_connected }
 import ./trip { Sample, Second }
 
@@ -29,8 +30,13 @@ pub fn of(roads: Roads, samples: [Sample]) -> List<Leg> {
   claim every segment in path_of(result) { is_open(roads.ways, segment) }
   claim every leg in result { (leg.weakness == :gap) == (leg.until - leg.from > 30) }
 
-  trip_fixes = fixes.of(samples)
-  found = matcher.best_match(roads, trip_fixes) else return []
+  var trip_fixes = fixes.of(samples)
+  var found = matcher.best_match(roads, trip_fixes) else return []
+  if scatter.corrected_fixes(samples, trip_fixes, found) is some(corrected) {
+    trip_fixes = corrected
+    found = matcher.best_match(roads, trip_fixes) else return []
+  }
+
   cut(found, trip_fixes, matcher.contested_fixes(roads, trip_fixes, found))
 }
 
@@ -83,6 +89,6 @@ fn weakness_of(
   set_aside = courses[start.fix + 1..end.fix]
   if set_aside.size > 1 or set_aside.any(course => course is not :free) { return :strays }
   error = (max(from.accuracy, start.miss) + max(to.accuracy, end.miss)) / 2.0
-  if error > max_good_error { return :noisy }
+  if error > max_good_error or from.is_scattered or to.is_scattered { return :noisy }
   if contested.has(start.fix) and contested.has(end.fix) { :parallel } else { none }
 }

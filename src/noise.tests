@@ -91,6 +91,23 @@ test "any wait in scatter adds nothing, and only the wait is noisy" (scatter: Sc
   if scatter.meters >= 30 { expect noisy_seconds(measured) > 30 * scatter.minutes }
 }
 
+test "scatter so wide that most of its samples are dropped as spikes adds nothing" {
+  scatter = Scatter {
+    seed: each(1, 2, 3, 4),
+    meters: 80,
+    minutes: 10,
+    every_seconds: 3,
+    accuracy: 3,
+  }
+
+  expect 1140 <= measure_on_grid(ride_with_wait(scatter.errors(), 3, 3)).distance.total() <= 1260
+}
+
+test "a smooth offset isn't scatter" {
+  measured = measure_on_grid(ride([(30, 20), (1170, 20)], each(1, 5, 15)))
+  expect 1110 <= measured.distance.observed <= 1170 and noisy_seconds(measured) == 0
+}
+
 type GoodRide {
   seed: u64,
   speed: Int where 3 <= it <= 10,
