@@ -30,32 +30,33 @@ data Layer { fix: Size, first: Size, end: Size, score: F64 }
 type Lattice {
   trail: Trail,
   fixes: [Fix],
-  courses: List<Course>,  // for each fix
+  courses: [Course],  // for each fix
   shunned: read Set<NodeId>,
   guesses: List<Guess> = [],
   layers: List<Layer> = [],  // those that a path may go on from, with the best score first
 }
 
-// Returns none unless at least two fixes lie on one path. It costs a little extra to match a fix to
-// one of the `shunned` nodes.
-pub fn best_match(roads: Roads, fixes: [Fix], shunned: Set<NodeId> = Set()) -> Match? {
+// Returns none unless at least two fixes lie on one path.
+pub fn best_match(roads: Roads, fixes: [Fix]) -> Match? {
   claim if result is some(found) {
     is_connected(found.path) and every segment in found.path { is_open(roads.ways, segment) }
   }
 
-  var lattice = Lattice {
-    trail: Trail.new(roads),
-    fixes,
-    courses: courses.of(roads, fixes),
-    shunned,
+  match_along(roads, fixes, courses.of(roads, fixes), Set())
+}
+
+// It costs a little extra to match a fix to one of the `shunned` nodes.
+fn match_along(roads: Roads, fixes: [Fix], courses: [Course], shunned: Set<NodeId>) -> Match? {
+  claim if result is some(found) {
+    is_connected(found.path) and every segment in found.path { is_open(roads.ways, segment) }
   }
 
+  var lattice = Lattice { trail: Trail.new(roads), fixes, courses, shunned }
   for fix in 0..fixes.size { lattice.advance(fix) }
   best = try lattice.layers.first()
   anchors = lattice.anchors_to(best.first)
   if anchors.size < 2 { return none }
-  path = lattice.trail.path_to(lattice.guesses[best.first].step)
-  Match { path, anchors, courses: lattice.courses }
+  Match { path: lattice.trail.path_to(lattice.guesses[best.first].step), anchors, courses }
 }
 
 // Returns the fixes that fit some other way nearly as well. It matches the trip again with a small
@@ -69,7 +70,7 @@ pub fn contested_fixes(roads: Roads, fixes: [Fix], found: Match) -> Set<Size> {
   var contested = Set<Size>(), start = 0
   for end in 1..=fixes.size {
     if end < fixes.size and fixes[end].from - fixes[end - 1].until <= max_silence { continue }
-    if best_match(roads, fixes[start..end], nodes) is some(rival) {
+    if match_along(roads, fixes[start..end], found.courses[start..end], nodes) is some(rival) {
       for anchor in rival.anchors {
         if not nodes.has(anchor.node) { contested.add(start + anchor.fix) }
       }
