@@ -60,6 +60,10 @@ def main():
         track = city.ride(rng, town.random_route(rng, 60))[:16_370]
         expect_distance("the most samples that fit", city.observe(rng, track, 1, 4), city.length(track), 0.03)
 
+        # These are matched twice, and some take more than 4 bytes.
+        scattered = [(*each[:3], 0) for each in city.observe(rng, track[:14_000], 1, 25, 0.08)]
+        expect_distance("nearly as many, with unadmitted scatter", scattered, city.length(track[:14_000]), 0.05)
+
         ends = [sample(0, town.places[0, 100]), sample(3600, town.places[420, 100])]
         straight_across = city.length([town.places[x, 100] for x in range(421)])
         expect_distance("a gap across the city", ends, straight_across, 0.03)
