@@ -1,7 +1,8 @@
 # Notes
 
 ## Open questions about the spec
-None.
+- **What if the legal route around a one-way street needs more than the speed limit?** The limit stays, so good samples on either side are set aside until there's time for it, or else the smaller part is reported as uncovered.
+- **What if a trip begins or ends on the wrong-way stretch?** The path goes to that end by the cheapest legal route, as inferred distance, or leaves it uncovered if that route is too long or too fast. Either way it's reported as weak.
 
 ## Rules that must always hold
 1. My path is one unbroken line. It never jumps from one street to another.

@@ -30,14 +30,28 @@ These are the errors on 40 simulated rides through a made-up grid of main roads 
 |-|-:|-:|-:|
 | Open sky (4 m of drift), every second | -1.0% | -2.1% to +0.1% | +16% |
 | Open sky (4 m of drift), every 5 s | -0.8% | -2.5% to +0.1% | +2% |
-| Streets (10 m), every 5 s | -1.0% | -3.7% to +2.3% | +29% |
-| Streets (10 m), every 15 s | -0.9% | -5.2% to +10.4% | +2% |
+| Streets (10 m), every 5 s | -1.1% | -3.7% to +2.3% | +29% |
+| Streets (10 m), every 15 s | -0.8% | -5.2% to +10.4% | +2% |
 | Streets (10 m), every 30 s | -1.4% | -10.7% to +6.6% | -5% |
 | Tall buildings (25 m), every second | -0.7% | -6.8% to +5.3% | +658% |
-| Tall buildings (25 m), every 5 s | +1.3% | -11.2% to +11.8% | +126% |
-| Streets (10 m), with gaps | -1.6% | -11.8% to +7.1% | +20% |
+| Tall buildings (25 m), every 5 s | +0.9% | -11.2% to +11.8% | +126% |
+| Streets (10 m), with gaps | -1.8% | -11.8% to +7.1% | +20% |
 
-The matcher prefers the shortest path that explains the samples, so it tends to read about 1% short. On a made-up map of Jakarta's size, the server starts in about a second and takes about 200 MB, and a 10 km trip takes under 0.1 s.
+Those phones state their accuracy honestly. Where samples plainly scatter more than the phone admits, the server goes by the scatter, and reports that stretch as noisy. These are the same rides among tall buildings, with only the accuracies changed:
+
+| Samples | Accuracy | Average error | Range | Marked weak |
+|-|-|-:|-:|-:|
+| Every second | unknown | -2.3% | -7.4% to +7.5% | 100% |
+| Every second | said to be 10 m | -2.6% | -7.4% to +4.5% | 100% |
+| Every 5 s | unknown | -0.2% | -10.5% to +7.9% | 99% |
+| Every 5 s | said to be 10 m | +0.4% | -10.5% to +10.4% | 100% |
+
+The matcher prefers the shortest path that explains the samples, so it tends to read about 1% short. On a made-up map of Jakarta's size, the server starts in about a second and takes about 200 MB, and a 10 km trip takes under 0.1 s, or about 0.2 s among tall buildings.
+
+Some things can't be told from the samples:
+- **A slow, smooth drift can look just like riding.** It may be counted, even during a wait, and it may not be marked. Where a rider went against a one-way street, drift can also make the path switch between the streets on either side.
+- A wait whose scatter shows in only a few samples, as in a minute or with samples 15 s apart, can still add a trip around the block.
+- A ride against a one-way street gets the cheapest legal route, once. It can still read long if the samples are poor, or the street turns every 60 m or less. And a real lap that's so quick that only one sample falls on its one-way side can be missed.
 
 ## What's proved
 - The matched path is connected: each segment starts at the node where the last one ended.
@@ -48,7 +62,7 @@ The matcher prefers the shortest path that explains the samples, so it tends to 
 - A request gets one reply at most, which goes to its sender and is no larger than the request.
 
 ## What's only tested
-- That a path is found at all, that it's the one that was ridden, and that noise and waiting add little to it.
+- That a path is found at all, that it's the one that was ridden, that noise and waiting add little to it, and that it has no lap that wasn't ridden.
 - Reading the map: the other access rules, and that segments get the right way, direction and length.
 - Where the legs are cut and what times they get, so that every silence in the samples ends up as a gap or as uncovered time.
 - The ways' ids in the report, the choice of main streets and their meters, and the other kinds of weak stretch.
