@@ -1,7 +1,7 @@
 // Condenses samples into fixes. A fix is the average of a run of samples that are too close
 // together to show movement, so a wait at a light is one fix, however much its samples wander.
 import ./earth { Point }
-import ./trip { Sample, Second, units_per_degree }
+import ./trip { LongPeriod, Sample, Second, is_silent, units_per_degree }
 
 // A silence of more seconds than this is a gap.
 pub const max_silence = 30
@@ -17,6 +17,10 @@ pub data Fix {
   from: Second,                // the time of its first sample
   until: Second,               // and of its last
   is_scattered: Bool = false,  // true if a sample's accuracy had to be corrected
+} where from <= until
+
+pub spec fn are_clear_of(fixes: [Fix], period: LongPeriod) -> Bool {
+  every fix in fixes { period.is_clear_of(fix.from, fix.until) }
 }
 
 // What a path pays to set a fix aside, as a negative log likelihood.
@@ -83,6 +87,10 @@ fn is_spike(before: Fix, fix: Fix, after: Fix) -> Bool {
 }
 
 fn without_spikes(fixes: [Fix]) -> List<Fix> {
+  claim every period: LongPeriod {
+    if are_clear_of(fixes, period) { are_clear_of(result, period) }
+  }
+
   var kept = List<Fix>()
   for at, fix in fixes {
     if 0 < at < fixes.size - 1 and is_spike(fixes[at - 1], fix, fixes[at + 1]) { continue }
@@ -92,15 +100,30 @@ fn without_spikes(fixes: [Fix]) -> List<Fix> {
   kept
 }
 
-pub fn of(samples: [Sample]) -> List<Fix> { condense(readings_of(samples)) }
+pub fn of(samples: [Sample]) -> List<Fix> {
+  // No fix averages samples from both sides of a silence.
+  claim every period: LongPeriod {
+    if is_silent(samples, period) { are_clear_of(result, period) }
+  }
+
+  condense(readings_of(samples))
+}
 
 // A reading is a fix of just one sample.
 pub fn readings_of(samples: [Sample]) -> List<Fix> {
+  claim every period: LongPeriod {
+    if is_silent(samples, period) { are_clear_of(result, period) }
+  }
+
   samples.filter(sample => sample.accuracy <= worst_useful_accuracy).map(fix_of)
 }
 
 // The first and last samples stay on their own, since averaging them would shorten the trip.
 pub fn condense(readings: [Fix]) -> List<Fix> {
+  claim every period: LongPeriod {
+    if are_clear_of(readings, period) { are_clear_of(result, period) }
+  }
+
   singles = without_spikes(readings)
   if singles.size <= 2 { return singles }
 

@@ -1,12 +1,12 @@
 // Cuts a matched path into legs, from each matched fix to the next, and judges the evidence for
 // each.
 import ./courses { Course }
-import ./fixes { Fix, max_silence }
+import ./fixes { Fix, are_clear_of, max_silence }
 import ./matcher { Anchor, Match }
 import ./roads { Roads, Segment, is_open }
 import ./scatter
 import ./trail { is_connected }
-import ./trip { Sample, Second }
+import ./trip { LongPeriod, Sample, Second, is_silent }
 
 pub table Weakness | code: u8 | message: Str {
   gap              | 1        | "a gap in the samples, so the distance is inferred"
@@ -19,16 +19,40 @@ pub table Weakness | code: u8 | message: Str {
 
 // No sample was matched after `from` and before `until`.
 pub data Leg { from: Second, until: Second, segments: List<Segment>, weakness: Weakness? }
+  where from <= until
 
 pub fn Leg.meters(self) -> Int { @segments.sum(segment => Int(segment.meters)) }
 
 pub spec fn path_of(legs: [Leg]) -> [Segment] { legs.flat_map(leg => leg.segments) }
 
+// No leg begins before the one before it has ended.
+pub spec fn are_in_order(legs: [Leg]) -> Bool {
+  every at in 1..legs.size { legs[at - 1].until <= legs[at].from }
+}
+
+pub spec fn has_gap_around(legs: [Leg], period: LongPeriod) -> Bool {
+  any leg in legs {
+    leg.weakness == :gap and period.is_within(leg.from, leg.until)
+  }
+}
+
+// The period is before the first leg, after the last, or wholly inside one that's a gap.
+pub spec fn is_accounted_for(legs: [Leg], period: LongPeriod) -> Bool {
+  legs.is_empty()
+    or period.until <= legs[0].from
+    or legs[legs.size - 1].until <= period.from
+    or has_gap_around(legs, period)
+}
+
 // Returns no legs if the samples can't be matched.
 pub fn of(roads: Roads, samples: [Sample]) -> List<Leg> {
   claim is_connected(path_of(result))
   claim every segment in path_of(result) { is_open(roads.ways, segment) }
+  claim are_in_order(result)
   claim every leg in result { (leg.weakness == :gap) == (leg.until - leg.from > 30) }
+  claim every period: LongPeriod {
+    if is_silent(samples, period) { is_accounted_for(result, period) }
+  }
 
   var trip_fixes = fixes.of(samples)
   var found = matcher.best_match(roads, trip_fixes) else return []
@@ -42,12 +66,22 @@ pub fn of(roads: Roads, samples: [Sample]) -> List<Leg> {
 
 fn cut(found: Match, trip_fixes: [Fix], contested: Set<Size>) -> List<Leg> {
   claim result.is_empty() or path_of(result) == found.path
+  claim are_in_order(result)
   claim every leg in result { (leg.weakness == :gap) == (leg.until - leg.from > 30) }
+  claim every period: LongPeriod {
+    if are_clear_of(trip_fixes, period) { is_accounted_for(result, period) }
+  }
 
   var legs = List<Leg>(), done = 0
   for at in 1..found.anchors.size {
     invariant 0 <= done <= found.path.size and path_of(legs) == found.path[..done]
     invariant legs.is_empty() or at < found.anchors.size or done == found.path.size
+    invariant are_in_order(legs)
+    invariant legs.is_empty()
+      or legs[legs.size - 1].until == trip_fixes[found.anchors[at - 1].fix].from
+    invariant every period: LongPeriod {
+      if are_clear_of(trip_fixes, period) { is_accounted_for(legs, period) }
+    }
 
     (start, end) = (found.anchors[at - 1], found.anchors[at])
     depth = if at == found.anchors.size - 1 { found.path.size } else { end.depth }

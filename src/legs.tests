@@ -28,6 +28,12 @@ test "a silence is a gap even if the rider is back at the same place after it" {
   expect weak_legs(straight(), samples) == "gap 50-900"
 }
 
+test "a silence in the middle of a wait is a gap, even if a cell tower's samples fill it" {
+  wait = List.filled_by(21, i => sample(50 + 5 * i, 500.0, 0.0, if 6 < i < 14 { 101 } else { 5 }))
+  samples = ride([(0, 0), (500, 0)]) + wait + ride([(500, 0), (1000, 0)], from_second: 150)
+  expect weak_legs(straight(), samples) == "gap 80-120"
+}
+
 test "samples that are set aside make a leg weak, and a gap if they last" {
   last = each(10, 11, 15)
   var samples = ride([(0, 0), (1000, 0)])

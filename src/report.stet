@@ -1,7 +1,7 @@
 // What a rider is told about a trip.
-import ./legs { Leg, Weakness, path_of }
+import ./legs { Leg, Weakness, are_in_order, has_gap_around, is_accounted_for, path_of }
 import ./roads { Roads, Segment, Way }
-import ./trip { Sample, Second }
+import ./trip { LongPeriod, Sample, Second, is_silent }
 
 // Wherever a distance is reported, the meters that were inferred across gaps are kept apart.
 pub data Distance { observed: Int = 0, inferred: Int = 0 }
@@ -47,6 +47,12 @@ spec fn says_uncovered(report: Report, from: Int, until: Int) -> Bool {
   }
 }
 
+spec fn marks(stretches: [Stretch], weakness: Weakness, period: LongPeriod) -> Bool {
+  any stretch in stretches {
+    stretch.weakness == weakness and period.is_within(stretch.from, stretch.until)
+  }
+}
+
 // Returns none if the samples can't be matched.
 pub fn measure(roads: Roads, samples: [Sample]) -> Report? {
   // The distance is that of the matched path, and the inferred part is that of its gaps.
@@ -65,6 +71,15 @@ pub fn measure(roads: Roads, samples: [Sample]) -> Report? {
       and (last <= until or says_uncovered(report, until, last))
   }
 
+  // Any silence during the trip lies wholly inside a stretch that's inferred or uncovered.
+  claim every period: LongPeriod {
+    if result is some(report)
+        and period.is_within(samples[0].second, samples[samples.size - 1].second)
+        and is_silent(samples, period) {
+      marks(report.stretches, :gap, period) or marks(report.stretches, :uncovered, period)
+    }
+  }
+
   trip_legs = legs.of(roads, samples)
   if trip_legs.is_empty() { return none }
   of(roads.ways, trip_legs, samples[0].second, samples[samples.size - 1].second)
@@ -73,6 +88,7 @@ pub fn measure(roads: Roads, samples: [Sample]) -> Report? {
 // `from` and `until` are the times of the trip's first and last samples, matched or not.
 fn of(ways: [Way], legs: [Leg], from: Second, until: Second) -> Report {
   require not legs.is_empty()
+  proved require are_in_order(legs)
 
   // The segments' lengths add up exactly to the distance, and so does the path that's reported.
   claim result.distance.observed + result.distance.inferred == length(path_of(legs))
@@ -87,6 +103,12 @@ fn of(ways: [Way], legs: [Leg], from: Second, until: Second) -> Report {
   claim if from < legs[0].from { says_uncovered(result, from, legs[0].from) }
   claim if legs[legs.size - 1].until < until {
     says_uncovered(result, legs[legs.size - 1].until, until)
+  }
+
+  claim every period: LongPeriod {
+    if period.is_within(from, until) and is_accounted_for(legs, period) {
+      marks(result.stretches, :gap, period) or marks(result.stretches, :uncovered, period)
+    }
   }
 
   distance = distance_of(legs)
@@ -169,12 +191,21 @@ fn uncovered(from: Second, until: Second, start: Int) -> List<Stretch> {
 
 // Neighboring legs with the same weakness make one stretch.
 fn weak_stretches(legs: [Leg]) -> List<Stretch> {
+  proved require are_in_order(legs)
   claim gap_stretch_length(result) == gap_length(legs)
+  claim every period: LongPeriod {
+    if has_gap_around(legs, period) { marks(result, :gap, period) }
+  }
 
   var stretches = List<Stretch>(), start = 0, previous: Weakness? = none
   for at, leg in legs {
     invariant gap_stretch_length(stretches) == gap_length(legs[..at])
     invariant previous is none or stretches.last()?.weakness == previous
+    invariant previous is none or (at > 0 and stretches.last()?.until == legs[at - 1].until)
+    invariant every stretch in stretches { stretch.from <= stretch.until }
+    invariant every period: LongPeriod {
+      if has_gap_around(legs[..at], period) { marks(stretches, :gap, period) }
+    }
 
     meters = leg.meters()
     if leg.weakness is some(weakness) {

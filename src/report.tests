@@ -92,9 +92,13 @@ test "the rules hold for any samples at all" (steps: List<(u8, u8, u8, u8)>) {
 
   expect ground.is_near(F64(report.distance.total()), 1.0 + 0.01 * ground)
 
-  // Every silence lies in a stretch that's inferred, or that the path doesn't cover.
-  for at in 1..samples.size {
-    (from, until) = (samples[at - 1].second, samples[at].second)
+  // Every silence lies in a stretch that's inferred, or that the path doesn't cover. A sample
+  // that's too poor to use doesn't end one.
+  times = [samples[0].second]
+    + samples.filter(sample => sample.accuracy <= 100).map(sample => sample.second)
+    + [samples[samples.size - 1].second]
+  for at in 1..times.size {
+    (from, until) = (times[at - 1], times[at])
     expect until - from <= 30 or report.stretches.any(stretch => {
       stretch.weakness is :gap | :uncovered and stretch.from <= from and until <= stretch.until
     })

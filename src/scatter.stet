@@ -3,9 +3,9 @@
 // That takes two signs. The samples wobble, so that each is far from the line between its
 // neighbors, but so do those of a ride that twists through alleys. They also miss the path that was
 // matched when the phone was believed, but so does a smooth drift. Only scatter does both.
-import ./fixes { Fix, max_silence, radius, worst_useful_accuracy }
+import ./fixes { Fix, are_clear_of, max_silence, radius, worst_useful_accuracy }
 import ./matcher { Match }
-import ./trip { Sample }
+import ./trip { LongPeriod, Sample, is_silent }
 
 // The numbers in this module were tuned on the rides in test/accuracy.py, and on simulated waits.
 const max_excess = 28.0         // Any more meters over a tolerance count as this many.
@@ -110,6 +110,10 @@ fn best_stretches(scores: [F64], edge_cost: F64) -> List<(Size, Size)> {
 
 // Gives a stretch's readings the accuracy that its clues show, unless they admit to it already.
 fn correct(edit readings: [Fix], clues: [Clue]) {
+  claim every at, reading in readings {
+    reading.from == (old readings)[at].from and reading.until == (old readings)[at].until
+  }
+
   if clues.count(clue => clue.miss_score > 0.0) <= max_strays { return }
   median = clues.sorted_by(clue => clue.scatter)[clues.size / 2].scatter
 
@@ -123,6 +127,10 @@ fn correct(edit readings: [Fix], clues: [Clue]) {
 // Returns none if the phone can be believed. `found` is the match of `trip_fixes`, which are those
 // of the samples as they came.
 pub fn corrected_fixes(samples: [Sample], trip_fixes: [Fix], found: Match) -> List<Fix>? {
+  claim every period: LongPeriod {
+    if result is some(corrected) and is_silent(samples, period) { are_clear_of(corrected, period) }
+  }
+
   var readings = fixes.readings_of(samples)
   clues = clues_of(readings, trip_fixes, found)
   wobbles = clues.map(clue => clue?.wobble_score else 0.0)

@@ -15,3 +15,23 @@ pub data Sample {
   longitude: Longitude,
   accuracy: u8,  // the phone's own estimate of its error in meters, or 0 if it has none
 }
+
+// A period that's long enough to be a gap. The claims have their own 30 and 100, from NOTES.md, so
+// that a change to the code's constants can't change what they say.
+pub data LongPeriod { from: Second, until: Second } where until - from > 30
+
+// Whether the time from `from` to `until` ends before the period or begins after it.
+pub spec fn LongPeriod.is_clear_of(self, from: Int, until: Int) -> Bool {
+  until <= @from or @until <= from
+}
+
+pub spec fn LongPeriod.is_within(self, from: Int, until: Int) -> Bool {
+  from <= @from and @until <= until
+}
+
+// No sample that's good enough to use was taken inside the period.
+pub spec fn is_silent(samples: [Sample], period: LongPeriod) -> Bool {
+  every sample in samples {
+    sample.accuracy > 100 or period.is_clear_of(sample.second, sample.second)
+  }
+}
