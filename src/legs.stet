@@ -65,17 +65,25 @@ pub fn of(roads: Roads, samples: [Sample]) -> List<Leg> {
 }
 
 fn cut(found: Match, trip_fixes: [Fix], contested: Set<Size>) -> List<Leg> {
-  claim result.is_empty() or path_of(result) == found.path
+  claim path_of(result) == found.path
   claim are_in_order(result)
   claim every leg in result { (leg.weakness == :gap) == (leg.until - leg.from > 30) }
   claim every period: LongPeriod {
     if are_clear_of(trip_fixes, period) { is_accounted_for(result, period) }
   }
 
-  var legs = List<Leg>(), done = 0
+  // A leg's times and its segments are between the same two matched fixes.
+  claim result.size == found.anchors.size - 1
+  claim every at, leg in result {
+    (start, end) = (found.anchors[at], found.anchors[at + 1])
+    leg.from == trip_fixes[start.fix].until
+      and leg.until == trip_fixes[end.fix].from
+      and leg.segments == found.path[start.depth..end.depth]
+  }
+
+  var legs = List<Leg>()
   for at in 1..found.anchors.size {
-    invariant 0 <= done <= found.path.size and path_of(legs) == found.path[..done]
-    invariant legs.is_empty() or at < found.anchors.size or done == found.path.size
+    invariant legs.size == at - 1 and path_of(legs) == found.path[..found.anchors[at - 1].depth]
     invariant are_in_order(legs)
     invariant legs.is_empty()
       or legs[legs.size - 1].until == trip_fixes[found.anchors[at - 1].fix].from
@@ -84,17 +92,15 @@ fn cut(found: Match, trip_fixes: [Fix], contested: Set<Size>) -> List<Leg> {
     }
 
     (start, end) = (found.anchors[at - 1], found.anchors[at])
-    depth = if at == found.anchors.size - 1 { found.path.size } else { end.depth }
     var leg = Leg {
       from: trip_fixes[start.fix].until,
       until: trip_fixes[end.fix].from,
-      segments: copy found.path[done..depth],
+      segments: copy found.path[start.depth..end.depth],
       weakness: none,
     }
 
     leg.weakness = weakness_of(leg, start, end, trip_fixes, found.courses, contested)
     legs.push(leg)
-    done = depth
   }
 
   legs

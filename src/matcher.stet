@@ -19,7 +19,24 @@ const usual_speed = 17.0   // Going faster than this counts as a detour.
 // The path was at a fix when it reached `node`, after `depth` segments, and `miss` meters away.
 pub data Anchor { fix: Size, node: NodeId, depth: Size, miss: F64 }
 
+// A misplaced anchor would move meters between a gap and the observed leg beside it. The search
+// isn't proved to place them, so every match is checked.
 pub data Match { path: List<Segment>, anchors: List<Anchor>, courses: List<Course> }
+  where are_along(path, anchors)
+
+// The anchors are in order from one end of the path to the other, each at its own node.
+fn are_along(path: [Segment], anchors: [Anchor]) -> Bool {
+  anchors.size >= 2
+    and anchors[0].depth == 0
+    and anchors[anchors.size - 1].depth == path.size
+    and (every at in 1..anchors.size {
+      anchors[at - 1].fix < anchors[at].fix and anchors[at - 1].depth <= anchors[at].depth
+    })
+    and anchors.all(anchor => {
+      (path.get(anchor.depth - 1)?.to else anchor.node) == anchor.node
+        and (path.get(anchor.depth)?.from else anchor.node) == anchor.node
+    })
+}
 
 // One place where the rider may have been at a fix, and the cheapest way to have got there.
 data Guess { fix: Size, step: StepId, cost: F64, previous: Size? }

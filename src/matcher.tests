@@ -100,3 +100,44 @@ test "samples that are far from any street, or too far apart for their times, ha
   expect best_match(roads, fixes.of([sample(0, 0.0, 0.0), sample(1, 1000.0, 0.0)])) is none
   expect best_match(roads, []) is none
 }
+
+test "anchors that aren't where the path is are refused" {
+  found = best_match(ladder().roads(), fixes.of(ride([(0, 0), (300, 0)]))) else panic("it matches")
+  last = found.anchors.size - 1
+  at = each(0, 3, last)
+  var anchors = copy found.anchors
+  match each("early", "late", "elsewhere", "repeated") {
+    "early" => anchors[at].depth = (anchors[at].depth - 1).abs()
+    "late" => anchors[at].depth += 1
+    "elsewhere" => anchors[at].node += 1
+    else => anchors.insert(at, anchors[at])
+  }
+
+  expect are_along(found.path, found.anchors) and not are_along(found.path, anchors)
+}
+
+test "every matched fix is within reach of its place on the path" (steps: List<(u8, u8, i8, u8)>) {
+  roads = ladder("highway=primary,oneway=yes").roads()
+  var samples = List<Sample>(), second = 0
+  for (elapsed, east, north, accuracy) in steps {
+    second += elapsed % 64
+    samples.push(sample(second, 2.0 * F64(east), F64(north), accuracy % 101))
+  }
+
+  trip_fixes = fixes.of(samples)
+  found = best_match(roads, trip_fixes) else return
+  for anchor in found.anchors {
+    fix = trip_fixes[anchor.fix]
+    expect anchor.miss == roads.points[anchor.node].distance_to(fix.point)
+    expect anchor.miss <= 28.0 + 2.5 * fix.accuracy
+  }
+
+  // Between two of them, the path is no longer than a motorcycle could ride.
+  for at in 1..found.anchors.size {
+    (start, end) = (found.anchors[at - 1], found.anchors[at])
+    (from, to) = (trip_fixes[start.fix], trip_fixes[end.fix])
+    meters = found.path[start.depth..end.depth].sum(segment => Int(segment.meters))
+    leeway = 56.0 + 2.5 * (from.accuracy + to.accuracy)
+    expect F64(meters - 33 * (to.from - from.until)) <= leeway
+  }
+}
