@@ -1,4 +1,6 @@
 // What a rider is told about a trip.
+part sections, streets
+
 import ./legs { Leg, Weakness, are_in_order, has_gap_around, is_accounted_for, path_of }
 import ./roads { Roads, Segment, Way }
 import ./trip { LongPeriod, Sample, Second, is_silent }
@@ -12,13 +14,8 @@ fn Distance.add(edit self, meters: Int, is_inferred: Bool) {
   if is_inferred { @inferred += meters } else { @observed += meters }
 }
 
-pub data Street { name: Text, distance: Distance }
-
 // A part of the trip where the evidence is weak. It begins `start` meters along the path.
 pub data Stretch { weakness: Weakness, from: Second, until: Second, start: Int, meters: Int }
-
-// Consecutive segments on one OpenStreetMap way, which are all observed or all inferred.
-pub data Section { way: Int, meters: Int, is_inferred: Bool }
 
 pub data Report {
   distance: Distance,
@@ -31,10 +28,6 @@ pub spec fn length(path: [Segment]) -> Int { path.sum(segment => Int(segment.met
 
 pub spec fn gap_length(legs: [Leg]) -> Int {
   legs.sum(leg => if leg.weakness == :gap { length(leg.segments) } else { 0 })
-}
-
-spec fn inferred_length(path: [Section]) -> Int {
-  path.sum(section => if section.is_inferred { section.meters } else { 0 })
 }
 
 spec fn gap_stretch_length(stretches: [Stretch]) -> Int {
@@ -129,56 +122,6 @@ fn distance_of(legs: [Leg]) -> Distance {
   var distance = Distance {}
   for leg in legs { distance.add(leg.meters(), leg.weakness == :gap) }
   distance
-}
-
-fn sections_of(ways: [Way], legs: [Leg]) -> List<Section> {
-  claim result.sum(section => section.meters) == length(path_of(legs))
-  claim inferred_length(result) == gap_length(legs)
-
-  var sections = List<Section>()
-  for leg in legs {
-    for segment in leg.segments {
-      way = ways[segment.way].osm_id
-      add_section(edit sections, Section {
-        way,
-        meters: segment.meters,
-        is_inferred: leg.weakness == :gap,
-      })
-    }
-  }
-
-  sections
-}
-
-fn add_section(edit sections: List<Section>, next: Section) {
-  if sections.last() is some(last)
-      and last.way == next.way
-      and last.is_inferred == next.is_inferred {
-    sections[sections.size - 1].meters += next.meters
-  } else {
-    sections.push(next)
-  }
-}
-
-const max_streets = 8
-const min_street_meters = 50  // Any less may be just a crossing.
-
-// Returns the named streets with the most meters, in the order that the rider first entered them.
-fn main_streets(ways: [Way], legs: [Leg]) -> List<Street> {
-  var distances = Map<Text, Distance>()
-  for leg in legs {
-    for segment in leg.segments {
-      name = ways[segment.way].name
-      if name.is_empty() { continue }
-      distances.get_or_insert(name, Distance {}).add(segment.meters, leg.weakness == :gap)
-    }
-  }
-
-  streets = distances
-    .map((name, distance) => Street { name, distance })
-    .filter(street => street.distance.total() >= min_street_meters)
-  longest = streets.sorted_by(street => -street.distance.total())
-  streets.filter(street => longest.first_items(max_streets).has(street))
 }
 
 fn uncovered(from: Second, until: Second, start: Int) -> List<Stretch> {
