@@ -47,6 +47,7 @@ pub spec fn is_accounted_for(legs: [Leg], period: LongPeriod) -> Bool {
 // Returns no legs if the samples can't be matched.
 pub fn of(roads: Roads, samples: [Sample]) -> List<Leg> {
   claim is_connected(path_of(result))
+  claim every segment in path_of(result) { roads.segments.has(segment) }
   claim every segment in path_of(result) { is_open(roads.ways, segment) }
   claim are_in_order(result)
   claim every leg in result { (leg.weakness == :gap) == (leg.until - leg.from > 30) }

@@ -5,7 +5,7 @@
 // likelihoods. Since a detour has to earn its length, noise seldom makes a path longer.
 import ./courses { Course }
 import ./fixes { Fix, max_silence, radius, skip_cost, spread, steadied }
-import ./roads { NodeId, Roads, Segment, SegmentId, is_open }
+import ./roads { NodeId, Roads, Segment, SegmentId }
 import ./search { Goal, Search, Start }
 import ./trail { StepId, Trail, is_connected }
 
@@ -56,7 +56,7 @@ type Lattice {
 // Returns none unless at least two fixes lie on one path.
 pub fn best_match(roads: Roads, fixes: [Fix]) -> Match? {
   claim if result is some(found) {
-    is_connected(found.path) and every segment in found.path { is_open(roads.ways, segment) }
+    is_connected(found.path) and every segment in found.path { roads.segments.has(segment) }
   }
 
   match_along(roads, fixes, courses.of(roads, fixes), Set())
@@ -65,7 +65,7 @@ pub fn best_match(roads: Roads, fixes: [Fix]) -> Match? {
 // It costs a little extra to match a fix to one of the `shunned` nodes.
 fn match_along(roads: Roads, fixes: [Fix], courses: [Course], shunned: Set<NodeId>) -> Match? {
   claim if result is some(found) {
-    is_connected(found.path) and every segment in found.path { is_open(roads.ways, segment) }
+    is_connected(found.path) and every segment in found.path { roads.segments.has(segment) }
   }
 
   var lattice = Lattice { trail: Trail.new(roads), fixes, courses, shunned }

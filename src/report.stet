@@ -2,7 +2,8 @@
 part sections, streets
 
 import ./legs { Leg, Weakness, are_in_order, has_gap_around, is_accounted_for, path_of }
-import ./roads { Roads, Segment, Way }
+import ./roads { Roads, Segment, Way, is_open }
+import ./trail { is_connected }
 import ./trip { LongPeriod, Sample, Second, is_silent }
 
 // Wherever a distance is reported, the meters that were inferred across gaps are kept apart.
@@ -55,6 +56,17 @@ pub fn measure(roads: Roads, samples: [Sample]) -> Report? {
       and report.distance.inferred == gap_length(legs.of(roads, samples))
   }
 
+  // The path that the rider is sent is the matched one, section by section.
+  claim if result is some(report) {
+    summarizes(report.path, pieces_of(roads.ways, legs.of(roads, samples)))
+      and report.path.sum(section => section.meters)
+        == report.distance.observed + report.distance.inferred
+      and inferred_length(report.path) == report.distance.inferred
+  }
+
+  // It names only open ways, and each can be turned into from the one before.
+  claim if result is some(report) { can_be_ridden(roads, report.path) }
+
   // The rider is told if the path leaves out either end of the samples.
   claim if result is some(report) {
     matched = legs.of(roads, samples)
@@ -75,7 +87,15 @@ pub fn measure(roads: Roads, samples: [Sample]) -> Report? {
 
   trip_legs = legs.of(roads, samples)
   if trip_legs.is_empty() { return none }
-  of(roads.ways, trip_legs, samples[0].second, samples[samples.size - 1].second)
+  report = of(roads.ways, trip_legs, samples[0].second, samples[samples.size - 1].second)
+  proof pieces_follow_path(roads.ways, trip_legs)
+  proof summary_can_be_ridden(
+    roads,
+    report.path,
+    pieces_of(roads.ways, trip_legs),
+    path_of(trip_legs),
+  )
+  report
 }
 
 // `from` and `until` are the times of the trip's first and last samples, matched or not.
@@ -86,6 +106,8 @@ fn of(ways: [Way], legs: [Leg], from: Second, until: Second) -> Report {
   // The segments' lengths add up exactly to the distance, and so does the path that's reported.
   claim result.distance.observed + result.distance.inferred == length(path_of(legs))
   claim result.path.sum(section => section.meters) == length(path_of(legs))
+
+  claim summarizes(result.path, pieces_of(ways, legs))
 
   // The inferred meters are exactly those of the gaps, in the total, the path and the stretches.
   claim result.distance.inferred == gap_length(legs)

@@ -1,7 +1,7 @@
 // All the paths that are being considered for a trip, as a tree in which each step leads back to
 // the one before. A path can only grow by an exit at its own end, so any of them is one unbroken
 // line.
-import ./roads { Roads, Segment, SegmentId, Way, is_open }
+import ./roads { Roads, Segment, SegmentId }
 
 pub type StepId = u32
 
@@ -51,7 +51,7 @@ pub fn Trail.depth(self, step: StepId) -> Size { @steps[step].depth }
 
 pub fn Trail.path_to(self, last: StepId) -> List<Segment> {
   claim is_connected(result)
-  claim every segment in result { is_open(@roads.ways, segment) }
+  claim every segment in result { @roads.segments.has(segment) }
 
   var backward = List<Segment>(), step = @steps[last]
   while step.previous is some(previous) {
