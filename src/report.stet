@@ -67,6 +67,12 @@ pub fn measure(roads: Roads, samples: [Sample]) -> Report? {
   // It names only open ways, and each can be turned into from the one before.
   claim if result is some(report) { can_be_ridden(roads, report.path) }
 
+  // The main streets are the longest on the matched path, and have the meters that it has on them.
+  claim if result is some(report) {
+    have_their_meters(report.streets, roads.ways, legs.of(roads, samples))
+      and are_the_longest(report.streets, roads.ways, legs.of(roads, samples))
+  }
+
   // The rider is told if the path leaves out either end of the samples.
   claim if result is some(report) {
     matched = legs.of(roads, samples)
@@ -108,6 +114,8 @@ fn of(ways: [Way], legs: [Leg], from: Second, until: Second) -> Report {
   claim result.path.sum(section => section.meters) == length(path_of(legs))
 
   claim summarizes(result.path, pieces_of(ways, legs))
+  claim have_their_meters(result.streets, ways, legs)
+    and are_the_longest(result.streets, ways, legs)
 
   // The inferred meters are exactly those of the gaps, in the total, the path and the stretches.
   claim result.distance.inferred == gap_length(legs)

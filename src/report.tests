@@ -37,6 +37,16 @@ test "the main streets are the eight longest with names, in the order they were 
   expect main_streets(ways(), [leg(0, 0, 1, 40)]).is_empty()
 }
 
+test "of streets with the same length, those entered first are kept, and 50 m is enough" {
+  streets = main_streets(ways(), List.filled_by(10, i => leg(0, 0, u32(10 - i), 50)))
+  expect streets.map(street => street.name).join(" ") == "S10 S9 S8 S7 S6 S5 S4 S3"
+}
+
+test "a street that's entered again keeps its first place" {
+  legs = [leg(0, 0, 2, 10), leg(0, 0, 3, 90), leg(0, 0, 2, 50)]
+  expect main_streets(ways(), legs).map(street => street.name).join(" ") == "S2 S3"
+}
+
 test "weak legs are joined only with their neighbors, and missing ends are reported" {
   legs = [
     leg(5, 10, 1, 10, :noisy),
