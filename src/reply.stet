@@ -1,4 +1,6 @@
 // The datagram that the server sends back. PROTOCOL.md gives its layout.
+part reply_layout
+
 import cursor
 import leb128
 import ./legs { Weakness }
@@ -28,6 +30,8 @@ pub type Reply = measured(Report) | needs_room(u16) | refused(Refusal)
 pub fn encode_within(id: u64, reply: Reply, room: Size) -> List<u8> {
   require room >= request.header_size
   claim result.size <= room
+  claim result == reply_bytes(id, reply) or reply_bytes(id, reply).size > room
+  claim if reply_bytes(id, reply).size > room { asks_for(result, id, reply_bytes(id, reply).size) }
 
   whole = encode(id, reply)
   if whole.size <= room { return whole }
@@ -35,7 +39,16 @@ pub fn encode_within(id: u64, reply: Reply, room: Size) -> List<u8> {
   encode(id, :needs_room(u16(whole.size)))
 }
 
+// The bytes tell the phone to pad its request to `size`, or else that no datagram is so large.
+pub spec fn asks_for(bytes: [u8], id: u64, size: Int) -> Bool {
+  bytes == reply_bytes(
+    id,
+    if 0 <= size <= 65_507 { :needs_room(u16(size)) } else { :refused(:too_large) },
+  )
+}
+
 fn encode(id: u64, reply: Reply) -> List<u8> {
+  claim result == reply_bytes(id, reply)
   claim reply is :measured(_) or result.size <= request.header_size
 
   var out = copy magic.bytes
@@ -55,7 +68,11 @@ fn encode(id: u64, reply: Reply) -> List<u8> {
   out
 }
 
-fn put_number(edit out: List<u8>, number: Int) { leb128.put(edit out, u64(number)) }
+fn put_number(edit out: List<u8>, number: Size) {
+  claim out == old out + leb128.encoding(number)
+
+  leb128.put(edit out, u64(number))
+}
 
 fn put_distance(edit out: List<u8>, distance: Distance) {
   put_number(edit out, distance.observed)
@@ -63,22 +80,49 @@ fn put_distance(edit out: List<u8>, distance: Distance) {
 }
 
 fn put_report(edit out: List<u8>, report: Report) {
-  put_distance(edit out, report.distance)
+  claim out == old out + report_bytes(report)
 
-  put_number(edit out, report.streets.size)
-  for street in report.streets {
+  put_distance(edit out, report.distance)
+  put_streets(edit out, report.streets)
+  put_stretches(edit out, report.stretches)
+  put_path(edit out, report.path)
+}
+
+fn put_streets(edit out: List<u8>, streets: [Street]) {
+  claim out == old out + streets_bytes(streets)
+
+  put_number(edit out, streets.size)
+  for at, street in streets {
+    invariant out == old out + leb128.encoding(streets.size) + streets[..at].flat_map(street_bytes)
+
     cursor.put_length_prefixed(edit out, street.name)
     put_distance(edit out, street.distance)
   }
+}
 
-  put_number(edit out, report.stretches.size)
-  for Stretch { weakness, from, until, start, meters } in report.stretches {
-    out.push(weakness.code)
-    for number in [Int(from), until, start, meters] { put_number(edit out, number) }
+fn put_stretches(edit out: List<u8>, stretches: [Stretch]) {
+  claim out == old out + stretches_bytes(stretches)
+
+  put_number(edit out, stretches.size)
+  for at, stretch in stretches {
+    invariant out
+      == old out + leb128.encoding(stretches.size) + stretches[..at].flat_map(stretch_bytes)
+
+    out.push(stretch.weakness.code)
+    put_number(edit out, stretch.from)
+    put_number(edit out, stretch.until)
+    put_number(edit out, stretch.start)
+    put_number(edit out, stretch.meters)
   }
+}
 
-  put_number(edit out, report.path.size)
-  for section in report.path {
+fn put_path(edit out: List<u8>, path: [Section]) {
+  claim out == old out + path_bytes(path)
+
+  put_number(edit out, path.size)
+  for at, section in path {
+    invariant out == old out + leb128.encoding(path.size) + path[..at].flat_map(section_bytes)
+
     leb128.put_zigzag(edit out, section.way)
     put_number(edit out, section.meters)
     out.push(if section.is_inferred { 1 } else { 0 })
@@ -101,38 +145,34 @@ fn read_reply(edit input: cursor.Cursor) -> Reply {
   :refused(Refusal.all.first_where(refusal => refusal.status == status) else fail Unreadable {})
 }
 
-fn read_number(edit input: cursor.Cursor) -> Int { Int.of(input.varint()) else fail Unreadable {} }
-
 fn read_second(edit input: cursor.Cursor) -> Second {
-  Second.of(read_number(edit input)) else fail Unreadable {}
+  Second.of(input.varint_size()) else fail Unreadable {}
 }
 
 fn read_distance(edit input: cursor.Cursor) -> Distance {
-  distance = Distance { observed: read_number(edit input), inferred: read_number(edit input) }
-  if distance.observed.checked_add(distance.inferred) is none { fail Unreadable {} }
-  distance
+  Distance { observed: input.varint_size(), inferred: input.varint_size() }
 }
 
 fn read_report(edit input: cursor.Cursor) -> Report {
   var report = Report { distance: read_distance(edit input), streets: [], stretches: [], path: [] }
-  for _ in 0..read_number(edit input) {
+  for _ in 0..input.varint_size() {
     name = input.length_prefixed().utf8() else fail Unreadable {}
     report.streets.push(Street { name, distance: read_distance(edit input) })
   }
 
-  for _ in 0..read_number(edit input) {
+  for _ in 0..input.varint_size() {
     code = input.u8()
     report.stretches.push(Stretch {
       weakness: Weakness.all.first_where(weakness => weakness.code == code) else fail Unreadable {},
       from: read_second(edit input),
       until: read_second(edit input),
-      start: read_number(edit input),
-      meters: read_number(edit input),
+      start: input.varint_size(),
+      meters: input.varint_size(),
     })
   }
 
-  for _ in 0..read_number(edit input) {
-    (way, meters) = (input.zigzag_varint(), read_number(edit input))
+  for _ in 0..input.varint_size() {
+    (way, meters) = (input.zigzag_varint(), input.varint_size())
     report.path.push(Section { way, meters, is_inferred: input.u8() != 0 })
   }
 

@@ -7,7 +7,7 @@ import ./trail { is_connected }
 import ./trip { LongPeriod, Sample, Second, is_silent }
 
 // Wherever a distance is reported, the meters that were inferred across gaps are kept apart.
-pub data Distance { observed: Int = 0, inferred: Int = 0 }
+pub data Distance { observed: Size = 0, inferred: Size = 0 }
 
 pub fn Distance.total(self) -> Int { @observed + @inferred }
 
@@ -16,7 +16,7 @@ fn Distance.add(edit self, meters: Int, is_inferred: Bool) {
 }
 
 // A part of the trip where the evidence is weak. It begins `start` meters along the path.
-pub data Stretch { weakness: Weakness, from: Second, until: Second, start: Int, meters: Int }
+pub data Stretch { weakness: Weakness, from: Second, until: Second, start: Size, meters: Size }
 
 pub data Report {
   distance: Distance,

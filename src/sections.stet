@@ -2,7 +2,7 @@
 part of report
 
 // Consecutive segments on one OpenStreetMap way, which are all observed or all inferred.
-pub data Section { way: Int, meters: Int, is_inferred: Bool }
+pub data Section { way: Int, meters: Size, is_inferred: Bool }
 
 spec fn inferred_length(path: [Section]) -> Int {
   path.sum(section => if section.is_inferred { section.meters } else { 0 })
