@@ -1,5 +1,5 @@
 // The datagram that the server sends back. PROTOCOL.md gives its layout.
-part reply_layout
+part reply_layout, reply_reader
 
 import cursor
 import leb128
@@ -127,54 +127,4 @@ fn put_path(edit out: List<u8>, path: [Section]) {
     put_number(edit out, section.meters)
     out.push(if section.is_inferred { 1 } else { 0 })
   }
-}
-
-type Unreadable {}
-
-// Returns none unless the datagram is a whole reply to the request with this id.
-pub fn decode(id: u64, datagram: [u8]) -> Reply? {
-  var input = cursor.new(try datagram.strip_prefix(concat([magic, id.be_bytes()])))
-  reply = read_reply(edit input) catch _ { return none }
-  if input.is_at_end() { reply } else { none }
-}
-
-fn read_reply(edit input: cursor.Cursor) -> Reply {
-  status = input.u8()
-  if status == measured_status { return :measured(read_report(edit input)) }
-  if status == needs_room_status { return :needs_room(input.be16()) }
-  :refused(Refusal.all.first_where(refusal => refusal.status == status) else fail Unreadable {})
-}
-
-fn read_second(edit input: cursor.Cursor) -> Second {
-  Second.of(input.varint_size()) else fail Unreadable {}
-}
-
-fn read_distance(edit input: cursor.Cursor) -> Distance {
-  Distance { observed: input.varint_size(), inferred: input.varint_size() }
-}
-
-fn read_report(edit input: cursor.Cursor) -> Report {
-  var report = Report { distance: read_distance(edit input), streets: [], stretches: [], path: [] }
-  for _ in 0..input.varint_size() {
-    name = input.length_prefixed().utf8() else fail Unreadable {}
-    report.streets.push(Street { name, distance: read_distance(edit input) })
-  }
-
-  for _ in 0..input.varint_size() {
-    code = input.u8()
-    report.stretches.push(Stretch {
-      weakness: Weakness.all.first_where(weakness => weakness.code == code) else fail Unreadable {},
-      from: read_second(edit input),
-      until: read_second(edit input),
-      start: input.varint_size(),
-      meters: input.varint_size(),
-    })
-  }
-
-  for _ in 0..input.varint_size() {
-    (way, meters) = (input.zigzag_varint(), input.varint_size())
-    report.path.push(Section { way, meters, is_inferred: input.u8() != 0 })
-  }
-
-  report
 }
