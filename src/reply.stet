@@ -30,21 +30,12 @@ pub type Reply = measured(Report) | needs_room(u16) | refused(Refusal)
 pub fn encode_within(id: u64, reply: Reply, room: Size) -> List<u8> {
   require room >= request.header_size
   claim result.size <= room
-  claim result == reply_bytes(id, reply) or reply_bytes(id, reply).size > room
-  claim if reply_bytes(id, reply).size > room { asks_for(result, id, reply_bytes(id, reply).size) }
+  claim is_sent_as(reply, id, room, result)
 
   whole = encode(id, reply)
   if whole.size <= room { return whole }
   if whole.size > request.max_datagram_size { return encode(id, :refused(:too_large)) }
   encode(id, :needs_room(u16(whole.size)))
-}
-
-// The bytes tell the phone to pad its request to `size`, or else that no datagram is so large.
-pub spec fn asks_for(bytes: [u8], id: u64, size: Int) -> Bool {
-  bytes == reply_bytes(
-    id,
-    if 0 <= size <= 65_507 { :needs_room(u16(size)) } else { :refused(:too_large) },
-  )
 }
 
 fn encode(id: u64, reply: Reply) -> List<u8> {

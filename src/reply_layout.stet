@@ -2,7 +2,15 @@
 // own copy of every code, so that it can't share a slip with them.
 part of reply
 
-pub spec fn reply_bytes(id: u64, reply: Reply) -> [u8] {
+// A reply is sent whole if it fits in `room`. Otherwise the phone is told what size would do.
+pub spec fn is_sent_as(reply: Reply, id: u64, room: Int, bytes: [u8]) -> Bool {
+  size = reply_bytes(id, reply).size
+  if size <= room { return bytes == reply_bytes(id, reply) }
+  bytes
+    == reply_bytes(id, if size <= 65_507 { :needs_room(u16(size)) } else { :refused(:too_large) })
+}
+
+spec fn reply_bytes(id: u64, reply: Reply) -> [u8] {
   "RODE".bytes + big_endian_bytes(Int(id), 8) + body_bytes(reply)
 }
 

@@ -4,8 +4,8 @@ import net
 import semaphore
 import tasks
 import server/rate
-import ./reply { Reply }
-import ./report
+import ./reply { Reply, is_sent_as }
+import ./report { Report }
 import ./request { Request }
 import ./roads { Roads }
 
@@ -32,6 +32,19 @@ data Datagram { sender: net.Peer, bytes: List<u8> }
 
 // Returns true if it was canceled, and false if the socket failed.
 pub fn serve(socket: net.Socket, roads: Roads) -> Bool {
+  // It sends nothing but replies, and saves and prints nothing. Only Stet's own reports of a
+  // stopped task or a quota are logged.
+  claim never uses Udp except [Udp.receive, Udp.reply]
+  claim never uses files
+  claim never uses Stdout
+  claim never uses Log except [
+    tasks.workers,
+    tasks.isolated,
+    rate.try_charge,
+    rate.spend,
+    rate.refund,
+  ]
+
   with Seats = semaphore.Semaphore.new(max_requests_at_once),
       SlowLane = semaphore.Semaphore.new(1) {
     tasks.workers<Datagram>(
@@ -53,12 +66,30 @@ fn next_datagram(socket: net.Socket) -> tasks.Next<Datagram> {
   }
 }
 
+// Unless the server couldn't finish the work, the reply depends on nothing but the map and the
+// request, and so not on any other rider's.
+spec fn is_answer_to(given: Reply, roads: Roads, datagram: [u8]) -> Bool {
+  given is :refused(:busy | :too_large | :server_fault) or given == answer(roads, datagram)
+}
+
 fn handle_datagram(socket: net.Socket, roads: Roads, datagram: Datagram) {
   // A request gets one reply at most, which is no larger than the request and goes to its sender.
   claim Udp.reply.calls.size <= 1
   claim before Udp.reply(_, to, bytes) {
     to == datagram.sender and bytes.size <= datagram.bytes.size
   }
+
+  // It has the request's id, and the bytes of what the server made of the request. Only if those
+  // don't fit does it ask for room instead.
+  claim before Udp.reply(_, _, bytes) {
+    request.id_of(datagram.bytes) is some(asked) and any answer_if_seated(_, _) returned given {
+      is_answer_to(given, roads, datagram.bytes)
+        and is_sent_as(given, asked, datagram.bytes.size, bytes)
+    }
+  }
+
+  // Every request gets its reply.
+  claim if request.id_of(datagram.bytes) is not none { Udp.reply called }
 
   id = request.id_of(datagram.bytes) else return
   outcome = tasks.limit_waits(deadline, () => answer_if_seated(roads, datagram))
@@ -78,12 +109,16 @@ fn quota_key(sender: net.Peer) -> Text {
 }
 
 fn answer_if_seated(roads: Roads, datagram: Datagram) -> Reply {
+  claim is_answer_to(result, roads, datagram.bytes)
+
   semaphore.with_permit(Seats, 0s, () => answer_in_turn(roads, datagram)) catch _ {
     :refused(:busy)
   }
 }
 
 fn answer_in_turn(roads: Roads, datagram: Datagram) -> Reply {
+  claim is_answer_to(result, roads, datagram.bytes)
+
   first_try = answer_on_quota(quick, roads, datagram)
   if first_try is not :refused(:too_large) { return first_try }
   semaphore.with_permit(
@@ -97,6 +132,8 @@ fn answer_in_turn(roads: Roads, datagram: Datagram) -> Reply {
 
 // The whole budget is charged in advance, so that requests which come together can't all get in.
 fn answer_on_quota(budget: Budget, roads: Roads, datagram: Datagram) -> Reply {
+  claim is_answer_to(result, roads, datagram.bytes)
+
   caller = quota_key(datagram.sender)
   deposit = rate.try_charge(work_ms, caller, budget.cpu.ms()) else return :refused(:busy)
   start = Clock.monotonic()
@@ -107,6 +144,8 @@ fn answer_on_quota(budget: Budget, roads: Roads, datagram: Datagram) -> Reply {
 }
 
 fn answer_within(budget: Budget, roads: Roads, datagram: [u8]) -> Reply {
+  claim is_answer_to(result, roads, datagram)
+
   limits = tasks.Limits { cpu: :total(budget.cpu), memory: budget.memory }
   computed = tasks.isolated(limits, () => cores.compute(() => answer(roads, datagram))) catch stop {
     return match stop.reason {
@@ -121,6 +160,17 @@ fn answer_within(budget: Budget, roads: Roads, datagram: [u8]) -> Reply {
 }
 
 fn answer(roads: Roads, datagram: [u8]) -> Reply {
+  // A request that can be read gets the report on its own samples, with the path if it asked.
+  claim if request.decode(datagram) returns asked {
+    match report.measure(roads, asked.samples) {
+      some(full) =>
+        result == :measured(Report { ..full, path: if asked.wants_path { full.path } else { [] } })
+      none => result == :refused(:no_match)
+    }
+  }
+
+  claim if request.decode(datagram) fails _ { result is :refused(:unknown_version | :malformed) }
+
   Request { samples, wants_path, .. } = request.decode(datagram) catch problem {
     return match problem {
       :unknown_version => :refused(:unknown_version)
