@@ -7,6 +7,7 @@ import ./legs { Weakness }
 import ./report { Distance, Report, Section, Street, Stretch }
 import ./request
 import ./trip { Second }
+import ./zigzag
 
 // This differs from a request's, so that two servers can't be made to answer each other forever.
 const magic = "RODE"
@@ -114,7 +115,7 @@ fn put_path(edit out: List<u8>, path: [Section]) {
   for at, section in path {
     invariant out == old out + leb128.encoding(path.size) + path[..at].flat_map(section_bytes)
 
-    leb128.put_zigzag(edit out, section.way)
+    zigzag.put(edit out, section.way)
     put_number(edit out, section.meters)
     out.push(if section.is_inferred { 1 } else { 0 })
   }

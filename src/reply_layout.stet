@@ -74,7 +74,7 @@ spec fn path_bytes(path: [Section]) -> [u8] {
 }
 
 spec fn section_bytes(section: Section) -> [u8] {
-  leb128.encoding(if section.way >= 0 { 2 * section.way } else { -2 * section.way - 1 })
+  zigzag.encoding(section.way)
     + leb128.encoding(section.meters)
     + [if section.is_inferred { 1 } else { 0 }]
 }

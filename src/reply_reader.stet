@@ -176,6 +176,6 @@ fn read_section(edit input: cursor.Cursor) -> Section {
     }
   }
 
-  (way, meters) = (input.zigzag_varint(), input.varint_size())
+  (way, meters) = (zigzag.read(edit input), input.varint_size())
   Section { way, meters, is_inferred: input.u8() != 0 }
 }

@@ -57,6 +57,12 @@ test "a time or a position that's out of range is refused" {
   expect decode(with_second_sample(sample)) fails :malformed
 }
 
+test "times that add up to more than 32 bits are refused" {
+  expect decode(hex("{header} ffffffff0f 00 00 00 00 00 00 00")) succeeds
+  expect decode(hex("{header} ffffffff0f 00 00 00 01 00 00 00")) fails :malformed
+}
+
+expect decode(hex("524f4445 0000000000000007 01 00 0002 00000000 00000000")) fails :malformed
 expect decode(hex("52494445 0000000000000007 02 00 0002")) fails :unknown_version
 expect decode(hex("52494445 0000000000000007 01 02 0002 00000000 00000000")) fails :malformed
 expect decode(hex("52494445 0000000000000007 01 00 0001 00000000")) fails :malformed

@@ -1,0 +1,48 @@
+// A request's bytes as PROTOCOL.md gives them, for the claims on its writer and reader.
+part of request
+
+spec fn request_bytes(request: Request) -> [u8] {
+  "RIDE".bytes
+    + big_endian_bytes(Int(request.id), 8)
+    + [1, if request.wants_path { 1 } else { 0 }]
+    + big_endian_bytes(request.samples.size, 2)
+    + samples_bytes(request.samples)
+}
+
+spec fn samples_bytes(samples: [Sample]) -> [u8] {
+  last = samples.last() else return []
+  earlier = samples[..samples.size - 1]
+  samples_bytes(earlier) + sample_bytes(last_of(earlier), last)
+}
+
+spec fn last_of(samples: [Sample]) -> Sample {
+  samples.last() else Sample { second: 0, latitude: 0, longitude: 0, accuracy: 0 }
+}
+
+spec fn sample_bytes(previous: Sample, sample: Sample) -> [u8] {
+  leb128.encoding(max(sample.second - previous.second, 0))
+    + zigzag.encoding(sample.latitude - previous.latitude)
+    + zigzag.encoding(sample.longitude - previous.longitude)
+    + [sample.accuracy]
+}
+
+spec fn is_in_order(samples: [Sample]) -> Bool {
+  every at in 1..samples.size { samples[at - 1].second <= samples[at].second }
+}
+
+// The request is a valid one, and the datagram is its bytes and then nothing but zeros.
+spec fn carries(datagram: [u8], request: Request) -> Bool {
+  2 <= request.samples.size <= 0xffff
+    and is_in_order(request.samples)
+    and datagram.starts_with(request_bytes(request))
+    and datagram[request_bytes(request).size..].all(byte => byte == 0)
+}
+
+spec fn begins_with(bytes: [u8], count: Int, samples: [Sample]) -> Bool {
+  samples.size == count and is_in_order(samples) and bytes.starts_with(samples_bytes(samples))
+}
+
+proof fn bytes_begin_with(samples: [Sample], count: Int) {
+  require 0 <= count <= samples.size
+  claim samples_bytes(samples).starts_with(samples_bytes(samples[..count]))
+}
