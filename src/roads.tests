@@ -30,6 +30,22 @@ test "two nodes at the same place are still joined" {
   expect roads.segments == [Segment { from: 0, to: 1, way: 0, heading: :forward, meters: 0 }]
 }
 
+test "a node that a way lists twice in a row adds nothing" {
+  var roads = Roads.new()
+  (a, b) = (roads.add_node(on_equator(0.0)), roads.add_node(on_equator(10.0)))
+  access = Access { forward: true, backward: false }
+  roads.add_way(Way { osm_id: 1, name: "", access }, [a, a, b, b])
+  expect roads.segments == [Segment { from: a, to: b, way: 0, heading: :forward, meters: 10 }]
+}
+
+test "any segment is short, and within a meter of the ground between its ends" (stops: List<u8>) {
+  roads = street(Access { forward: true, backward: true }, stops.map(stop => 0.7 * F64(stop)))
+  for segment in roads.segments {
+    eastward = roads.points[segment.to].y - roads.points[segment.from].y
+    expect eastward.abs() <= 15.001 and eastward.abs().is_near(F64(segment.meters), 1.0)
+  }
+}
+
 test "segments are found by where they end" {
   roads = street(Access { forward: true, backward: false }, [0.0, 10.0, 20.0, 30.0, 40.0])
   expect roads.ending_near(on_equator(24.0), 7.0).sorted() == [1, 2]
