@@ -1,4 +1,6 @@
 // Builds the road network from the operator's map.
+part map_listing
+
 import ./access
 import ./earth { Point }
 import ./opl
@@ -28,16 +30,47 @@ pub Error is Shown {
 type OpenWays = List<(Way, List<Int>)>
 
 pub fn parse(text: Str) -> Roads fails Error {
-  (points, ways) = read_entries(text)
+  // Each way has the access that its own tags give, and the positions of its own nodes.
+  claim if succeeds {
+    every at, way in result.ways {
+      is_as_listed(text.split('\n').list(), way, result.shapes[at])
+    }
+  }
+
+  // No closed way is kept, and no open way or part of one is left out.
+  claim if succeeds {
+    keeps_open_ways(text.split('\n').list(), result.ways) and result.has_whole_ways()
+  }
+
+  lines = text.split('\n').list()
+  (points, ways) = read_entries(lines)
   var network = Roads.new(), numbers = Map<Int, NodeId>()
-  for (way, osm_nodes) in take ways {
+  for done, (way, osm_nodes) in ways {
+    invariant network.has_whole_ways() and network.ways == ways[..done].map(each => each.0)
+    invariant every at, each in network.ways { is_as_listed(lines, each, network.shapes[at]) }
+    invariant places_nodes(lines, network.points, numbers)
+
+    spec before = network
     var nodes = List<NodeId>()
-    for id in osm_nodes {
+    for at, id in osm_nodes {
+      invariant network.has_whole_ways()
+        and network.ways == before.ways
+        and identical(network.shapes, before.shapes)
+      invariant places_nodes(lines, network.points, numbers)
+      invariant nodes.size == at
+        and every each, node in nodes { numbers.get(osm_nodes[each]) == node }
+
       point = points.get(id) else fail :missing_node(way.osm_id, id)
+      prove lists_node(lines, id, point)
       nodes.push(numbers.get_or_insert_by(id, () => network.add_node(point)))
     }
 
+    spec shape = nodes.map(node => network.points[node])
+    prove lists_way(lines, way, osm_nodes)
+    prove every at, id in osm_nodes { lists_node(lines, id, shape[at]) }
+    prove is_as_listed(lines, way, shape)
     network.add_way(way, nodes)
+    prove identical(network.shapes[done], shape)
   }
 
   if network.segments.is_empty() { fail :no_open_ways }
@@ -45,11 +78,34 @@ pub fn parse(text: Str) -> Roads fails Error {
   network
 }
 
-fn read_entries(text: Str) -> (Map<Int, Point>, OpenWays) fails Error {
-  var points = Map<Int, Point>(), ways: OpenWays = [], way_ids = Set<Int>(), number = 0
-  for line in text.split('\n') {
-    number += 1
+fn read_entries(lines: [Str]) -> (Map<Int, Point>, OpenWays) fails Error {
+  claim if succeeds {
+    every id, point in result.0 { lists_node(lines, id, point) }
+  }
+
+  claim if succeeds {
+    every each in result.1 { lists_way(lines, each.0, each.1) }
+  }
+
+  claim if succeeds { keeps_open_ways(lines, result.1.map(each => each.0)) }
+
+  var points = Map<Int, Point>(), ways: OpenWays = [], way_ids = Set<Int>()
+  for at, line in lines {
+    invariant every id, point in points { lists_node(lines, id, point) }
+    invariant every each in ways {
+      lists_way(lines, each.0, each.1) and way_ids.has(each.0.osm_id)
+    }
+
+    invariant every each in lines[..at] {
+      if way_in(each) is some(way) { way_ids.has(way.id) }
+    }
+
+    invariant keeps_open_ways(lines[..at], ways.map(each => each.0))
+
+    number = at + 1
     entry = opl.parse_line(line) catch problem { fail :bad_line(number, problem) }
+    prove identical(way_in(line), if entry is some(:way(way)) { some(way) } else { none })
+    prove identical(node_in(line), if entry is some(:node(node)) { some(node) } else { none })
     match take entry {
       some(:node(node)) => {
         if points.has(node.id) { fail :repeated_node(node.id) }

@@ -11,6 +11,23 @@ test "ways that share a node are joined, and closed ones are left out" {
   expect network.segments.map(s => "{s.from}>{s.to} {s.meters}") == ["0>1 11", "1>2 11", "2>1 11"]
 }
 
+test "a flyover isn't joined to the street below, even where their nodes are at the same place" {
+  network = parse("""
+    {nodes}
+    n4 x106.8001 y-6.2
+    w1 Thighway=primary,oneway=yes Nn1,n2
+    w2 Thighway=primary,oneway=yes Nn4,n3
+    """)
+  expect network.segments.map(s => "{s.from}>{s.to}") == ["0>1", "2>3"]
+}
+
+test "a street that's one-way against the order of its nodes leads from the last to the first" {
+  network = parse("{nodes}w1 Thighway=primary,oneway=-1 Nn1,n2")
+  [segment] = network.segments else panic("there's one segment")
+  expect network.points[segment.from] == earth.point(-6.2, 106.8001)
+  expect network.points[segment.to] == earth.point(-6.2, 106.8)
+}
+
 test "a faulty map is refused, with the place of the fault" {
   expect parse("{nodes}\nn4 x1") fails :bad_line(5, :bad_position)
   expect parse("{nodes}n2 x1 y1") fails :repeated_node(2)

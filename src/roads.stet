@@ -88,6 +88,8 @@ spec fn Roads.extends(self, before: Roads, way: Int, meters: Int) -> Bool {
 pub fn Roads.new() -> Roads { Roads {} }
 
 pub fn Roads.add_node(edit self, point: Point) -> NodeId {
+  claim @keeps_points_of(old self) and result < @points.size and identical(@points[result], point)
+
   @points.push(point)
   @exits.push([])
   u32(@points.size - 1)
