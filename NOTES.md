@@ -21,7 +21,7 @@
 - Roads from `trunk` down to `living_street`, `service` and `track` are open. Motorways, busways and `motorroad=yes` need a `motorcycle` tag that allows them. Steps, areas and roads under construction are always closed.
 - The first of `motorcycle`, `motor_vehicle`, `vehicle` and `access` that a road has decides. `yes`, `designated`, `permissive`, `destination`, `delivery` and `customers` allow it, and any other value closes it.
 - `oneway:motorcycle` overrides `oneway`. Roundabouts and motorways are one-way by default, and a reversible street is open both ways.
-- The server won't start on a map with a malformed line, a repeated id, an open way that lacks a node, or no open way.
+- The server won't start on a map with a malformed line, a repeated id, an open way that lacks a node, or no open way. A line is malformed if it has an unknown or repeated field, or a way's tag twice, since that could hide a tag that closes the way.
 - A sample whose accuracy is worse than 100 m is ignored, and one with no accuracy is taken as good to 15 m.
 - Where four or more samples both jump about and miss the streets by more than the phone admits, they're given the accuracy that their scatter shows, and that stretch is reported as noisy. Scatter of under about 10 m goes unmarked.
 - A gap is crossed by the cheapest legal route, where a turn counts as 20 m more and a U-turn as 200 m. No route may need more than about 120 km/h.

@@ -28,6 +28,17 @@ test "a street that's one-way against the order of its nodes leads from the last
   expect network.points[segment.to] == earth.point(-6.2, 106.8)
 }
 
+test "a ban on motorcycles isn't lost to a slip in its line" {
+  tags = each(
+    "highway=primary,name=Jalan Satu,motorcycle=no",
+    "highway=primary,name=Jalan dua,motorcycle=no",
+    "highway=primary motorcycle=no",
+    "highway=primary Tmotorcycle=no",
+    "highway=primary,motorcycle=no,motorcycle=yes",
+  )
+  expect parse("{nodes}w1 T{tags} Nn1,n2") fails :bad_line(4, _)
+}
+
 test "a faulty map is refused, with the place of the fault" {
   expect parse("{nodes}\nn4 x1") fails :bad_line(5, :bad_position)
   expect parse("{nodes}n2 x1 y1") fails :repeated_node(2)
