@@ -1,4 +1,5 @@
 // Decides from a way's OpenStreetMap tags whether a motorcycle may use it, and in which direction.
+part access_rules
 
 pub type Tags = Map<Text, Text>
 
@@ -19,6 +20,8 @@ pub fn Access.allows(self, heading: Heading) -> Bool {
 pub fn Access.is_closed(self) -> Bool { not @forward and not @backward }
 
 pub fn of(tags: Tags) -> Access {
+  claim result.forward == may_ride(tags, :forward) and result.backward == may_ride(tags, :backward)
+
   // No other tag can override a ban on motorcycles.
   claim if tags.get("motorcycle") == "no" { not result.forward and not result.backward }
 

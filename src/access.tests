@@ -18,6 +18,7 @@ fn directions(text: Str) -> Str {
 test "streets and alleys are open" {
   tags = each(
     "highway=trunk",
+    "highway=primary_link",
     "highway=living_street",
     "highway=service service=alley",
     "highway=path motorcycle=yes",

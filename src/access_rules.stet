@@ -1,0 +1,58 @@
+// The access rules as NOTES.md gives them, for the claim on `of`. They call none of its helpers, so
+// that they can't share a slip with it.
+part of access
+
+spec fn may_ride(tags: Tags, heading: Heading) -> Bool {
+  is_for_motorcycles(tags)
+    and not is_banned(tags)
+    and runs(tags, heading)
+    and not is_banned_one_way(tags, heading)
+}
+
+spec fn is_for_motorcycles(tags: Tags) -> Bool {
+  kind = tags.get("highway") else ""
+  is_road = kind is "trunk" | "trunk_link" | "primary" | "primary_link" | "secondary"
+      | "secondary_link"
+    or kind is "tertiary" | "tertiary_link" | "unclassified" | "residential" | "living_street"
+    or kind is "service" | "track" | "road"
+  needs_tag = kind is "motorway" | "motorway_link" | "busway"
+    or kind is "path" | "footway" | "pedestrian" | "cycleway"
+  tags.get("area") != "yes"
+    and if tags.has("motorcycle") {
+      is_road or needs_tag
+    } else {
+      is_road and tags.get("motorroad") != "yes"
+    }
+}
+
+spec fn is_a_ban(value: Str) -> Bool {
+  value is not "yes" | "designated" | "permissive" | "destination" | "delivery" | "customers"
+}
+
+spec fn is_banned(tags: Tags) -> Bool {
+  is_a_ban(
+    tags.get("motorcycle")
+      else tags.get("motor_vehicle")
+      else tags.get("vehicle")
+      else tags.get("access")
+      else "yes"
+  )
+}
+
+spec fn is_banned_one_way(tags: Tags, heading: Heading) -> Bool {
+  key = if heading == :forward { "motorcycle:forward" } else { "motorcycle:backward" }
+  is_a_ban(tags.get(key) else "yes")
+}
+
+spec fn runs(tags: Tags, heading: Heading) -> Bool {
+  is_one_way_by_default = tags.get("highway") == "motorway"
+    or tags.get("junction") == "roundabout"
+    or tags.get("junction") == "circular"
+  oneway = tags.get("oneway:motorcycle")
+    else tags.get("oneway")
+    else if is_one_way_by_default { "yes" } else { "no" }
+  match heading {
+    :forward => oneway is not "-1" | "reverse"
+    :backward => oneway is not "yes" | "true" | "1"
+  }
+}
