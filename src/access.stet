@@ -46,8 +46,8 @@ pub fn of(tags: Tags) -> Access {
   if not admits_motorcycles(tags) { return Access { forward: false, backward: false } }
   flow = traffic_flow(tags)
   Access {
-    forward: flow.forward and not forbids(tags, "motorcycle:forward"),
-    backward: flow.backward and not forbids(tags, "motorcycle:backward"),
+    forward: flow.forward and not forbids_one_way(tags, forward_keys),
+    backward: flow.backward and not forbids_one_way(tags, backward_keys),
   }
 }
 
@@ -82,6 +82,27 @@ fn grants_access(value: Str) -> Bool {
 
 fn forbids(tags: Tags, key: Str) -> Bool {
   tags.get(key) is some(value) and not grants_access(value)
+}
+
+// From the most specific to the least.
+const general_keys = ["motorcycle", "motor_vehicle", "vehicle", "access"]
+
+const forward_keys = [
+  "motorcycle:forward", "motor_vehicle:forward", "vehicle:forward", "access:forward",
+]
+
+const backward_keys = [
+  "motorcycle:backward", "motor_vehicle:backward", "vehicle:backward", "access:backward",
+]
+
+// A ban in one direction counts, unless a more specific tag has already decided.
+fn forbids_one_way(tags: Tags, keys: [Str; 4]) -> Bool {
+  for at in 0..4 {
+    if tags.has(keys[at]) { return forbids(tags, keys[at]) }
+    if tags.has(general_keys[at]) { return false }
+  }
+
+  false
 }
 
 fn traffic_flow(tags: Tags) -> Access {

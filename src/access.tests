@@ -58,3 +58,10 @@ expect directions("highway=motorway motorcycle=designated") == "forward"
 expect directions("highway=residential oneway=yes oneway:motorcycle=no") == "both"
 expect directions("highway=residential motorcycle:forward=no") == "backward"
 expect directions("highway=residential oneway=yes motorcycle:forward=no") == "closed"
+expect directions("highway=primary motor_vehicle:backward=no") == "forward"
+expect directions("highway=primary vehicle:forward=private") == "backward"
+expect directions("highway=primary access:backward=no") == "forward"
+expect directions("highway=primary motor_vehicle:backward=no motorcycle=yes") == "both"
+expect directions("highway=primary motor_vehicle:backward=no motorcycle:backward=yes") == "both"
+expect directions("highway=primary motor_vehicle:backward=no oneway:motorcycle=no") == "forward"
+expect directions("highway=primary motorcycle=no motorcycle:forward=yes") == "closed"

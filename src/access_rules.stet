@@ -40,8 +40,22 @@ spec fn is_banned(tags: Tags) -> Bool {
 }
 
 spec fn is_banned_one_way(tags: Tags, heading: Heading) -> Bool {
-  key = if heading == :forward { "motorcycle:forward" } else { "motorcycle:backward" }
-  is_a_ban(tags.get(key) else "yes")
+  (motorcycle, motor_vehicle, vehicle, access) = match heading {
+    :forward => ("motorcycle:forward", "motor_vehicle:forward", "vehicle:forward", "access:forward")
+    :backward =>
+      ("motorcycle:backward", "motor_vehicle:backward", "vehicle:backward", "access:backward")
+  }
+
+  is_a_ban(
+    tags.get(motorcycle)
+      else tags.get("motorcycle")
+      else tags.get(motor_vehicle)
+      else tags.get("motor_vehicle")
+      else tags.get(vehicle)
+      else tags.get("vehicle")
+      else tags.get(access)
+      else "yes"
+  )
 }
 
 spec fn runs(tags: Tags, heading: Heading) -> Bool {
