@@ -80,6 +80,20 @@ fn awkward_town() -> Town {
   map
 }
 
+// The stretches follow each other in time and along the path, and the gaps are at just the meters
+// that the path says are inferred.
+fn expect_stretches_in_place(report: Report, first: Second, last: Second) {
+  var second = first, meters = 0, is_in_gap = List.filled(report.distance.total(), false)
+  for stretch in report.stretches {
+    expect second <= stretch.from <= stretch.until <= last and meters <= stretch.start
+    (second, meters) = (stretch.until, stretch.start + stretch.meters)
+    expect meters <= report.distance.total()
+    for meter in stretch.start..meters { is_in_gap[meter] = stretch.weakness == :gap }
+  }
+
+  expect is_in_gap == report.path.flat_map(each => List.filled(each.meters, each.is_inferred))
+}
+
 test "the rules hold for any samples at all" (steps: List<(u8, u8, u8, u8)>) {
   roads = awkward_town().roads()
   var samples = List<Sample>(), second = 0
@@ -102,6 +116,8 @@ test "the rules hold for any samples at all" (steps: List<(u8, u8, u8, u8)>) {
 
   expect ground.is_near(F64(report.distance.total()), 1.0 + 0.01 * ground)
 
+  expect_stretches_in_place(report, samples[0].second, samples[samples.size - 1].second)
+
   // Every silence lies in a stretch that's inferred, or that the path doesn't cover. A sample
   // that's too poor to use doesn't end one.
   times = [samples[0].second]
@@ -113,4 +129,15 @@ test "the rules hold for any samples at all" (steps: List<(u8, u8, u8, u8)>) {
       stretch.weakness is :gap | :uncovered and stretch.from <= from and until <= stretch.until
     })
   }
+}
+
+test "the earliest and latest times, and samples that share a second, are measured" {
+  last = 0xffff_ffff
+  samples = [(0, 0.0), (0, 30.0), (0, 30.0), (last, 150.0), (last, 180.0)].map(
+    ((second, east)) => town.sample(second, east, 60.0)
+  )
+
+  report = measure(awkward_town().roads(), samples) else panic("nothing was matched")
+  expect report.stretches.map(s => "{s.weakness.name} {s.from}-{s.until}") == ["gap 0-{last}"]
+  expect (report.distance.total() - 180).abs() <= 30 and report.distance.inferred >= 105
 }

@@ -39,6 +39,10 @@ def check_rules(town, samples, report):
     assert report.observed == sum(meters for _, meters, is_inferred in report.path if not is_inferred)
     assert report.inferred == sum(meters for _, meters, is_inferred in report.path if is_inferred)
     assert report.inferred == sum(stretch[4] for stretch in report.stretches if stretch[0] == GAP)
+    for name, observed, inferred in report.streets:
+        on_it = [each for each in report.path if town.ways[each[0]][0].endswith(f"name={name}")]
+        assert observed == sum(meters for _, meters, is_inferred in on_it if not is_inferred)
+        assert inferred == sum(meters for _, meters, is_inferred in on_it if is_inferred)
     for a, b in zip(samples, samples[1:]):
         if b[0] - a[0] > 30:
             assert any(why <= 2 and start <= a[0] and b[0] <= end for why, start, end, _, _ in report.stretches)
