@@ -47,15 +47,13 @@ pub fn parse(text: Str) -> Roads fails Error {
   var network = Roads.new(), numbers = Map<Int, NodeId>()
   for done, (way, osm_nodes) in ways {
     invariant network.has_whole_ways() and network.ways == ways[..done].map(each => each.0)
-    invariant every at, each in network.ways { is_as_listed(lines, each, network.shapes[at]) }
     invariant places_nodes(lines, network.points, numbers)
 
-    spec before = network
+    // Adding a way leaves the earlier ones as they were listed.
+    invariant every at, each in network.ways { is_as_listed(lines, each, network.shapes[at]) }
+
     var nodes = List<NodeId>()
     for at, id in osm_nodes {
-      invariant network.has_whole_ways()
-        and network.ways == before.ways
-        and identical(network.shapes, before.shapes)
       invariant places_nodes(lines, network.points, numbers)
       invariant nodes.size == at
         and every each, node in nodes { numbers.get(osm_nodes[each]) == node }
@@ -66,11 +64,8 @@ pub fn parse(text: Str) -> Roads fails Error {
     }
 
     spec shape = nodes.map(node => network.points[node])
-    prove lists_way(lines, way, osm_nodes)
     prove every at, id in osm_nodes { lists_node(lines, id, shape[at]) }
-    prove is_as_listed(lines, way, shape)
     network.add_way(way, nodes)
-    prove identical(network.shapes[done], shape)
   }
 
   if network.segments.is_empty() { fail :no_open_ways }

@@ -176,6 +176,8 @@ fn weak_stretches(legs: [Leg]) -> List<Stretch> {
     invariant previous is none or stretches.last()?.weakness == previous
     invariant previous is none or (at > 0 and stretches.last()?.until == legs[at - 1].until)
     invariant every stretch in stretches { stretch.from <= stretch.until }
+
+    // A stretch only grows, since the legs are in order, so a silence stays inside it.
     invariant every period: LongPeriod {
       if has_gap_around(legs[..at], period) { marks(stretches, :gap, period) }
     }

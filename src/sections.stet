@@ -117,7 +117,7 @@ proof fn summary_can_be_ridden(
   require is_connected(path) and every segment in path { roads.segments.has(segment) }
   claim can_be_ridden(roads, sections)
 
-  prove every at, piece in pieces { piece.way == way_id(roads.ways, path[at]) }
+  // The path can be ridden segment by segment, and joining runs on one way adds no turn.
   prove can_be_ridden(roads, pieces)
 
   summary_keeps_turns(roads, sections, pieces)

@@ -82,7 +82,6 @@ fn distances_by_name(ways: [Way], legs: [Leg]) -> Map<Text, Distance> {
     }
 
     for done, segment in leg.segments {
-      invariant not distances.has("")
       invariant every name: Text {
         more = meters_on(ways, leg.segments[..done], name)
         name == ""
@@ -119,9 +118,7 @@ fn longest_of(streets: [Street]) -> List<Street> {
     permutation_distinct(streets, ranked, street => street.name)
     permutation_filter(streets, ranked, street => longest.has(street))
     prove ranked == longest + rest
-    filter_all(longest, street => longest.has(street))
     filter_none(rest, street => longest.has(street))
-    filter_join(longest, rest, street => longest.has(street))
   }
 
   streets.filter(street => longest.has(street))
