@@ -3,6 +3,7 @@
 ## Open questions about the spec
 - **What if the legal route around a one-way street needs more than the speed limit?** The limit stays, so good samples on either side are set aside until there's time for it, or else the smaller part is reported as uncovered.
 - **What if a trip begins or ends on the wrong-way stretch?** The path goes to that end by the cheapest legal route, as inferred distance, or leaves it uncovered if that route is too long or too fast. Either way it's reported as weak.
+- **What if a street is two-way for motorcycles by `oneway:motorcycle=no`, but has `motor_vehicle:backward=no` too?** The ban wins, so that no path goes a way that may be forbidden.
 
 ## Rules that must always hold
 1. My path is one unbroken line. It never jumps from one street to another.

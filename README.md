@@ -54,17 +54,41 @@ Some things can't be told from the samples:
 - A ride against a one-way street gets the cheapest legal route, once. It can still read long if the samples are poor, or the street turns every 60 m or less. And a real lap that's so quick that only one sample falls on its one-way side can be missed.
 
 ## What's proved
-- The matched path is connected: each segment starts at the node where the last one ended.
-- Each of its segments runs in a direction that its way is recorded as allowing. A way that's tagged `motorcycle=no` is judged closed, and so is a motorway or a footway with no `motorcycle` tag. `oneway=yes` or `-1` closes the other direction, unless motorcycles have a one-way rule of their own.
-- The segments' lengths add up exactly to the report's observed and inferred meters, and so do the sections of the path in the report.
-- The path is cut into timed legs. The inferred meters are exactly those of the legs that last over 30 seconds, and the stretches that are marked as gaps add up to them.
+These hold for every map and request, whenever the work finishes. A trip that panics or runs over its budget is refused.
+
+**The map**
+- A way is open in a direction just when its tags say so, by the access rules in NOTES.md.
+- The road network has all of the map's open ways and none of its closed ones. Each has the id, the name and the access that its own line gives, and the positions of its own nodes.
+- Each segment is a piece of the line between two neighboring nodes of its way, and leads in a direction that's open. Its length is the difference of its ends' distances along the way, each rounded to a meter. In each open direction, a way's segments add up to its whole length.
+- This starts from what the reader makes of each line, and trusts the formulas for positions and distances on the earth. Those are only tested.
+
+**The path**
+- The matched path is made of the network's segments, and each starts at the node where the last one ended.
+- The path that the rider is sent is that one. Each section stands for a run of its segments, in order, and has their way's id, their meters and whether they're inferred. So it names only open ways, and each leads to the next.
+- The segments' lengths add up exactly to the report's observed and inferred meters, and so do the sections.
+- Each main street has exactly the path's observed and inferred meters on the ways of that name. There are at most eight, and a named street of 50 m or more is only left out for eight that are at least as long.
+
+**Gaps**
+- Any silence of over 30 seconds between a trip's first and last samples lies wholly inside a stretch that's reported as a gap or as uncovered. A sample that's worse than 100 m doesn't end a silence, and the times of a run of samples that's averaged never span one.
+- The path is cut into legs, each with the times and the segments from one matched position to the next. The inferred meters are exactly those of the legs that last over 30 seconds, and the stretches that are marked as gaps add up to them.
 - If the first leg begins after the first sample, or the last leg ends before the last sample, the report says so.
-- A request gets one reply at most, which goes to its sender and is no larger than the request.
+- Which samples are matched, and where on the path, isn't proved. See below.
+
+**The datagrams**
+- A valid request, laid out as in PROTOCOL.md, is read as just the samples that were sent.
+- A request gets one reply at most, which goes to its sender and is no larger than the request. The server sends no other datagrams.
+- The reply has the request's id and the report on that request's own samples, laid out as in PROTOCOL.md, with the path if that was asked for. Otherwise it says that the request can't be read or matched, what padding the report needs, or that the server is busy, has a bug or finds the trip too large. That it doesn't always say one of those last three is only tested.
+- Every reply reads back as it was written, so observed and inferred meters can't be confused.
+- While it serves, the server uses no files and prints nothing. It has no logging of its own, but Stet logs stopped tasks and quotas.
+
+## What's checked on every trip
+The matched positions are in order, in time and along the path, from its start to its end, and each is at the node that it was matched to. If they ever aren't, the reply says that the server has a bug.
 
 ## What's only tested
 - That a path is found at all, that it's the one that was ridden, that noise and waiting add little to it, and that it has no lap that wasn't ridden.
-- Reading the map: the other access rules, and that segments get the right way, direction and length.
-- Where the legs are cut and what times they get, so that every silence in the samples ends up as a gap or as uncovered time.
-- The ways' ids in the report, the choice of main streets and their meters, and the other kinds of weak stretch.
-- Writing and reading the datagrams, also against a separate client in test/support/.
+- The averaging of positions, that each matched position is near its samples, and that no leg is faster than a motorcycle.
+- Reading a line of the map, and refusing a faulty one. That ways are joined just where they share a node's id, and that no segment is over 15 m.
+- Positions and distances on the earth, against the published lengths of a degree.
+- The order of the main streets, where along the path each weak stretch begins, and the kinds of weak stretch other than gaps and uncovered time.
+- That a malformed request is refused, and that the layouts in the proofs are those of PROTOCOL.md, by its examples and by a separate client in test/support/.
 - The limits on callers, and the largest requests, on a map of Jakarta's size.
