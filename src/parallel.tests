@@ -37,3 +37,42 @@ test "a gap that ends on the far bank of a canal is crossed by the bridge" {
   after = ride([(1100, 10), (2000, 10), (2000, 1500)], from_second: 500)
   expect_whole_ride(measure(map, ride([(-1000, 0), (0, 0)]) + after), 6460)
 }
+
+// How the other way is joined to the rider's. It's never joined at its far end.
+type Link = not_at_all | at_its_start | by_a_bridge_in_a_gap
+
+// The rider goes east from (0, 0), and the other way runs from there for `length` meters.
+type Neighbor {
+  link: Link,
+  lead_in: Int where 0 <= it <= 1000,  // the meters ridden before it
+  length: Int where 100 <= it <= 2000,
+  apart: Int where 8 <= it <= 25,
+  drift: Int where 0 <= it <= 15,       // how far toward it the samples are
+  bridge: Int where 100 <= it <= 2000,  // how far out of the way that is
+  speed: Int where 5 <= it <= 14,
+  every_seconds: Int where 1 <= it <= 10,
+  knows_accuracy: Bool,
+}
+
+fn Neighbor.ride(self, spots: [Spot], from_second: Int = 0) -> List<Sample> {
+  ride(spots, @every_seconds, from_second, @speed, if @knows_accuracy { 5 } else { 0 })
+}
+
+test "any way beside the rider's that leads nowhere changes nothing" (other: Neighbor) {
+  (start, end) = (-other.lead_in, other.length + 1500)
+  beside: List<Spot> = [(20, other.apart), (other.length, other.apart)]
+  var map = Town.new()
+  if other.link is :by_a_bridge_in_a_gap {
+    fork: Spot = (-100, other.apart)
+    before: List<Spot> = [(start - 200, other.apart), fork]
+    map.street("Ridden", before + [(-100, -other.bridge), (0, -other.bridge), (0, 0), (end, 0)])
+    map.street("Other", [fork] + beside)
+    samples = other.ride(before) + other.ride([(50, other.drift), (end, other.drift)], 1000)
+    expect_whole_ride(measure(map, samples), 200 + other.apart + 2 * other.bridge + end - start)
+  } else {
+    map.street("Ridden", [(start, 0), (0, 0), (end, 0)])
+    map.street("Other", if other.link is :at_its_start { [(0, 0)] + beside } else { beside })
+    samples = other.ride([(start, other.drift), (end, other.drift)])
+    expect_whole_ride(measure(map, samples), end - start)
+  }
+}
