@@ -50,6 +50,7 @@ The matcher prefers the shortest path that explains the samples, so it tends to 
 
 Some things can't be told from the samples:
 - **A slow, smooth drift can look just like riding.** It may be counted, even during a wait, and it may not be marked. Where a rider went against a one-way street, drift can also make the path switch between the streets on either side.
+- In a jam, at under about 5 m/s, a long drift of 15 m onto a dead end beside the street can still take the path up it and back. The way back is reported as a gap.
 - A wait whose scatter shows in only a few samples, as in a minute or with samples 15 s apart, can still add a trip around the block.
 - A ride against a one-way street gets the cheapest legal route, once. It can still read long if the samples are poor, or the street turns every 60 m or less. And a real lap that's so quick that only one sample falls on its one-way side can be missed.
 

@@ -9,12 +9,11 @@ import ./roads { NodeId, Roads, Segment, SegmentId }
 import ./search { Goal, Search, Start }
 import ./trail { StepId, Trail, is_connected }
 
-const shun_cost = 0.5      // A rival within this of each fix is a real possibility.
-const beam = 15.0          // A guess that costs this much more than its best rival is dropped.
-const max_layers = 4       // how many earlier fixes a path may come from
-const max_detour = 1000.0  // A search looks only this many meters beyond its best arrival.
-const top_speed = 33.0     // in meters per second, so about 120 km/h
-const usual_speed = 17.0   // Going faster than this counts as a detour.
+const shun_cost = 0.5     // A rival within this of each fix is a real possibility.
+const beam = 15.0         // A layer that scores this much worse than the latest is dropped.
+const max_layers = 4      // how many earlier fixes a path may come from
+const top_speed = 33.0    // in meters per second, so about 120 km/h
+const usual_speed = 17.0  // Going faster than this counts as a detour.
 
 // The path was at a fix when it reached `node`, after `depth` segments, and `miss` meters away.
 pub data Anchor { fix: Size, node: NodeId, depth: Size, miss: F64 }
@@ -108,34 +107,23 @@ fn Lattice.miss_cost(self, fix: Size, segment: SegmentId) -> F64 {
   (@miss(fix, segment) / spread(@fixes[fix])).powi(2) / 2.0 + handicap
 }
 
-// The cheapest guess so far for each segment near a fix.
-type Round { fix: Size, nearby: List<SegmentId>, guesses: Map<SegmentId, Guess>, best: F64 }
-
-fn Round.improves(self, segment: SegmentId, cost: F64) -> Bool {
-  cost <= @best + beam and not (@guesses.get(segment) is some(other) and other.cost <= cost)
-}
-
-fn Round.put(edit self, segment: SegmentId, guess: Guess) {
-  @guesses[segment] = guess
-  @best = min(@best, guess.cost)
-}
+// The cheapest guess so far for each segment near a fix. None is dropped for being dearer than a
+// guess at another segment, since that one's way may turn out to lead nowhere.
+type Round { fix: Size, guesses: Map<SegmentId, Guess> = Map() }
 
 fn Lattice.advance(edit self, fix: Size) {
   var nearby = @trail.roads.ending_near(@fixes[fix].point, radius(@fixes[fix]))
   nearby.retain(segment => @courses[fix].allows(@trail.roads, segment))
   if nearby.is_empty() { return }
 
-  var round = Round { fix, nearby, guesses: Map(), best: F64.infinity() }
-  for layer in copy @layers { @continue_from(layer, edit round) }
-
-  // A path may also begin here, by setting aside all the fixes before this one.
-  for segment in copy round.nearby {
+  // A path may begin here, by setting aside all the fixes before this one.
+  var round = Round { fix }
+  for segment in nearby {
     cost = skip_cost * F64(fix) + @miss_cost(fix, segment)
-    if round.improves(segment, cost) {
-      round.put(segment, Guess { fix, step: @trail.begin(segment), cost, previous: none })
-    }
+    round.guesses[segment] = Guess { fix, step: @trail.begin(segment), cost, previous: none }
   }
 
+  for layer in copy @layers { @continue_from(layer, edit round) }
   @add_layer(round)
 }
 
@@ -149,7 +137,6 @@ fn Lattice.continue_from(edit self, layer: Layer, edit round: Round) {
   progress = steadied(@fixes, layer.fix).distance_to(steadied(@fixes, round.fix))
   expected_meters = min(progress, usual_speed * seconds + radius(to))
   fixed_cost = skip_cost * F64(round.fix - layer.fix - 1) - expected_meters / meters_per_cost
-  margin = min(beam, max_detour / meters_per_cost)
 
   starts = @guesses[layer.first..layer.end].map(guess => Start {
     step: guess.step,
@@ -160,30 +147,29 @@ fn Lattice.continue_from(edit self, layer: Layer, edit round: Round) {
     center: to.point,
     radius: radius(to),
     max_meters: top_speed * seconds + radius(from) + radius(to),
-    touches_mainland: round.nearby.any(segment => @trail.roads.ends_on_mainland(segment)),
   }
 
-  var search = Search.new(@trail, starts, goal), unreached = round.nearby.size
-  while unreached > 0 {
-    arrival = search.next(edit @trail, (round.best + margin) * meters_per_cost) else break
+  // An arrival that costs more than this can't improve any guess.
+  useful = round.guesses.map((segment, guess) => guess.cost - @miss_cost(round.fix, segment)).max()
+    else panic("a round has a guess")
+  var search = Search.new(@trail, starts, goal, round.guesses.keys())
+  while search.next(edit @trail, useful * meters_per_cost) is some(arrival) {
     segment = @trail.segment(arrival.step)
-    if not @courses[round.fix].allows(@trail.roads, segment) { continue }
-    unreached -= 1
     cost = arrival.cost / meters_per_cost + @miss_cost(round.fix, segment)
-    if round.improves(segment, cost) {
+    edit guess = round.guesses.get(segment) else panic("a search arrives only at its targets")
+    if cost < guess.cost {
       previous = layer.first + arrival.start
-      round.put(segment, Guess { fix: round.fix, step: arrival.step, cost, previous })
+      guess = Guess { fix: round.fix, step: arrival.step, cost, previous }
     }
   }
 }
 
 fn Lattice.add_layer(edit self, round: Round) {
-  kept = round.guesses.values().filter(guess => guess.cost <= round.best + beam)
   first = @guesses.size
-  @guesses.extend(kept.sorted_by(guess => guess.cost))
+  @guesses.extend(round.guesses.values().sorted_by(guess => guess.cost))
 
   // A layer's score is what its best path would cost if it set aside all the later fixes.
-  score = round.best + skip_cost * F64(@fixes.size - 1 - round.fix)
+  score = @guesses[first].cost + skip_cost * F64(@fixes.size - 1 - round.fix)
 
   // The new layer stays whatever its score, since it may have just paid for a real detour.
   @layers.retain(layer => layer.score <= score + beam)

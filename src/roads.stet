@@ -193,8 +193,8 @@ pub fn Roads.find_mainland(edit self) {
   @mainland = links.reached([Int(parts.members(largest)[0])])
 }
 
-pub fn Roads.ends_on_mainland(self, id: SegmentId) -> Bool {
-  (@mainland else panic("the map is finished"))[@segments[id].to]
+pub fn Roads.is_on_mainland(self, id: SegmentId) -> Bool {
+  (@mainland else panic("the map is finished"))[@segments[id].from]
 }
 
 pub fn Roads.end_point(self, id: SegmentId) -> Point { @points[@segments[id].to] }

@@ -8,8 +8,11 @@ import ./trail { StepId, Trail }
 const turn_cost = 20.0
 const u_turn_cost = 200.0
 
+// A search gives up on routes that are this many meters longer than its first arrival's.
+const max_detour = 5000.0
+
 pub data Start { step: StepId, cost: F64 }
-pub data Goal { center: Point, radius: F64, max_meters: F64, touches_mainland: Bool = true }
+pub data Goal { center: Point, radius: F64, max_meters: F64 }
 
 pub data Arrival {
   step: StepId,
@@ -30,15 +33,21 @@ data Lead {
 
 fn is_before(a: Lead, b: Lead) -> Bool { a.estimate < b.estimate }
 
-pub type Search { goal: Goal, leads: Heap<Lead> = Heap(), settled: Set<SegmentId> = Set() }
+pub type Search {
+  goal: Goal,
+  unreached: Set<SegmentId>,
+  unreached_on_mainland: Int,
+  leads: Heap<Lead> = Heap(),
+  settled: Set<SegmentId> = Set(),
+}
 
-pub fn Search.new(trail: Trail, starts: [Start], goal: Goal) -> Search {
-  var search = Search { goal }
+// The targets are segments that end inside the goal.
+pub fn Search.new(trail: Trail, starts: [Start], goal: Goal, targets: [SegmentId]) -> Search {
+  unreached = Set.of(targets)
+  unreached_on_mainland = unreached.count(target => trail.roads.is_on_mainland(target))
+  var search = Search { goal, unreached, unreached_on_mainland }
   for start, Start { step, cost } in starts {
     segment = trail.segment(step)
-
-    // There's no way off the mainland, and it would take a search of the whole city to learn that.
-    if not goal.touches_mainland and trail.roads.ends_on_mainland(segment) { continue }
     lead = Lead { estimate: cost, cost, meters: 0, start, segment, after: step, exit: none }
     search.offer(trail, lead)
   }
@@ -56,14 +65,23 @@ fn Search.goal_distance(self, trail: Trail, segment: SegmentId) -> F64 {
   trail.roads.end_point(segment).distance_to(@goal.center)
 }
 
-// Returns the next cheapest arrival at a segment that ends inside the goal, if it costs no more
-// than `max_cost`. Each segment is returned once.
+// Returns the next cheapest arrival at a target, if it costs no more than `max_cost`. Each target
+// is returned once.
 pub fn Search.next(edit self, edit trail: Trail, max_cost: F64) -> Arrival? {
-  while @leads.pop(is_before) is some(lead) and lead.estimate <= max_cost {
+  while not @unreached.is_empty()
+      and @leads.pop(is_before) is some(lead)
+      and lead.estimate <= max_cost {
     if not @settled.add(lead.segment) { continue }
+
+    // There's no way off the mainland, and it would take a search of the whole city to learn that.
+    is_on_mainland = trail.roads.is_on_mainland(lead.segment)
+    if is_on_mainland and @unreached_on_mainland == 0 { continue }
+
     step = if lead.exit is some(exit) { trail.extend(lead.after, exit) } else { lead.after }
     @offer_exits(trail, step, lead)
-    if @goal_distance(trail, lead.segment) <= @goal.radius {
+    if @unreached.swap_remove(lead.segment) {
+      if is_on_mainland { @unreached_on_mainland -= 1 }
+      @goal.max_meters = min(@goal.max_meters, F64(lead.meters) + max_detour)
       return Arrival { step, start: lead.start, cost: lead.cost }
     }
   }

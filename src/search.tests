@@ -24,7 +24,8 @@ fn meters(
     }
   }
 
-  var search = Search.new(trail, starts, Goal { center: town.point(to), radius: 1.0, max_meters })
+  goal = Goal { center: town.point(to), radius: 1.0, max_meters }
+  var search = Search.new(trail, starts, goal, roads.ending_near(goal.center, goal.radius))
   arrival = try search.next(edit trail, max_cost)
   path = trail.path_to(arrival.step)
   expect path.size == trail.depth(arrival.step)
@@ -49,8 +50,9 @@ test "the mainland takes in what can be reached from it, and nothing else" {
   map.street("In", [(-200, 0), (-100, 0), (0, 0)], "highway=primary,oneway=yes")
   map.street("Island", [(500, 0), (600, 0)])
   roads = map.roads()
-  ends = [-100, 0, 400, 600].map(east => roads.ending_near(town.point((east, 0)), 1.0)[0])
-  expect ends.map(id => roads.ends_on_mainland(id)) == [false, true, true, false]
+  for id, segment in roads.segments {
+    expect roads.is_on_mainland(u32(id)) == (roads.ways[segment.way].name is "Main" | "Out")
+  }
 }
 
 test "a path that's too long or too costly isn't found" {
