@@ -160,3 +160,12 @@ test "no crossing is faster than a motorcycle" {
   expect measured.distance.total() <= 600
   expect measured.stretches.any(stretch => stretch.weakness == :uncovered)
 }
+
+test "a ride through gated streets that the map doesn't join to the rest keeps its beginning" {
+  var map = Town.new()
+  map.street("West", [(-500, 0), (0, 0)])
+  map.street("East", [(1000, 0), (1500, 0)])
+  map.street("Against", [(50, 0), (950, 0)])
+  map.street("Round", round_of(1000, 300))
+  expect_one_crossing(measure(map, ride([(-500, 0), (1500, 0)])), 1600)
+}
