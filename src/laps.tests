@@ -169,3 +169,31 @@ test "a ride through gated streets that the map doesn't join to the rest keeps i
   map.street("Round", round_of(1000, 300))
   expect_one_crossing(measure(map, ride([(-500, 0), (1500, 0)])), 1600)
 }
+
+// Open streets that the rider leaves by a gate that's closed in the map.
+type Estate {
+  has_way_in: Bool,  // and if so, it's one-way
+  before: Int where 100 <= it <= 1500,
+  inside: Int where 200 <= it <= 1500,
+  after: Int where 100 <= it <= 1500,
+  speed: Int where 2 <= it <= 14,
+  every_seconds: Int where 1 <= it <= 10,
+}
+
+test "any ride through streets with no way out keeps the parts on both sides" (estate: Estate) {
+  // No path can have both the estate and the part after it, so what the path through the estate
+  // would leave out is made the larger.
+  (start, width) = (-estate.before, estate.inside + 100)
+  end = width + max(estate.after, width + 300 - if estate.has_way_in { 0 } else { estate.before })
+  var map = Town.new()
+  map.street("West", [(start, 0), (0, 0)])
+  map.street("East", [(width, 0), (end, 0)])
+  map.street("Against", [(50, 0), (width - 50, 0)])
+  map.street("Round", round_of(width, 100))
+  if estate.has_way_in { map.street("Side", [(0, 0), (50, 0)], one_way) }
+
+  samples = ride([(start, 0), (end, 0)], estate.every_seconds, speed: estate.speed)
+  measured = measure(map, samples)
+  expect streets_of(measured) == "West Round East"
+  expect (measured.distance.total() - (end - start + 200)).abs() <= 30
+}
