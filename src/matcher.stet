@@ -11,7 +11,7 @@ import ./trail { StepId, Trail, is_connected }
 
 const shun_cost = 0.5     // A rival within this of each fix is a real possibility.
 const beam = 15.0         // A layer that scores this much worse than the latest is dropped.
-const max_layers = 4      // how many earlier fixes a path may come from
+const max_layers = 4      // how many earlier fixes a path may come from, besides a fallback
 const top_speed = 33.0    // in meters per second, so about 120 km/h
 const usual_speed = 17.0  // Going faster than this counts as a detour.
 
@@ -41,7 +41,13 @@ fn are_along(path: [Segment], anchors: [Anchor]) -> Bool {
 data Guess { fix: Size, step: StepId, cost: F64, previous: Size? }
 
 // The guesses for one fix, as positions in `Lattice.guesses`. The first is the cheapest.
-data Layer { fix: Size, first: Size, end: Size, score: F64 }
+data Layer {
+  fix: Size,
+  first: Size,
+  end: Size,
+  score: F64,         // what its best path would cost if it set aside all the later fixes
+  onward_score: F64,  // the same for its best path that has a way out to the rest of the map
+}
 
 type Lattice {
   trail: Trail,
@@ -165,16 +171,29 @@ fn Lattice.continue_from(edit self, layer: Layer, edit round: Round) {
 }
 
 fn Lattice.add_layer(edit self, round: Round) {
-  first = @guesses.size
-  @guesses.extend(round.guesses.values().sorted_by(guess => guess.cost))
+  guesses = round.guesses.values().sorted_by(guess => guess.cost)
+  onward = guesses.first_where(guess => @trail.roads.has_way_out(@trail.segment(guess.step)))
+  rest_cost = skip_cost * F64(@fixes.size - 1 - round.fix)
+  latest = Layer {
+    fix: round.fix,
+    first: @guesses.size,
+    end: @guesses.size + guesses.size,
+    score: guesses[0].cost + rest_cost,
+    onward_score: (onward?.cost else F64.infinity()) + rest_cost,
+  }
 
-  // A layer's score is what its best path would cost if it set aside all the later fixes.
-  score = @guesses[first].cost + skip_cost * F64(@fixes.size - 1 - round.fix)
+  @guesses.extend(guesses)
+
+  // The best paths may all be on streets with no way out, so the best that has one always stays.
+  fallback = @layers
+    .filter(layer => layer.onward_score < latest.onward_score)
+    .min_by(layer => layer.onward_score)
 
   // The new layer stays whatever its score, since it may have just paid for a real detour.
-  @layers.retain(layer => layer.score <= score + beam)
+  @layers.retain(layer => layer.score <= latest.score + beam)
   @layers.truncate(max_layers - 1)
-  @layers.push(Layer { fix: round.fix, first, end: @guesses.size, score })
+  @layers.push(latest)
+  if fallback is some(layer) { @layers.push_unique(layer) }
   @layers.sort_by(layer => layer.score)
 }
 

@@ -18,13 +18,16 @@ pub data Way { osm_id: Int, name: Text, access: Access }
 // `way` is a position in `Roads.ways`.
 pub data Segment { from: NodeId, to: NodeId, way: u32, heading: Heading, meters: u8 }
 
+// Each list has a flag for every node.
+data Mainland { is_on_it: List<Bool>, has_way_out: List<Bool> }
+
 pub type Roads {
   pub readonly points: List<Point> = [],  // for each node
   pub readonly ways: List<Way> = [],
   pub readonly segments: List<Segment> = [],
   pub readonly exits: List<List<SegmentId>> = [],  // for each node, the segments that leave it
   pub readonly shapes: ProofOnly<List<List<Point>>> = proof_only([]),  // for each way
-  mainland: List<Bool>? = none,  // for each node, once `find_mainland` has been called
+  mainland: Mainland? = none,  // once `find_mainland` has been called
   ends: Grid = Grid.new(),  // each segment, by where it ends
 }
   claim every segment in @segments { is_open(@ways, segment) }
@@ -190,11 +193,20 @@ pub fn Roads.find_mainland(edit self) {
     if parts.members(part).size > parts.members(largest).size { largest = part }
   }
 
-  @mainland = links.reached([Int(parts.members(largest)[0])])
+  center = [Int(parts.members(largest)[0])]
+  @mainland = Mainland {
+    is_on_it: links.reached(center),
+    has_way_out: links.reversed().reached(center),
+  }
 }
 
 pub fn Roads.is_on_mainland(self, id: SegmentId) -> Bool {
-  (@mainland else panic("the map is finished"))[@segments[id].from]
+  (@mainland else panic("the map is finished")).is_on_it[@segments[id].from]
+}
+
+// Whether the whole mainland can be reached from the segment's end.
+pub fn Roads.has_way_out(self, id: SegmentId) -> Bool {
+  (@mainland else panic("the map is finished")).has_way_out[@segments[id].to]
 }
 
 pub fn Roads.end_point(self, id: SegmentId) -> Point { @points[@segments[id].to] }

@@ -52,6 +52,7 @@ test "the mainland takes in what can be reached from it, and nothing else" {
   roads = map.roads()
   for id, segment in roads.segments {
     expect roads.is_on_mainland(u32(id)) == (roads.ways[segment.way].name is "Main" | "Out")
+    expect roads.has_way_out(u32(id)) == (roads.ways[segment.way].name is "Main" | "In")
   }
 }
 
