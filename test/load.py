@@ -77,8 +77,13 @@ def main():
         assert answers == [alone] * 30, "riders who asked at once got different answers"
 
         # This would take minutes, since it crosses the city a hundred times.
-        hostile = phone.request([sample(7200 * i, (29_400 * (i % 2), 24_500 * (i % 2)), 100) for i in range(100)], 0)
+        endless = [sample(7200 * i, (29_400 * (i % 2), 24_500 * (i % 2)), 100) for i in range(100)]
+        hostile = phone.request(endless, 0)
         assert beside_riders([hostile], "127.0.0.2", ordinary_request, alone) == [TOO_LARGE]
+
+        # The client sends it again while it waits, and the server is too busy with the first copy for that one.
+        complaint = phone.run_client(endless).stderr
+        assert "send it in parts" in complaint, complaint
 
         # Quick tries alone would come to 50 s, but one address has only 15 s to spend at once.
         before = cpu_seconds(server)

@@ -1,4 +1,4 @@
-"""A client that's written from PROTOCOL.md alone, and a way to run the built server."""
+"""A client that's written from PROTOCOL.md alone, and ways to run the built program."""
 import contextlib
 import io
 import os
@@ -22,6 +22,15 @@ def server(map_path):
         assert process.wait(10) == 0, "the server didn't stop cleanly"
     finally:
         process.kill()
+
+
+def run_client(samples):
+    """Sends a trip with the built program's own client."""
+    with open("trip.csv", "w") as out:
+        out.write("second,latitude,longitude,accuracy\n")
+        out.writelines(",".join(map(str, each)) + "\n" for each in samples)
+    command = [os.environ["PROGRAM"], "ask", "--server", f"127.0.0.1:{PORT}", "--trip", "trip.csv"]
+    return subprocess.run(command, capture_output=True, text=True)
 
 
 def varint(n):
