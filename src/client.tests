@@ -1,4 +1,6 @@
+import fake_net { FakeUdp, Network, new_fake_network, no_faults }
 import ./report { Section, Street, Stretch }
+import ./request
 
 const header = "second,latitude,longitude,accuracy\n"
 
@@ -36,4 +38,39 @@ test "a report is described with its inferred meters and its missing end" {
     Path:
       way 9: 100 m, inferred
     """
+}
+
+// What becomes of one copy of a request. The server replies within 30 s, if it does at all.
+type Tenths = Int where 0 <= it < 295
+type Fate = lost | busy(Tenths) | answered(Tenths)
+
+// Waits for a copy and gives it its fate. Returns the reply, if one was sent.
+fn serve_copy(socket: net.Socket, fate: Fate) -> Reply? {
+  var bytes = List<u8>()
+  :ok(_, sender) = Udp.receive(socket, edit bytes, max_datagram_size) else return none
+  (answer, tenths) = match fate {
+    :lost => return none
+    :busy(tenths) => (Reply.refused(:busy), tenths)
+    :answered(tenths) => (Reply.refused(:too_large), tenths)
+  }
+
+  _ = tasks.sleep(100ms * tenths)
+  id = request.id_of(bytes) else panic("it's a request")
+  _ = Udp.reply(socket, sender, reply.encode_within(id, answer, bytes.size))
+  answer
+}
+
+test "the rider gets the answer to any copy of a request, and is told busy only without one" (
+  fates: [Fate; 3],
+) with Network = new_fake_network(no_faults), Udp = FakeUdp {} {
+  socket = net.listen_udp("127.0.0.1", 9000)
+  server = settings.parse_peer("127.0.0.1:9000") else panic("that's an address")
+  samples = read_samples("{header}0,1,1,5\n9,1,1,5\n")
+  (told, sent) = tasks.all(
+    () => some(ask(server, samples, false)) catch _ { none },
+    () => tasks.limit_waits(2m, () => tasks.map(fates, fate => serve_copy(socket, fate))),
+  )
+
+  replies = sent.filter_map(each => each)
+  expect told == (replies.first_where(each => each != :refused(:busy)) else replies.first())
 }
