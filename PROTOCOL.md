@@ -1,5 +1,5 @@
 # The protocol
-A phone sends one datagram and gets one back. If nothing comes, it sends the same request again.
+A phone sends one datagram and gets one back. If nothing comes, it sends the same request again. The server doesn't know a copy from a new request, and may refuse one as busy while it works on another. So after that reply, wait up to 30 seconds for the replies to any other copies.
 
 Numbers of a fixed size are big-endian. A *varint* is an unsigned LEB128 number, and a *zigzag* is a signed one, as in Protocol Buffers.
 

@@ -9,7 +9,8 @@ import ./request { Request, max_datagram_size }
 import ./trip { Latitude, Longitude, Sample, Second, units_per_degree }
 
 const usual_size = 1200
-const timeouts: List<Duration> = [2s, 8s, 30s]
+const longest_wait = 30s
+const timeouts: List<Duration> = [2s, 8s, longest_wait]
 
 pub type Error = bad_sample(number: Int) | too_few_samples | too_many_samples | no_reply
 
@@ -66,12 +67,26 @@ pub fn ask(server: settings.Peer, samples: [Sample], wants_path: Bool) -> Reply 
 fn exchange(socket: net.Socket, trip: Request, size: Size) -> Reply {
   datagram = trip.encode(size)
   if datagram.size > max_datagram_size { fail Error.too_many_samples }
-  for timeout in timeouts {
+  for other_copies, timeout in timeouts {
     if Udp.write(socket, datagram) is not :sent { break }
-    if tasks.limit_waits(timeout, () => receive(socket, trip.id)) is some(answer) { return answer }
+    answer = tasks.limit_waits(timeout, () => receive(socket, trip.id)) else continue
+    if answer is not :refused(:busy) { return answer }
+
+    // What the server is busy with may be another copy of this request.
+    later = tasks.limit_waits(longest_wait, () => first_not_busy(socket, trip.id, other_copies))
+    return later else answer
   }
 
   fail Error.no_reply
+}
+
+fn first_not_busy(socket: net.Socket, id: u64, max_replies: Int) -> Reply? {
+  for _ in 0..max_replies {
+    answer = try receive(socket, id)
+    if answer is not :refused(:busy) { return answer }
+  }
+
+  none
 }
 
 fn receive(socket: net.Socket, id: u64) -> Reply? {
