@@ -56,6 +56,11 @@ expect directions("highway=primary oneway=reversible") == "both"
 expect directions("highway=primary junction=roundabout") == "forward"
 expect directions("highway=motorway motorcycle=designated") == "forward"
 expect directions("highway=residential oneway=yes oneway:motorcycle=no") == "both"
+expect directions("highway=residential oneway:motor_vehicle=yes") == "forward"
+expect directions("highway=residential oneway=no oneway:vehicle=-1") == "backward"
+expect directions("highway=residential oneway=yes oneway:motorcycle=unknown") == "forward"
+expect directions("highway=residential oneway:motor_vehicle=yes oneway:motorcycle=no") == "both"
+expect directions("highway=residential oneway:motorcar=yes") == "both"
 expect directions("highway=residential motorcycle:forward=no") == "backward"
 expect directions("highway=residential oneway=yes motorcycle:forward=no") == "closed"
 expect directions("highway=primary motor_vehicle:backward=no") == "forward"
