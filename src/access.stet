@@ -32,10 +32,17 @@ pub fn of(tags: Tags) -> Access {
     }
   }
 
-  // A one-way street can't be ridden the other way, unless motorcycles have a rule of their own.
-  claim if not tags.has("oneway:motorcycle") {
-    (if tags.get("oneway") == "yes" { not result.backward })
-      and (if tags.get("oneway") == "-1" { not result.forward })
+  // A street that's one-way for any traffic that includes motorcycles can't be ridden the other
+  // way, unless another such tag plainly says that it can.
+  claim if has_oneway(tags, "yes") and result.backward {
+    has_two_way(tags) or has_oneway(tags, "-1") or has_oneway(tags, "reverse")
+  }
+
+  claim if has_oneway(tags, "-1") and result.forward {
+    has_two_way(tags)
+      or has_oneway(tags, "yes")
+      or has_oneway(tags, "true")
+      or has_oneway(tags, "1")
   }
 
   // An ordinary street is open.

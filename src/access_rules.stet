@@ -62,11 +62,31 @@ spec fn runs(tags: Tags, heading: Heading) -> Bool {
   is_one_way_by_default = tags.get("highway") == "motorway"
     or tags.get("junction") == "roundabout"
     or tags.get("junction") == "circular"
-  oneway = tags.get("oneway:motorcycle")
-    else tags.get("oneway")
+  oneway = known_oneway(tags, "oneway:motorcycle")
+    else known_oneway(tags, "oneway:motor_vehicle")
+    else known_oneway(tags, "oneway:vehicle")
+    else known_oneway(tags, "oneway")
     else if is_one_way_by_default { "yes" } else { "no" }
   match heading {
     :forward => oneway is not "-1" | "reverse"
     :backward => oneway is not "yes" | "true" | "1"
   }
+}
+
+spec fn known_oneway(tags: Tags, key: Str) -> Str? {
+  value = tags.get(key) else ""
+  is_known = value is "yes" | "true" | "1" | "-1" | "reverse"
+    or value is "no" | "false" | "0" | "reversible" | "alternating"
+  if is_known { value } else { none }
+}
+
+spec fn has_oneway(tags: Tags, value: Str) -> Bool {
+  tags.get("oneway") == value
+    or tags.get("oneway:vehicle") == value
+    or tags.get("oneway:motor_vehicle") == value
+    or tags.get("oneway:motorcycle") == value
+}
+
+spec fn has_two_way(tags: Tags) -> Bool {
+  ["no", "false", "0", "reversible", "alternating"].any(value => has_oneway(tags, value))
 }
