@@ -22,7 +22,7 @@
 - Roads from `trunk` down to `living_street`, `service` and `track` are open. Motorways, busways and `motorroad=yes` need a `motorcycle` tag that allows them. Steps, areas and roads under construction are always closed.
 - The first of `motorcycle`, `motor_vehicle`, `vehicle` and `access` that a road has decides. `yes`, `designated`, `permissive`, `destination`, `delivery` and `customers` allow it, and any other value closes it.
 - Any of those four can also close one direction, as in `motor_vehicle:backward=no`, unless the road has an earlier one of them, for that direction or for both. A tag for one direction never opens a way that's closed or one-way.
-- `oneway:motorcycle` overrides `oneway`. Roundabouts and motorways are one-way by default, and a reversible street is open both ways.
+- The first of `oneway:motorcycle`, `oneway:motor_vehicle`, `oneway:vehicle` and `oneway` that has a known value decides. Those are `yes`, `true` and `1`; `-1` and `reverse`; and `no`, `false`, `0`, `reversible` and `alternating`. Roundabouts and motorways are one-way by default, and a reversible street is open both ways.
 - The server won't start on a map with a malformed line, a repeated id, an open way that lacks a node, or no open way. A line is malformed if it has an unknown or repeated field, or a way's tag twice, since that could hide a tag that closes the way.
 - A sample whose accuracy is worse than 100 m is ignored, and one with no accuracy is taken as good to 15 m.
 - Where four or more samples both jump about and miss the streets by more than the phone admits, they're given the accuracy that their scatter shows, and that stretch is reported as noisy. Scatter of under about 10 m goes unmarked.

@@ -112,15 +112,22 @@ fn forbids_one_way(tags: Tags, keys: [Str; 4]) -> Bool {
   false
 }
 
+const oneway_keys = ["oneway:motorcycle", "oneway:motor_vehicle", "oneway:vehicle", "oneway"]
+
+// The most specific tag decides, but one whose value is unknown can't lift a one-way rule.
 fn traffic_flow(tags: Tags) -> Access {
-  if tags.get("oneway:motorcycle") is some(value) { return oneway_flow(value) }
-  if tags.get("oneway") is some(value) { return oneway_flow(value) }
+  for key in oneway_keys {
+    if tags.get(key) is some(value) and oneway_flow(value) is some(flow) { return flow }
+  }
+
   is_circle = tags.get("junction") is some(junction) and junction is "roundabout" | "circular"
   Access { forward: true, backward: not is_circle and tags.get("highway") != "motorway" }
 }
 
-table oneway_flow(value: Str) -> Access {
-  "yes" or "true" or "1" => Access { forward: true, backward: false }
-  "-1" or "reverse"      => Access { forward: false, backward: true }
-  else                   => Access { forward: true, backward: true }
+table oneway_flow(value: Str) -> Access? {
+  "yes" or "true" or "1"        => Access { forward: true, backward: false }
+  "-1" or "reverse"             => Access { forward: false, backward: true }
+  "no" or "false" or "0"        => Access { forward: true, backward: true }
+  "reversible" or "alternating" => Access { forward: true, backward: true }
+  else                          => none
 }
