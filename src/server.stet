@@ -58,6 +58,13 @@ pub fn serve(socket: net.Socket, roads: Roads) -> Bool {
 }
 
 fn next_datagram(socket: net.Socket) -> tasks.Next<Datagram> {
+  // A reply is limited by the sender and the bytes of a datagram that really came.
+  claim if result is :ok(datagram) {
+    any Udp.receive(_, bytes, _) returned :ok(_, sender) {
+      datagram.sender == sender and datagram.bytes == bytes
+    }
+  }
+
   var bytes = List<u8>()
   match Udp.receive(socket, edit bytes, request.max_datagram_size) {
     :ok(_, sender) => :ok(Datagram { sender, bytes })
