@@ -51,7 +51,10 @@ The matcher prefers the shortest path that explains the samples, so it tends to 
 Some things can't be told from the samples:
 - **A slow, smooth drift can look just like riding.** It may be counted, even during a wait, and it may not be marked. Where a rider went against a one-way street, drift can also make the path switch between the streets on either side.
 - In a jam, at under about 5 m/s, a long drift of 15 m onto a dead end beside the street can still take the path up it and back. The way back is reported as a gap.
-- A wait whose scatter shows in only a few samples, as in a minute or with samples 15 s apart, can still add a trip around the block.
+- A wait whose scatter shows in only a few samples, as in a minute or with samples 15 s apart, can still add a trip around the block, which may not be marked.
+- A first or last sample that's thrown onto another street is believed if there was time to ride there. That can add about 200 m with samples 5 s apart, and 600 m at 30 s.
+- A ride on a closed or unmapped road among dense alleys looks like a noisy ride through them, so the path weaves. In simulation that part read up to 40% longer than the cheapest legal route, or 60% on one long road, and at times under half of it was marked.
+- A phone that says it's only good to 100 m loses the ride's small turns. Such trips read 5 to 30% short, and are marked as noisy.
 - A ride against a one-way street gets the cheapest legal route, once. It can still read long if the samples are poor, or the street turns every 60 m or less. And a real lap that's so quick that only one sample falls on its one-way side can be missed.
 
 ## What's proved
@@ -80,16 +83,18 @@ These hold for every map and request, whenever the work finishes. A trip that pa
 - A request gets one reply at most, which goes to its sender and is no larger than the request. The server sends no other datagrams.
 - The reply has the request's id and the report on that request's own samples, laid out as in PROTOCOL.md, with the path if that was asked for. Otherwise it says that the request can't be read or matched, what padding the report needs, or that the server is busy, has a bug or finds the trip too large. That it doesn't always say one of those last three is only tested.
 - Every reply reads back as it was written, so observed and inferred meters can't be confused.
-- While it serves, the server uses no files and prints nothing. It has no logging of its own, but Stet logs stopped tasks and quotas.
+- While it serves, the server uses no files and prints nothing. It has no logging of its own, but Stet logs stopped tasks, quotas and oversized datagrams.
 
 ## What's checked on every trip
 The matched positions are in order, in time and along the path, from its start to its end, and each is at the node that it was matched to. If they ever aren't, the reply says that the server has a bug.
 
 ## What's only tested
-- That a path is found at all, that it's the one that was ridden, that noise and waiting add little to it, and that it has no lap that wasn't ridden.
+- That a path is found at all, that it's the one that was ridden, that noise, waiting and ways beside it add little to it, and that it has no lap that wasn't ridden.
 - The averaging of positions, that each matched position is near its samples, and that no leg is faster than a motorcycle.
 - Reading a line of the map, and refusing a faulty one. That ways are joined just where they share a node's id, and that no segment is over 15 m.
 - Positions and distances on the earth, against the published lengths of a degree.
 - The order of the main streets, where along the path each weak stretch begins, and the kinds of weak stretch other than gaps and uncovered time.
 - That a malformed request is refused, and that the layouts in the proofs are those of PROTOCOL.md, by its examples and by a separate client in test/support/.
+- That each datagram that's received is handed once to the code that answers it, with the map that was loaded.
+- That the client gives the answer to any copy of its request.
 - The limits on callers, and the largest requests, on a map of Jakarta's size.
