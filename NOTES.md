@@ -1,13 +1,7 @@
 # Notes
 
 ## Open questions about the spec
-- **What if the legal route around a one-way street needs more than the speed limit?** The limit stays, so good samples on either side are set aside until there's time for it, or else the smaller part is reported as uncovered.
-- **What if a trip begins or ends on the wrong-way stretch?** The path goes to that end by the cheapest legal route, as inferred distance, or leaves it uncovered if that route is too long or too fast. Either way it's reported as weak.
-- **What if a street is two-way for motorcycles by `oneway:motorcycle=no`, but has `motor_vehicle:backward=no` too?** The ban wins, so that no path goes a way that may be forbidden.
-- **Are the exceptions to rules 6 and 7 acceptable?** README.md lists the rides that can read long or short, and not all of them are marked as weak. The alternative is to mark far more as weak, such as every leg whose samples are 15 s or more apart.
-- **Does "open to motorcycles" take in barriers, turn restrictions and bans at certain hours?** They're ignored, so a path can pass a gate. Obeying barriers would cut off many alleys that riders do use, and hours would need the time of day in the request.
 - **Should a map be refused if two neighboring nodes are very far apart?** It's accepted, since the spec gives no limit. A mistyped node then breaks its street, so rides there get a long inferred detour or are partly uncovered, and it takes about 20 MB for each 1,000 km that it's off.
-- **Is a quota for each address enough, when addresses can be forged?** One costly request every few seconds, in the name of a mobile network's address, can keep its riders' long trips refused as busy. The alternative is a second round trip for costly work, to prove the address.
 
 ## Rules that must always hold
 1. My path is one unbroken line. It never jumps from one street to another.
@@ -15,18 +9,20 @@
 3. The lengths of my path's segments add up to exactly the meters that I'm told.
 4. Distance that was inferred across a gap in my samples is always shown separately, and never passed off as observed.
 5. If the path leaves out the start or the end of my trip, I'm told, so that I don't take a part for the whole.
-6. Noise doesn't make my trip much longer or shorter than it was. Waiting adds nothing. That holds even if my phone doesn't know how poor its positions are.
-7. I'm never credited with a lap that I didn't ride.
+6. Noise doesn't make my trip much longer or shorter than it was. Waiting adds nothing. That holds even if my phone doesn't know how poor its positions are. The exceptions are [listed in README.md](README.md#what-the-samples-cant-tell).
+7. I'm never credited with a lap that I didn't ride, with [the same exceptions](README.md#what-the-samples-cant-tell).
 8. Nobody can use the server to flood someone else: a reply is never larger than its request.
 
 ## Other rules
 - A gap is more than 30 seconds without a sample that could be matched.
 - A ride the wrong way, on a closed road or off the map is crossed once, by the cheapest legal route, which may be longer than the ride. Its samples are set aside, even where they touch an open way for under about 100 m, and that stretch is reported as weak. But if legal ways run close beside, they're matched instead, and needn't be weak.
+- If the legal route around a one-way street would be too fast, good samples on either side are set aside until there's time for it, or else the smaller part is reported as uncovered.
+- If a trip begins or ends on a wrong-way stretch, the path goes to that end by the cheapest legal route, as inferred distance, or leaves it uncovered if that route is too long or too fast. Either way it's reported as weak.
 - A `path`, `footway`, `pedestrian` or `cycleway` is closed unless it has a `motorcycle` tag that allows it.
 - Roads from `trunk` down to `living_street`, `service` and `track` are open. Motorways, busways and `motorroad=yes` need a `motorcycle` tag that allows them. Steps, areas and roads under construction are always closed.
 - The first of `motorcycle`, `motor_vehicle`, `vehicle` and `access` that a road has decides. `yes`, `designated`, `permissive`, `destination`, `delivery` and `customers` allow it, and any other value closes it.
-- Any of those four can also close one direction, as in `motor_vehicle:backward=no`, unless the road has an earlier one of them, for that direction or for both. A tag for one direction never opens a way that's closed or one-way.
-- The first of `oneway:motorcycle`, `oneway:motor_vehicle`, `oneway:vehicle` and `oneway` that has a known value decides. Those are `yes`, `true` and `1`; `-1` and `reverse`; and `no`, `false`, `0`, `reversible` and `alternating`. Roundabouts and motorways are one-way by default, and a reversible street is open both ways.
+- Any of those four can also close one direction, as in `motor_vehicle:backward=no`, unless the road has an earlier one of them, for that direction or for both. A tag for one direction never opens a way that's closed or one-way, and a ban on one direction wins over `oneway:motorcycle=no`.
+- The first of `oneway:motorcycle`, `oneway:motor_vehicle`, `oneway:vehicle` and `oneway` that has a known value decides. Those are `yes`, `true` and `1`; `-1` and `reverse`; and `no`, `false`, `0`, `reversible` and `alternating`. So `oneway:motor_vehicle=no` lifts `oneway=yes`. Roundabouts and motorways are one-way by default, and a reversible street is open both ways.
 - The server won't start on a map with a malformed line, a repeated id, an open way that lacks a node, or no open way. A line is malformed if it has an unknown or repeated field, or a way's tag twice, since that could hide a tag that closes the way.
 - A sample whose accuracy is worse than 100 m is ignored, and one with no accuracy is taken as good to 15 m.
 - Where four or more samples both jump about and miss the streets by more than the phone admits, they're given the accuracy that their scatter shows, and that stretch is reported as noisy. Scatter of under about 10 m goes unmarked.
@@ -35,4 +31,4 @@
 - A path's two ends are placed on points that are up to 15 m apart.
 - The main streets are the eight names with the most meters, leaving out any with under 50 m.
 - A trip may take 10 s of processor time and 512 MB, and is refused as too large beyond that. Those that need over 0.5 s run one at a time, and leave a "task stopped" entry in the log.
-- An address may use half a core, with 15 s in hand, and 64 requests are worked on at once. Beyond that the reply is "busy". A flood from forged addresses can keep the server busy for as long as it lasts.
+- An address may use half a core, with 15 s in hand, and 64 requests are worked on at once. Beyond that the reply is "busy". A flood from forged addresses can keep the server busy for as long as it lasts, and a forger can use up another address's share, such as a mobile network's.

@@ -48,7 +48,8 @@ Those phones state their accuracy honestly. Where samples plainly scatter more t
 
 The matcher prefers the shortest path that explains the samples, so it tends to read about 1% short. On a made-up map of Jakarta's size, the server starts in about a second and takes about 200 MB, and a 10 km trip takes under 0.1 s, or about 0.2 s among tall buildings.
 
-Some things can't be told from the samples:
+### What the samples can't tell
+These are the exceptions to rules 6 and 7 in NOTES.md, on noise and on laps.
 - **A slow, smooth drift can look just like riding.** It may be counted, even during a wait, and it may not be marked. Where a rider went against a one-way street, drift can also make the path switch between the streets on either side.
 - In a jam, at under about 5 m/s, a long drift of 15 m onto a dead end beside the street can still take the path up it and back. The way back is reported as a gap.
 - A wait whose scatter shows in only a few samples, as in a minute or with samples 15 s apart, can still add a trip around the block, which may not be marked.
