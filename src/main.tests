@@ -114,6 +114,22 @@ test "the server won't start on a faulty map" {
   })
 }
 
+test "the server won't start if two neighboring nodes of an open way are over 20 km apart" {
+  (middle, complaint) = each(
+    ("x106.83 y-6.2", "way 7 has neighboring nodes 2 and 3"),
+    ("x0 y0", "way 7 has neighboring nodes 1 and 2"),
+  )
+
+  with_server(() => {
+    map = "n1 x106.82 y-6.2\nn2 {middle}\nn3 x107.02 y-6.2\nw7 Thighway=primary Nn1,n2,n3"
+    scenarios.write_file("far.opl", map)
+
+    // The address is taken, so a server that accepts the map stops too, but for that reason.
+    result = scenarios.run_command("serve --map far.opl --listen 127.0.0.1:8090")
+    expect result.exit_code == 2 and result.stderr.contains(complaint)
+  })
+}
+
 test "the client pads its request when the report is long" {
   // Every leg is weak, and takes more bytes to report than its sample took.
   var rows = "second,latitude,longitude,accuracy\n", second = 100_000

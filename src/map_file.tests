@@ -47,3 +47,16 @@ test "a faulty map is refused, with the place of the fault" {
   expect parse("{nodes}w1 Thighway=motorway Nn1,n2") fails :no_open_ways
   expect parse("") fails :no_open_ways
 }
+
+test "a long way is accepted if its nodes are close enough, and a closed way isn't checked" {
+  network = parse("""
+    n1 x106.82 y-6.2
+    n2 x106.83 y-6.2
+    n3 x107.00 y-6.2
+    n4 x107.17 y-6.2
+    n5 x0 y0
+    w1 Thighway=primary Nn1,n2,n3,n4
+    w2 Thighway=footway Nn1,n5
+    """)
+  expect network.ways.map(way => way.osm_id) == [1]
+}
