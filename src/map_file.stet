@@ -42,6 +42,11 @@ pub fn parse(text: Str) -> Roads fails Error {
     keeps_open_ways(text.split('\n').list(), result.ways) and result.has_whole_ways()
   }
 
+  // No open way leaps more than 20 km from one node to the next.
+  claim if succeeds {
+    every shape in result.shapes { has_no_leap(shape) }
+  }
+
   lines = text.split('\n').list()
   (points, ways) = read_entries(lines)
   var network = Roads.new(), numbers = Map<Int, NodeId>()

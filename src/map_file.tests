@@ -1,3 +1,5 @@
+import ./town { Spot, Town }
+
 const nodes = "n1 x106.8 y-6.2\nn2 x106.8001 y-6.2\nn3 x106.8001 y-6.2001\n"
 
 test "ways that share a node are joined, and closed ones are left out" {
@@ -59,4 +61,23 @@ test "a long way is accepted if its nodes are close enough, and a closed way isn
     w2 Thighway=footway Nn1,n5
     """)
   expect network.ways.map(way => way.osm_id) == [1]
+}
+
+// Each step leads to the way's next node, in kilometers east and north.
+type Kilometers = Int where -22 <= it <= 22
+type Steps = List<(Kilometers, Kilometers)> where 1 <= it.size <= 4
+
+test "any way is refused just if it's open and leaps over 20 km" (steps: Steps, is_open: Bool) {
+  // The town isn't drawn quite to scale, so no step is left within 10 m of the limit.
+  var spots: List<Spot> = [(0, 0)]
+  for at, (east, north) in steps {
+    spots.push((spots[at].0 + 1005 * east, spots[at].1 + 1005 * north))
+  }
+
+  var map = Town.new()
+  map.street("Short", [(0, 0), (0, 10)])
+  map.street("Long", spots, if is_open { "highway=primary" } else { "highway=footway" })
+  is_refused = (parse(map.opl()).ways.is_empty() catch _ { true })
+  expect is_refused
+    == (is_open and steps.any(((east, north)) => east * east + north * north >= 397))
 }

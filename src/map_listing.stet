@@ -56,3 +56,8 @@ spec fn keeps_open_ways(lines: [Str], ways: [Way]) -> Bool {
 spec fn places_nodes(lines: [Str], points: [Point], numbers: Map<Int, NodeId>) -> Bool {
   every id, node in numbers { node < points.size and lists_node(lines, id, points[node]) }
 }
+
+// This has its own limit, so that a change to the code's constant can't change what it says.
+spec fn has_no_leap(shape: [Point]) -> Bool {
+  every at in 1..shape.size { shape[at - 1].distance_to(shape[at]) <= 20_000.0 }
+}
