@@ -1,7 +1,7 @@
 # Notes
 
 ## Open questions about the spec
-- **Should a map be refused if two neighboring nodes are very far apart?** It's accepted, since the spec gives no limit. A mistyped node then breaks its street, so rides there get a long inferred detour or are partly uncovered, and it takes about 20 MB for each 1,000 km that it's off.
+None.
 
 ## Rules that must always hold
 1. My path is one unbroken line. It never jumps from one street to another.
@@ -23,7 +23,7 @@
 - The first of `motorcycle`, `motor_vehicle`, `vehicle` and `access` that a road has decides. `yes`, `designated`, `permissive`, `destination`, `delivery` and `customers` allow it, and any other value closes it.
 - Any of those four can also close one direction, as in `motor_vehicle:backward=no`, unless the road has an earlier one of them, for that direction or for both. A tag for one direction never opens a way that's closed or one-way, and a ban on one direction wins over `oneway:motorcycle=no`.
 - The first of `oneway:motorcycle`, `oneway:motor_vehicle`, `oneway:vehicle` and `oneway` that has a known value decides. Those are `yes`, `true` and `1`; `-1` and `reverse`; and `no`, `false`, `0`, `reversible` and `alternating`. So `oneway:motor_vehicle=no` lifts `oneway=yes`. Roundabouts and motorways are one-way by default, and a reversible street is open both ways.
-- The server won't start on a map with a malformed line, a repeated id, an open way that lacks a node, or no open way. A line is malformed if it has an unknown or repeated field, or a way's tag twice, since that could hide a tag that closes the way.
+- The server won't start on a map with a malformed line, a repeated id, an open way that lacks a node or has two neighboring nodes over 20 km apart, or no open way. A line is malformed if it has an unknown or repeated field, or a way's tag twice, since that could hide a tag that closes the way.
 - A sample whose accuracy is worse than 100 m is ignored, and one with no accuracy is taken as good to 15 m.
 - Where four or more samples both jump about and miss the streets by more than the phone admits, they're given the accuracy that their scatter shows, and that stretch is reported as noisy. Scatter of under about 10 m goes unmarked.
 - A gap is crossed by the cheapest legal route, where a turn counts as 20 m more and a U-turn as 200 m. No route may need more than about 120 km/h, and of the ways near a sample, one isn't considered if it's over 5 km farther to reach than the cheapest.

@@ -23,6 +23,8 @@ Add `--path` to list every way with its length. To write a phone's side, see [PR
 
 The map is OpenStreetMap data in the OPL text format, which osmium can write. Keep just the `highway` ways and their nodes, since the whole file is read into memory. [NOTES.md](NOTES.md) says which of them count as open. Turn restrictions, barriers and bans at certain hours are ignored, so a path may make a forbidden turn, pass a gate, or use a street at a time when it's closed.
 
+The server won't start if two neighboring nodes of an open way are over 20 km apart, and it names the way and both nodes. Closed ways aren't checked. **A smaller slip goes unnoticed,** and rides through that street then get a detour or are partly uncovered.
+
 ## How good the distance is
 These are the errors on 40 simulated rides through a made-up grid of main roads and alleys, 70 m apart. The matcher was tuned on the same kind of simulation, and **hasn't been tried on real rides or a real map.**
 
@@ -65,6 +67,7 @@ These hold for every map and request, whenever the work finishes. A trip that pa
 - A way is open in a direction just when its tags say so, by the access rules in NOTES.md.
 - The road network has all of the map's open ways and none of its closed ones. Each has the id, the name and the access that its own line gives, and the positions of its own nodes.
 - Each segment is a piece of the line between two neighboring nodes of its way, and leads in a direction that's open. Its length is the difference of its ends' distances along the way, each rounded to a meter. In each open direction, a way's segments add up to its whole length.
+- No two neighboring nodes of a way in the network are over 20 km apart.
 - This starts from what the reader makes of each line, and trusts the formulas for positions and distances on the earth. Those are only tested.
 
 **The path**

@@ -6,12 +6,16 @@ import ./earth { Point }
 import ./opl
 import ./roads { NodeId, Roads, Way }
 
+// Neighboring nodes that are more kilometers apart than this are taken to be mistyped.
+const max_node_spacing = 20
+
 // A fault is never skipped, since a map that lacks a street gives wrong distances.
 pub type Error =
   | bad_line(number: Int, problem: opl.Problem)
   | repeated_node(id: Int)
   | repeated_way(id: Int)
   | missing_node(way: Int, node: Int)
+  | far_nodes(way: Int, first: Int, second: Int)
   | no_open_ways
 
 pub Error is Shown {
@@ -21,6 +25,7 @@ pub Error is Shown {
       :repeated_node(id) => "node {id} is listed twice"
       :repeated_way(id) => "way {id} is listed twice"
       :missing_node(way, node) => "way {way} uses node {node}, which isn't in the map"
+      :far_nodes(way, first, second) => "way {way} has neighboring nodes {first} and {second}, which are over {max_node_spacing} km apart"
       :no_open_ways => "no way in the map is open to motorcycles"
     }
   }
@@ -53,6 +58,7 @@ pub fn parse(text: Str) -> Roads fails Error {
   for done, (way, osm_nodes) in ways {
     invariant network.has_whole_ways() and network.ways == ways[..done].map(each => each.0)
     invariant places_nodes(lines, network.points, numbers)
+    invariant every shape in network.shapes { has_no_leap(shape) }
 
     // Adding a way leaves the earlier ones as they were listed.
     invariant every at, each in network.ways { is_as_listed(lines, each, network.shapes[at]) }
@@ -68,7 +74,8 @@ pub fn parse(text: Str) -> Roads fails Error {
       nodes.push(numbers.get_or_insert_by(id, () => network.add_node(point)))
     }
 
-    spec shape = nodes.map(node => network.points[node])
+    shape = nodes.map(node => network.points[node])
+    check_spacing(way.osm_id, osm_nodes, shape)
     prove every at, id in osm_nodes { lists_node(lines, id, shape[at]) }
     network.add_way(way, nodes)
   }
@@ -76,6 +83,15 @@ pub fn parse(text: Str) -> Roads fails Error {
   if network.segments.is_empty() { fail :no_open_ways }
   network.find_mainland()
   network
+}
+
+fn check_spacing(way: Int, nodes: [Int], shape: [Point]) fails Error {
+  claim succeeds == has_no_leap(shape)
+
+  for at in 1..shape.size {
+    is_near = shape[at - 1].distance_to(shape[at]) <= 1000.0 * F64(max_node_spacing)
+    if not is_near { fail :far_nodes(way, nodes[at - 1], nodes[at]) }
+  }
 }
 
 fn read_entries(lines: [Str]) -> (Map<Int, Point>, OpenWays) fails Error {
