@@ -51,3 +51,90 @@ test "a start at an ordinary speed is kept, however slow the rest is" {
   samples = [sample(0, 0.0, 0.0)] + ride([(300, 0), (900, 0)], 30, from_second: 30, speed: 2)
   expect_report(measure_on_grid(samples), 900, "")
 }
+
+// Exact samples along one street, as seconds and meters east.
+type Track = List<(Int, Int)>
+
+// A track's first two samples are `meters` and `seconds` apart. It then goes at `speed` for
+// `early_samples` samples, and at `later_speed` for `later_samples` more.
+type Hop {
+  meters: Int where 0 <= it <= 700,
+  seconds: Int where 0 <= it <= 30,
+  every_seconds: Int where 1 <= it <= 30,
+  speed: Int where 0 <= it <= 16,
+  early_samples: Int where 1 <= it <= 70,
+  later_speed: Int where 0 <= it <= 16,
+  later_samples: Int where 0 <= it <= 70,
+}
+
+fn Hop.track(self) -> Track {
+  var track: Track = [(0, 0), (@seconds, @meters)]
+  for at in 1..=@early_samples + @later_samples {
+    speed = if at <= @early_samples { @speed } else { @later_speed }
+    track.push((track[at].0 + @every_seconds, track[at].1 + speed * @every_seconds))
+  }
+
+  track
+}
+
+fn played_backward(track: Track) -> Track {
+  end = track[track.size - 1]
+  track.reversed().map(((second, east)) => (end.0 - second, end.1 - east))
+}
+
+fn measure_on_street(track: Track) -> Report {
+  var map = Town.new()
+  map.street("Main", List.filled_by(track[track.size - 1].1 / 1000 + 3, i => (1000 * i - 500, 0)))
+  samples = track.map(((second, east)) => sample(second, F64(east), 0.0))
+  report.measure(map.roads(), samples) else panic("nothing was matched")
+}
+
+// The rule for the first sample, from NOTES.md, if the second were `error` meters farther on.
+fn breaks_limits(track: Track, error: F64) -> Bool {
+  (seconds, meters) = (F64(track[1].0), F64(track[1].1) + error)
+  until = min(track[1].0 + 60, track[track.size - 1].0)
+  after = track.partition_point(((second, _)) => second < until)
+  if after < 2 { return false }
+  (a, b) = (track[after - 1], track[after])
+  reached = F64(a.1) + F64((b.1 - a.1) * (until - a.0)) / F64(b.0 - a.0)
+  meters > 75.0
+    and meters / seconds > 50.0 / 3.6
+    and meters / seconds > 2.0 * (reached - meters) / (F64(until) - seconds)
+}
+
+// Positions are rounded to about a meter, so this returns none if it's too close to call.
+fn first_kept(track: Track) -> Size? {
+  if breaks_limits(track, -3.0) { 1 } else if breaks_limits(track, 3.0) { none } else { 0 }
+}
+
+test "any end is left out just if it's far and fast, and the rider is told" (hop: Hop) {
+  // The matcher may itself leave out a hop that's too fast to ride. In a short trip, that changes
+  // the speed that the other end is compared with.
+  can_be_ridden = hop.meters <= 25 * hop.seconds
+  toward_hop = played_backward(hop.track())
+  without_hop = copy toward_hop[..toward_hop.size - 1]
+  if not can_be_ridden and first_kept(toward_hop) != first_kept(without_hop) { return }
+
+  is_backward = each(false, true)
+  track = if is_backward { toward_hop } else { hop.track() }
+  first = first_kept(track) else return
+  after_last = first_kept(played_backward(track)) else return
+  (start, end) = (track[first], track[track.size - 1 - after_last])
+  last_second = track[track.size - 1].0
+
+  measured = measure_on_street(track)
+
+  // Such a hop can also make a wait beside it look like scatter. That end is weak, so it may stay.
+  at_hop = if is_backward { measured.stretches.last() } else { measured.stretches.first() }
+  if not can_be_ridden and at_hop is some(stretch) and stretch.weakness == :noisy {
+    expect if is_backward { stretch.until == last_second } else { stretch.from == 0 }
+    return
+  }
+
+  expect (measured.distance.total() - (end.1 - start.1)).abs() <= 30
+  uncovered = measured.stretches.filter(stretch => stretch.weakness == :uncovered)
+  expect uncovered.size == first + after_last
+  expect first == 0 or uncovered[0].from == 0
+  expect after_last == 0 or uncovered[first].until == last_second
+  expect uncovered.sum(stretch => stretch.until - stretch.from) == last_second - (end.0 - start.0)
+}
