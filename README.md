@@ -55,7 +55,11 @@ These are the exceptions to rules 6 and 7 in NOTES.md, on noise and on laps.
 - **A slow, smooth drift can look just like riding.** It may be counted, even during a wait, and it may not be marked. Where a rider went against a one-way street, drift can also make the path switch between the streets on either side.
 - In a jam, at under about 5 m/s, a long drift of 15 m onto a dead end beside the street can still take the path up it and back. The way back is reported as a gap.
 - A wait whose scatter shows in only a few samples, as in a minute or with samples 15 s apart, can still add a trip around the block, which may not be marked.
-- A first or last sample that's thrown onto another street is believed if there was time to ride there. That can add about 200 m with samples 5 s apart, and 600 m at 30 s.
+- A wrong first or last sample is set aside only if the path to it is over 75 m, needs over 50 km/h, and needs over twice the speed of the minute beside it. So these are still believed, and may not be marked:
+  - One that's up to 75 m away by road with samples 5 s apart, about 200 m at 15 s, or 400 m at 30 s. On a fast ride it's more, up to twice the usual distance between samples.
+  - Either end of a trip of two samples, and the second of two wrong samples in a row.
+  - One across a gap, whose meters are reported as inferred.
+- A real burst of speed at the very start or end of a slow ride is set aside by that rule too, and reported as uncovered.
 - A ride on a closed or unmapped road among dense alleys looks like a noisy ride through them, so the path weaves. In simulation that part read up to 40% longer than the cheapest legal route, or 60% on one long road, and at times under half of it was marked.
 - A phone that says it's only good to 100 m loses the ride's small turns. Such trips read 5 to 30% short, and are marked as noisy.
 - A ride against a one-way street gets the cheapest legal route, once. It can still read long if the samples are poor, or the street turns every 60 m or less. And a real lap that's so quick that only one sample falls on its one-way side can be missed.
@@ -94,6 +98,7 @@ The matched positions are in order, in time and along the path, from its start t
 
 ## What's only tested
 - That a path is found at all, that it's the one that was ridden, that noise, waiting and ways beside it add little to it, and that it has no lap that wasn't ridden.
+- Which first and last samples are set aside, and that the rider is told of one that shares its second with the path's end.
 - The averaging of positions, that each matched position is near its samples, and that no leg is faster than a motorcycle.
 - Reading a line of the map, and refusing a faulty one. That ways are joined just where they share a node's id, and that no segment is over 15 m.
 - Positions and distances on the earth, against the published lengths of a degree.

@@ -50,6 +50,11 @@ pub fn Direction.agreement(self, other: Direction) -> F64 {
   @x * other.x + @y * other.y + @z * other.z
 }
 
+// Returns how far `to` is beyond `from` in this direction, which is negative if it's behind.
+pub fn Direction.meters_along(self, from: Point, to: Point) -> F64 {
+  @x * (to.x - from.x) + @y * (to.y - from.y) + @z * (to.z - from.z)
+}
+
 // Takes the middle value of each coordinate.
 pub fn median(a: Point, b: Point, c: Point) -> Point {
   Point { x: middle(a.x, b.x, c.x), y: middle(a.y, b.y, c.y), z: middle(a.z, b.z, c.z) }

@@ -138,3 +138,42 @@ test "any end is left out just if it's far and fast, and the rider is told" (hop
   expect after_last == 0 or uncovered[first].until == last_second
   expect uncovered.sum(stretch => stretch.until - stretch.from) == last_second - (end.0 - start.0)
 }
+
+test "a wrong end is set aside even if the matcher would rather lose the sample next to it" {
+  track = [(0, 0), (each(0, 1, 2), 150)] + List.filled_by(9, i => (17 + 15 * i, 210 + 60 * i))
+  expect_report(measure_on_street(track), 540, "uncovered 0-{track[1].0}")
+  from = 137 - track[1].0
+  expect_report(measure_on_street(played_backward(track)), 540, "uncovered {from}-137")
+}
+
+test "a wrong end that shares its second with the sample next to it is reported too" {
+  meters = each(80, 95, 500)
+  track = [(0, 0), (0, meters), (3, meters + 30), (13, meters + 100)]
+  expect_report(measure_on_street(track), 100, "uncovered 0-0")
+  expect_report(measure_on_street(played_backward(track)), 100, "uncovered 13-13")
+}
+
+test "only one sample is set aside at each end, and one from a cell tower doesn't count" {
+  var samples = straight_ride(15)
+  samples[0] = sample(0, 100.0, 700.0)
+  samples[1] = sample(15, 100.0, 300.0)
+  expect_report(measure_on_grid(samples), 2200, "uncovered 0-15")
+  samples[0].accuracy = 200
+  expect_report(measure_on_grid(samples), 1760, "uncovered 0-30")
+}
+
+test "a fast end across a gap stays, as inferred distance" {
+  measured = measure_on_street([(0, 0), (40, 800), (70, 860), (100, 920)])
+  expect_report(measured, 920, "gap 0-40")
+}
+
+test "setting one end aside doesn't bring back the other" {
+  track = [(0, 0)] + List.filled_by(8, i => (6 * i, 90 + 6 * i)) + [(48, 222)]
+  expect_report(measure_on_street(track), 42, "uncovered 0-0, uncovered 42-48")
+}
+
+test "a last sample that's far off doesn't take the wait before it along" {
+  riding = List.filled_by(20, i => (3 * i, 42 * i))
+  waiting = List.filled_by(14, i => (60 + 3 * i, 840))
+  expect_report(measure_on_street(riding + waiting + [(100, 1377)]), 840, "uncovered 99-100")
+}

@@ -16,6 +16,8 @@ pub data Fix {
   accuracy: F64,               // in meters
   from: Second,                // the time of its first sample
   until: Second,               // and of its last
+  first: Point,                // where its first sample was
+  last: Point,                 // and its last
   is_scattered: Bool = false,  // true if a sample's accuracy had to be corrected
 } where from <= until
 
@@ -43,17 +45,15 @@ pub fn steadied(fixes: [Fix], at: Size) -> Point {
 }
 
 // A fix that's being gathered. Its samples are weighted by how accurate they say they are.
-type Run { fix: Fix, start: Point, weight: F64, count: Int }
+type Run { fix: Fix, weight: F64, count: Int }
 
-fn Run.new(fix: Fix) -> Run {
-  Run { fix, start: fix.point, weight: weight_of(fix), count: 1 }
-}
+fn Run.new(fix: Fix) -> Run { Run { fix, weight: weight_of(fix), count: 1 } }
 
 fn weight_of(fix: Fix) -> F64 { 1.0 / (fix.accuracy * fix.accuracy) }
 
 fn Run.accepts(self, next: Fix) -> Bool {
   reach = max(min_spacing, 1.5 * next.accuracy)
-  next.from - @fix.until <= max_silence and @start.distance_to(next.point) < reach
+  next.from - @fix.until <= max_silence and @fix.first.distance_to(next.point) < reach
 }
 
 // Errors among tall buildings last for many seconds, so more samples don't make a fix more
@@ -66,17 +66,22 @@ fn Run.add(edit self, next: Fix) {
     accuracy: (F64(@count) / @weight).sqrt(),
     from: @fix.from,
     until: next.until,
+    first: @fix.first,
+    last: next.last,
     is_scattered: @fix.is_scattered or next.is_scattered,
   }
 }
 
 fn fix_of(sample: Sample) -> Fix {
   degree = F64(units_per_degree)
+  point = earth.point(F64(sample.latitude) / degree, F64(sample.longitude) / degree)
   Fix {
-    point: earth.point(F64(sample.latitude) / degree, F64(sample.longitude) / degree),
+    point,
     accuracy: if sample.accuracy == 0 { assumed_accuracy } else { F64(sample.accuracy) },
     from: sample.second,
     until: sample.second,
+    first: point,
+    last: point,
   }
 }
 
@@ -109,13 +114,15 @@ pub fn of(samples: [Sample]) -> List<Fix> {
   condense(readings_of(samples))
 }
 
+pub fn is_useful(sample: Sample) -> Bool { sample.accuracy <= worst_useful_accuracy }
+
 // A reading is a fix of just one sample.
 pub fn readings_of(samples: [Sample]) -> List<Fix> {
   claim every period: LongPeriod {
     if is_silent(samples, period) { are_clear_of(result, period) }
   }
 
-  samples.filter(sample => sample.accuracy <= worst_useful_accuracy).map(fix_of)
+  samples.filter(is_useful).map(fix_of)
 }
 
 // The first and last samples stay on their own, since averaging them would shorten the trip.

@@ -1,7 +1,8 @@
 // Cuts a matched path into legs, from each matched fix to the next, and judges the evidence for
 // each.
 import ./courses { Course }
-import ./fixes { Fix, are_clear_of, max_silence }
+import ./ends
+import ./fixes { Fix, are_clear_of, is_useful, max_silence }
 import ./matcher { Anchor, Match }
 import ./roads { Roads, Segment, is_open }
 import ./scatter
@@ -55,14 +56,56 @@ pub fn of(roads: Roads, samples: [Sample]) -> List<Leg> {
     if is_silent(samples, period) { is_accounted_for(result, period) }
   }
 
-  var trip_fixes = fixes.of(samples)
-  var found = matcher.best_match(roads, trip_fixes) else return []
-  if scatter.corrected_fixes(samples, trip_fixes, found) is some(corrected) {
-    trip_fixes = corrected
-    found = matcher.best_match(roads, trip_fixes) else return []
+  var matched = match_samples(roads, samples) else return []
+  (is_first_wrong, is_last_wrong) = ends.are_wrong(roads, matched.fixes, matched.found)
+
+  // The rest is matched afresh, so that the sample that's now at the end isn't part of an average.
+  // An end that the matcher left out stays out, since it hasn't been judged.
+  (had_first, had_last) = matched.found.has_ends()
+  (loses_first, loses_last) = (is_first_wrong or not had_first, is_last_wrong or not had_last)
+  if is_first_wrong or is_last_wrong {
+    useful = samples.filter(is_useful)
+    kept = useful[Int(loses_first)..useful.size - Int(loses_last)]
+    matched = match_samples(roads, kept) else return []
   }
 
-  cut(found, trip_fixes, matcher.contested_fixes(roads, trip_fixes, found))
+  Matched { fixes: trip_fixes, found } = take matched
+  legs = cut(found, trip_fixes, matcher.contested_fixes(roads, trip_fixes, found))
+  (from, until) = (legs[0].from, legs[legs.size - 1].until)
+  lost_instant(loses_first, samples[0].second, from)
+    + legs
+    + lost_instant(loses_last, samples[samples.size - 1].second, until)
+}
+
+// The report tells of an end that's left out by the time that's missing. If the path has another
+// sample of the same second then none is, so this leg tells of it instead.
+fn lost_instant(is_left_out: Bool, trip_end: Second, path_end: Second) -> List<Leg> {
+  if not is_left_out or trip_end != path_end { return [] }
+  [Leg { from: path_end, until: path_end, segments: [], weakness: :uncovered }]
+}
+
+data Matched { fixes: List<Fix>, found: Match }
+
+fn match_samples(roads: Roads, samples: [Sample]) -> Matched? {
+  claim if result is some(matched) {
+    is_connected(matched.found.path)
+      and every segment in matched.found.path { roads.segments.has(segment) }
+  }
+
+  claim every period: LongPeriod {
+    if result is some(matched) and is_silent(samples, period) {
+      are_clear_of(matched.fixes, period)
+    }
+  }
+
+  var trip_fixes = fixes.of(samples)
+  var found = try matcher.best_match(roads, trip_fixes)
+  if scatter.corrected_fixes(samples, trip_fixes, found) is some(corrected) {
+    trip_fixes = corrected
+    found = try matcher.best_match(roads, trip_fixes)
+  }
+
+  Matched { fixes: trip_fixes, found }
 }
 
 fn cut(found: Match, trip_fixes: [Fix], contested: Set<Size>) -> List<Leg> {

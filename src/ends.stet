@@ -1,0 +1,103 @@
+// Finds a first or last sample that's from a few streets away, as one often is just after a phone
+// wakes. The matcher believes it, since a path to an end needn't come back.
+import ./earth { Point }
+import ./fixes { Fix, max_silence, radius }
+import ./matcher { Anchor, Match }
+import ./roads { Roads, Segment }
+
+const max_meters = 75.0
+const max_speed = 50.0 / 3.6  // in meters per second
+const max_speed_ratio = 2.0
+const compared_seconds = 60
+
+// How far along the path a sample was, and when.
+data Mark { second: Int, meters: F64 }
+
+// A path's nodes are up to 15 m apart, and a fix may be the average of several samples. So this is
+// how far a sample was beyond the node of its fix, in the direction of a segment at that node.
+fn meters_beyond(roads: Roads, node: Point, segment: Segment?, sample: Point) -> F64 {
+  Segment { from, to, .. } = segment else return 0.0
+  heading = roads.points[from].direction_to(roads.points[to]) else return 0.0
+  heading.meters_along(node, sample)
+}
+
+// Where an end and its neighbor can't both be right, the matcher may have set the neighbor aside.
+// So this returns the anchors, and one more for any single fix between two that the path passes.
+fn places_of(roads: Roads, fixes: [Fix], found: Match) -> List<Anchor> {
+  var places: List<Anchor> = [found.anchors[0]]
+  for at in 1..found.anchors.size {
+    (start, end) = (found.anchors[at - 1], found.anchors[at])
+    if end.fix == start.fix + 2 {
+      skipped = fixes[start.fix + 1]
+      nodes = [start.node] + found.path[start.depth..end.depth].map(segment => segment.to)
+      misses = nodes.map(node => roads.points[node].distance_to(skipped.point))
+      if misses.find_min_by(miss => miss) is some(best) and misses[best] <= radius(skipped) {
+        depth = start.depth + best
+        places.push(Anchor { fix: start.fix + 1, node: nodes[best], depth, miss: misses[best] })
+      }
+    }
+
+    places.push(end)
+  }
+
+  places
+}
+
+// Each fix on the path has a mark for its first sample, and one for its last.
+fn marks_of(roads: Roads, fixes: [Fix], found: Match) -> List<Mark> {
+  var marks = List<Mark>(), meters = 0.0, depth = 0
+  for anchor in places_of(roads, fixes, found) {
+    meters += found.path[depth..anchor.depth].sum(segment => F64(segment.meters))
+    depth = anchor.depth
+    (fix, node) = (fixes[anchor.fix], roads.points[anchor.node])
+    (arrival, departure) = (found.path.get(depth - 1), found.path.get(depth))
+    first = meters_beyond(roads, node, arrival else departure, fix.first)
+    last = meters_beyond(roads, node, departure else arrival, fix.last)
+    marks.push(Mark { second: fix.from, meters: meters + first })
+    marks.push(Mark { second: fix.until, meters: meters + last })
+  }
+
+  marks
+}
+
+// A last sample is judged as the first of the trip played backward.
+fn backward(marks: [Mark]) -> List<Mark> {
+  marks.reversed().map(mark => Mark { second: -mark.second, meters: -mark.meters })
+}
+
+fn is_far_and_fast(meters: F64, seconds: Int) -> Bool {
+  meters > max_meters and meters > max_speed * F64(seconds)
+}
+
+fn is_first_wrong(marks: [Mark]) -> Bool {
+  (first, next) = (marks[1], marks[2])
+  (meters, seconds) = (next.meters - first.meters, next.second - first.second)
+  until = min(next.second + compared_seconds, marks[marks.size - 1].second)
+
+  // An end across a gap is reported as weak already, and may well have been ridden. And a speed
+  // can only be compared if some of the trip is left.
+  if seconds > max_silence or until == next.second { return false }
+
+  at = marks.partition_point(mark => mark.second < until)
+  (before, after) = (marks[at - 1], marks[at])
+  share = F64(until - before.second) / F64(after.second - before.second)
+  reached = before.meters + share * (after.meters - before.meters)
+  later_speed = (reached - next.meters) / F64(until - next.second)
+  is_far_and_fast(meters, seconds) and meters > max_speed_ratio * later_speed * F64(seconds)
+}
+
+fn is_leap(from: Fix, to: Fix) -> Bool {
+  is_far_and_fast(from.last.distance_to(to.first), to.from - from.until)
+}
+
+// Returns whether the first fix is wrong, and whether the last is. One that the matcher has left
+// out has no path to judge by, but it may have taken good fixes with it, so the straight line does.
+pub fn are_wrong(roads: Roads, fixes: [Fix], found: Match) -> (Bool, Bool) {
+  marks = marks_of(roads, fixes, found)
+  (has_first, has_last) = found.has_ends()
+  last = fixes.size - 1
+  (
+    if has_first { is_first_wrong(marks) } else { is_leap(fixes[0], fixes[1]) },
+    if has_last { is_first_wrong(backward(marks)) } else { is_leap(fixes[last - 1], fixes[last]) },
+  )
+}
