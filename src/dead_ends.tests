@@ -1,5 +1,7 @@
 // A dead end beside the rider's street adds nothing, however slowly it's passed, unless it's
 // ridden.
+import ./fixes
+import ./matcher
 import ./report { Report }
 import ./town { Spot, Town, ride, sample }
 import ./trip { Sample }
@@ -36,4 +38,125 @@ test "a crawl up a dead end and back counts in full" {
   samples = ride([(0, 0)] + up + up.reversed() + [(5000, 0)], speed: 2)
   measured = measure(lane_map(), samples)
   expect 7930 <= measured.distance.observed <= 8080 and measured.distance.inferred == 0
+}
+
+// How a rider would have to get back from the lane's far end.
+type Return = u_turn | one_way_loop
+
+// Raya runs east. A lane leaves it at (0, 0), and runs beside it for `length` meters.
+type Lane {
+  way_back: Return,
+  length: Int where 20 <= it <= 3000,
+  apart: Int where 8 <= it <= 20,
+  accuracy: u8 where it <= 15,
+}
+
+fn Lane.spots(self) -> List<Spot> { [(0, 0), (0, @apart), (@length, @apart)] }
+
+fn Lane.is_beside(self, east: F64) -> Bool { 0.0 <= east <= F64(@length) }
+
+fn Lane.map(self) -> Town {
+  var map = Town.new()
+  map.street("Raya", [(-1000, 0), (0, 0), (@length + 1000, 0)])
+  match @way_back {
+    :u_turn => map.street("Lane", @spots())
+    :one_way_loop => {
+      around = @spots()[1..] + [(@length, 80), (0, 80), (0, @apart)]
+      map.street("Mouth", @spots()[..2])
+      map.street("Lane", around, "highway=residential,oneway=yes")
+    }
+  }
+
+  map
+}
+
+// A ride along Raya, from `before` meters before the lane to `after` meters after it. Either may be
+// negative. Beside the lane, its positions are `drift` meters toward it.
+type Pass {
+  before: Int where -300 <= it <= 500,
+  after: Int where -300 <= it <= 500,
+  drift: Int where 0 <= it <= 20,
+  decimeters_per_second: Int where 3 <= it <= 140,
+  every_seconds: Int where 1 <= it <= 120,
+  is_westward: Bool,
+}
+
+// The samples are evenly spaced, so the speed may be a little lower.
+fn Pass.places(self, lane: Lane) -> List<F64> {
+  meters = @before + lane.length + @after
+  steps = (10 * meters).ceil_div(@decimeters_per_second * @every_seconds)
+  places = List.filled_by(steps + 1, at => F64(meters * at) / F64(steps) - F64(@before))
+  if @is_westward { places.reversed() } else { places }
+}
+
+test "any dead end that's passed adds nothing, however slowly" (lane: Lane, pass: Pass) {
+  meters = pass.before + lane.length + pass.after
+  if meters < 100 { return }
+
+  places = pass.places(lane)
+  samples = List.filled_by(places.size, at => {
+    north = if lane.is_beside(places[at]) { F64(pass.drift) } else { 0.0 }
+    sample(at * pass.every_seconds, places[at], north, lane.accuracy)
+  })
+
+  measured = measure(lane.map(), samples)
+
+  // If the trip's east end is in reach of the lane, the lane needs no return, so it may be taken.
+  // That adds its mouth or the loop's two sides, and leaves out the few meters beyond it.
+  may_take_lane = pass.after < 50
+  sides = if lane.way_back is :one_way_loop and pass.is_westward { 160 } else { lane.apart }
+  (less, more) = if may_take_lane { (max(pass.after, 0), sides) } else { (0, 0) }
+
+  // Each end may be placed a segment or so inward, and the west end in the lane's mouth.
+  expect meters - less - 35 <= measured.distance.total() <= meters + more + 50
+  expect measured.stretches.all(stretch => stretch.weakness != :uncovered)
+  expect pass.every_seconds > 30 or measured.distance.inferred == 0
+
+  // The rider is told if the lane leads the same way, and fits several samples better.
+  leads_same_way = lane.way_back is :u_turn or not pass.is_westward
+  on_lane = places.filter(east => lane.is_beside(east))
+  is_long = on_lane.size >= 3 and (on_lane[on_lane.size - 1] - on_lane[0]).abs() >= 100.0
+  if leads_same_way and is_long and 2 * pass.drift >= lane.apart + 4 and not may_take_lane {
+    expect measured.stretches.any(stretch => stretch.weakness is :parallel | :gap)
+  }
+}
+
+type Visit {
+  speed: Int where 1 <= it <= 13,  // Over 50 km/h, an end may be set aside.
+  every_seconds: Int where 1 <= it <= 30,
+  begins_in_lane: Bool,
+  goes_home: Bool,
+}
+
+test "any dead end that's ridden counts in full" (lane: Lane, visit: Visit) {
+  // The samples have to show the return. Each of its two turns may be cut short between two of
+  // them, and those within 25 m of each other are averaged.
+  spacing = visit.speed * visit.every_seconds + 25
+  if lane.length < 3 * spacing + 50 { return }
+
+  up = lane.spots()
+  lead_in: List<Spot> = if visit.begins_in_lane { [] } else { [(-500, 0)] + up[..2] }
+  last: Spot = if visit.goes_home { (-500, 0) } else { (lane.length + 500, 0) }
+  spots = lead_in + up.reversed() + [last]
+  samples = ride(spots, visit.every_seconds, speed: visit.speed, accuracy: lane.accuracy)
+  map = Lane { ..lane, way_back: :u_turn }.map()
+  measured = measure(map, samples)
+  var meters = 0
+  for at in 1..spots.size {
+    meters += (spots[at].0 - spots[at - 1].0).abs() + (spots[at].1 - spots[at - 1].1).abs()
+  }
+
+  expect measured.distance.total() <= meters + 30
+
+  // Allowing for drift takes nothing away from it.
+  plain = matcher.best_match(map.roads(), fixes.of(samples)) else panic("nothing was matched")
+  expect measured.distance.total() >= plain.path.sum(segment => Int(segment.meters)) - 15
+
+  // README.md says that a turning point can be taken for a stray, if it's far from its neighbors.
+  if spacing <= 115 {
+    expect meters - 2 * spacing - 80 <= measured.distance.observed
+      and measured.distance.inferred == 0
+  } else {
+    expect meters - 7 * spacing <= measured.distance.total()
+  }
 }

@@ -49,7 +49,7 @@ type Neighbor {
   apart: Int where 8 <= it <= 25,
   drift: Int where 0 <= it <= 15,       // how far toward it the samples are
   bridge: Int where 100 <= it <= 2000,  // how far out of the way that is
-  speed: Int where 5 <= it <= 14,       // README.md says what can happen in a jam.
+  speed: Int where 1 <= it <= 14,
   every_seconds: Int where 1 <= it <= 10,
   knows_accuracy: Bool,
 }
