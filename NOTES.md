@@ -12,12 +12,15 @@ None.
 6. Noise doesn't make my trip much longer or shorter than it was. Waiting adds nothing. That holds even if my phone doesn't know how poor its positions are. The exceptions are [listed in README.md](README.md#what-the-samples-cant-tell).
 7. I'm never credited with a lap that I didn't ride, with [the same exceptions](README.md#what-the-samples-cant-tell).
 8. Nobody can use the server to flood someone else: a reply is never larger than its request.
+9. A dead end beside my street doesn't lengthen my trip, however slowly I pass it.
 
 ## Other rules
 - A gap is more than 30 seconds without a sample that could be matched.
 - A ride the wrong way, on a closed road or off the map is crossed once, by the cheapest legal route, which may be longer than the ride. Its samples are set aside, even where they touch an open way for under about 100 m, and that stretch is reported as weak. But if legal ways run close beside, they're matched instead, and needn't be weak.
 - If the legal route around a one-way street would be too fast, good samples on either side are set aside until there's time for it, or else the smaller part is reported as uncovered.
 - If a trip begins or ends on a wrong-way stretch, the path goes to that end by the cheapest legal route, as inferred distance, or leaves it uncovered if that route is too long or too fast. Either way it's reported as weak.
+- Where a legal way through runs within 20 m of the samples, the path follows it, and not a way that forces a return that the samples don't show. That holds at any speed and rate of sampling, and for a lane of any length. A ride that the samples show going up a dead end and back counts in full.
+- A stretch is reported as parallel where another way that leads the same way, and that could have been reached, is nearer to the samples than the path is. One position alone has to be 10 m nearer.
 - A `path`, `footway`, `pedestrian` or `cycleway` is closed unless it has a `motorcycle` tag that allows it.
 - Roads from `trunk` down to `living_street`, `service` and `track` are open. Motorways, busways and `motorroad=yes` need a `motorcycle` tag that allows them. Steps, areas and roads under construction are always closed.
 - The first of `motorcycle`, `motor_vehicle`, `vehicle` and `access` that a road has decides. `yes`, `designated`, `permissive`, `destination`, `delivery` and `customers` allow it, and any other value closes it.

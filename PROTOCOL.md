@@ -68,7 +68,7 @@ All distances are in whole meters. A *distance* is two varints: the meters that 
 | 3 | detour | The legal route is much longer than the line of the samples |
 | 4 | strays | Several samples in a row fit no open way, or one went against a one-way street, and they were set aside |
 | 5 | noisy | The positions are poor, as among tall buildings, by the phone's own estimate or by how they scatter |
-| 6 | parallel | Another way nearby fits the samples nearly as well |
+| 6 | parallel | Another way nearby fits the samples nearly as well, or better |
 
 If a stretch has several reasons, it's given the one with the lowest number.
 

@@ -32,28 +32,30 @@ These are the errors on 40 simulated rides through a made-up grid of main roads 
 |-|-:|-:|-:|
 | Open sky (4 m of drift), every second | -1.0% | -2.1% to +0.1% | +16% |
 | Open sky (4 m of drift), every 5 s | -0.8% | -2.5% to +0.1% | +2% |
-| Streets (10 m), every 5 s | -1.1% | -3.7% to +2.3% | +29% |
+| Streets (10 m), every 5 s | -1.3% | -3.7% to +0.9% | +29% |
 | Streets (10 m), every 15 s | -0.8% | -5.2% to +10.4% | +2% |
-| Streets (10 m), every 30 s | -1.4% | -10.7% to +6.6% | -5% |
-| Tall buildings (25 m), every second | -0.7% | -6.8% to +5.3% | +658% |
-| Tall buildings (25 m), every 5 s | +0.9% | -11.2% to +11.8% | +126% |
-| Streets (10 m), with gaps | -1.8% | -11.8% to +7.1% | +20% |
+| Streets (10 m), every 30 s | -1.7% | -10.7% to +6.6% | -5% |
+| Tall buildings (25 m), every second | -0.9% | -6.8% to +5.3% | +658% |
+| Tall buildings (25 m), every 5 s | +0.1% | -11.2% to +8.8% | +126% |
+| Streets (10 m), with gaps | -1.9% | -11.8% to +7.1% | +20% |
 
 Those phones state their accuracy honestly. Where samples plainly scatter more than the phone admits, the server goes by the scatter, and reports that stretch as noisy. These are the same rides among tall buildings, with only the accuracies changed:
 
 | Samples | Accuracy | Average error | Range | Marked weak |
 |-|-|-:|-:|-:|
-| Every second | unknown | -2.3% | -7.4% to +7.5% | 100% |
-| Every second | said to be 10 m | -2.6% | -7.4% to +4.5% | 100% |
-| Every 5 s | unknown | -0.2% | -10.5% to +7.9% | 99% |
-| Every 5 s | said to be 10 m | +0.4% | -10.5% to +10.4% | 100% |
+| Every second | unknown | -2.4% | -7.4% to +6.0% | 100% |
+| Every second | said to be 10 m | -2.7% | -7.4% to +4.5% | 100% |
+| Every 5 s | unknown | -1.0% | -10.5% to +7.9% | 99% |
+| Every 5 s | said to be 10 m | -0.4% | -10.5% to +7.8% | 100% |
 
 The matcher prefers the shortest path that explains the samples, so it tends to read about 1% short. On a made-up map of Jakarta's size, the server starts in about a second and takes about 200 MB, and a 10 km trip takes under 0.1 s, or about 0.2 s among tall buildings.
 
 ### What the samples can't tell
 These are the exceptions to rules 6 and 7 in NOTES.md, on noise and on laps.
 - **A slow, smooth drift can look just like riding.** It may be counted, even during a wait, and it may not be marked. Where a rider went against a one-way street, drift can also make the path switch between the streets on either side.
-- In a jam, at under about 5 m/s, a long drift of 15 m onto a dead end beside the street can still take the path up it and back. The way back is reported as a gap.
+- A drift onto a dead end is only seen through while the street is within 20 m of the samples. If many are farther, a slow ride can still be taken up the lane and back, or lose what comes after it.
+- A real ride up a dead end that's within 20 m of the street is left out if the samples don't show the return, as when the phone was off.
+- Where a ride turns back and its samples are about 100 m or more apart, the one at the turn can be taken for a stray. The ride to it and back is then lost, and that may not be marked.
 - A wait whose scatter shows in only a few samples, as in a minute or with samples 15 s apart, can still add a trip around the block, which may not be marked.
 - A wrong first or last sample is set aside only if the path to it is over 75 m, needs over 50 km/h, and needs over twice the speed of the minute beside it. So these are still believed, and may not be marked:
   - One that's up to 75 m away by road with samples 5 s apart, about 200 m at 15 s, or 400 m at 30 s. On a fast ride it's more, up to twice the usual distance between samples.
@@ -97,7 +99,7 @@ These hold for every map and request, whenever the work finishes. A trip that pa
 The matched positions are in order, in time and along the path, from its start to its end, and each is at the node that it was matched to. If they ever aren't, the reply says that the server has a bug.
 
 ## What's only tested
-- That a path is found at all, that it's the one that was ridden, that noise, waiting and ways beside it add little to it, and that it has no lap that wasn't ridden.
+- That a path is found at all, that it's the one that was ridden, that noise, waiting and ways beside it add little to it, that a dead end counts just if it was ridden, and that it has no lap that wasn't ridden.
 - Which first and last samples are set aside, and that the rider is told of one that shares its second with the path's end.
 - The averaging of positions, that each matched position is near its samples, and that no leg is faster than a motorcycle.
 - Reading a line of the map, and refusing a faulty one. That ways are joined just where they share a node's id, and that no segment is over 15 m.

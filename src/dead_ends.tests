@@ -160,3 +160,30 @@ test "any dead end that's ridden counts in full" (lane: Lane, visit: Visit) {
     expect meters - 7 * spacing <= measured.distance.total()
   }
 }
+
+test "a short dead end counts if the samples show the return, though Raya is close to them all" {
+  lane = Lane { way_back: :u_turn, length: 50, apart: 15, accuracy: 5 }
+  spots = [(550, 0)] + lane.spots() + lane.spots().reversed() + [(-500, 0)]
+  expect (measure(lane.map(), ride(spots, 30, speed: 1)).distance.total() - 1180).abs() <= 30
+}
+
+test "a sample on the outside of a corner doesn't excuse the lane that ends there" {
+  var map = Town.new()
+  map.street("Raya", [(0, 0), (1000, 0), (2500, 0), (2500, -1000)])
+  map.street("Buntu", [(1000, 0), (1000, 15), (2500, 15)])
+  samples = ride([(2500, -1000), (2500, -200)], 200, speed: 1)
+    + ride([(2500, 15), (1100, 15)], 200, from_second: 1000, speed: 1)
+    + ride([(900, 0), (0, 0)], 200, from_second: 2600, speed: 1)
+  expect (measure(map, samples).distance.total() - 3500).abs() <= 30
+}
+
+test "a row of dead ends adds nothing" {
+  var map = Town.new()
+  map.street("Raya", List.filled_by(11, i => (500 * i, 0)))
+  for east in 500..4500 by 500 {
+    map.street("Buntu", [(east, 0), (east, 15), (east + 480, 15)])
+  }
+
+  measured = measure(map, ride([(0, 15), (5000, 15)], each(5, 30), speed: 1))
+  expect (measured.distance.observed - 5000).abs() <= 30 and measured.distance.inferred == 0
+}

@@ -55,6 +55,11 @@ pub fn Direction.meters_along(self, from: Point, to: Point) -> F64 {
   @x * (to.x - from.x) + @y * (to.y - from.y) + @z * (to.z - from.z)
 }
 
+// Returns how far `to` is to either side of a line that passes `from` in this direction.
+pub fn Direction.meters_aside(self, from: Point, to: Point) -> F64 {
+  max(from.distance_to(to).powi(2) - @meters_along(from, to).powi(2), 0.0).sqrt()
+}
+
 // Takes the middle value of each coordinate.
 pub fn median(a: Point, b: Point, c: Point) -> Point {
   Point { x: middle(a.x, b.x, c.x), y: middle(a.y, b.y, c.y), z: middle(a.z, b.z, c.z) }

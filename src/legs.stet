@@ -1,9 +1,11 @@
 // Cuts a matched path into legs, from each matched fix to the next, and judges the evidence for
 // each.
 import ./courses { Course }
+import ./dead_ends
 import ./ends
 import ./fixes { Fix, are_clear_of, is_useful, max_silence }
 import ./matcher { Anchor, Match }
+import ./other_ways
 import ./roads { Roads, Segment, is_open }
 import ./scatter
 import ./trail { is_connected }
@@ -70,7 +72,9 @@ pub fn of(roads: Roads, samples: [Sample]) -> List<Leg> {
   }
 
   Matched { fixes: trip_fixes, found } = take matched
-  legs = cut(found, trip_fixes, matcher.contested_fixes(roads, trip_fixes, found))
+  var contested = matcher.contested_fixes(roads, trip_fixes, found)
+  contested.add_all(other_ways.better_fitted(roads, trip_fixes, found))
+  legs = cut(found, trip_fixes, contested)
   (from, until) = (legs[0].from, legs[legs.size - 1].until)
   lost_instant(loses_first, samples[0].second, from)
     + legs
@@ -105,6 +109,7 @@ fn match_samples(roads: Roads, samples: [Sample]) -> Matched? {
     found = try matcher.best_match(roads, trip_fixes)
   }
 
+  found = dead_ends.avoided(roads, trip_fixes, found)
   Matched { fixes: trip_fixes, found }
 }
 

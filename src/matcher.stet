@@ -5,7 +5,7 @@
 // likelihoods. Since a detour has to earn its length, noise seldom makes a path longer.
 import ./courses { Course }
 import ./fixes { Fix, max_silence, radius, skip_cost, spread, steadied }
-import ./roads { NodeId, Roads, Segment, SegmentId }
+import ./roads { NodeId, Roads, Segment, SegmentId, max_segment_meters }
 import ./search { Goal, Search, Start }
 import ./trail { StepId, Trail, is_connected }
 
@@ -14,6 +14,11 @@ const beam = 15.0         // A layer that scores this much worse than the latest
 const max_layers = 4      // how many earlier fixes a path may come from, besides a fallback
 const top_speed = 33.0    // in meters per second, so about 120 km/h
 const usual_speed = 17.0  // Going faster than this counts as a detour.
+
+// A fix that's drifting may be 20 m to the side of its way, and a meter more by rounding. The
+// allowance fades over the next few, so that a little noise on top of the drift costs little.
+const max_drift = 21.0
+const drift_fade = 7.0
 
 // The path was at a fix when it reached `node`, after `depth` segments, and `miss` meters away.
 pub data Anchor { fix: Size, node: NodeId, depth: Size, miss: F64 }
@@ -59,6 +64,7 @@ type Lattice {
   fixes: [Fix],
   courses: [Course],  // for each fix
   shunned: read Set<NodeId>,
+  drifting: read Set<Size>,
   guesses: List<Guess> = [],
   layers: List<Layer> = [],  // those that a path may go on from, with the best score first
 }
@@ -69,16 +75,23 @@ pub fn best_match(roads: Roads, fixes: [Fix]) -> Match? {
     is_connected(found.path) and every segment in found.path { roads.segments.has(segment) }
   }
 
-  match_along(roads, fixes, courses.of(roads, fixes), Set())
+  match_along(roads, fixes, courses.of(roads, fixes))
 }
 
-// It costs a little extra to match a fix to one of the `shunned` nodes.
-fn match_along(roads: Roads, fixes: [Fix], courses: [Course], shunned: Set<NodeId>) -> Match? {
+// It costs a little extra to match a fix to one of the `shunned` nodes, and nothing to match one of
+// the `drifting` fixes to a way that's close beside it.
+pub fn match_along(
+  roads: Roads,
+  fixes: [Fix],
+  courses: [Course],
+  shunned: Set<NodeId> = Set(),
+  drifting: Set<Size> = Set(),
+) -> Match? {
   claim if result is some(found) {
     is_connected(found.path) and every segment in found.path { roads.segments.has(segment) }
   }
 
-  var lattice = Lattice { trail: Trail.new(roads), fixes, courses, shunned }
+  var lattice = Lattice { trail: Trail.new(roads), fixes, courses, shunned, drifting }
   for fix in 0..fixes.size { lattice.advance(fix) }
   best = try lattice.layers.first()
   anchors = lattice.anchors_to(best.first)
@@ -115,7 +128,27 @@ fn Lattice.miss(self, fix: Size, segment: SegmentId) -> F64 {
 
 fn Lattice.miss_cost(self, fix: Size, segment: SegmentId) -> F64 {
   handicap = if @shunned.has(@trail.roads.segments[segment].to) { shun_cost } else { 0.0 }
-  (@miss(fix, segment) / spread(@fixes[fix])).powi(2) / 2.0 + handicap
+  miss = if @drifting.has(fix) { @miss_despite_drift(fix, segment) } else { @miss(fix, segment) }
+  (miss / spread(@fixes[fix])).powi(2) / 2.0 + handicap
+}
+
+// This is exactly 0 all along a way that's close enough, wherever its nodes happen to be. Any less
+// of an allowance would still add up, beside a lane that's long enough.
+fn Lattice.miss_despite_drift(self, fix: Size, segment: SegmentId) -> F64 {
+  roads = @trail.roads
+  (node, point) = (roads.end_point(segment), @fixes[fix].point)
+
+  // At a corner, the fix may be to the side of either arm.
+  var least = @miss(fix, segment)
+  for arm in [segment] + roads.exits[roads.segments[segment].to] {
+    heading = roads.direction(arm) else continue
+    (along, aside) = (heading.meters_along(node, point), heading.meters_aside(node, point))
+    along_squared = max(along.powi(2) - (max_segment_meters / 2.0).powi(2), 0.0)
+    aside_squared = aside.powi(2) * ((aside - max_drift) / drift_fade).clamp(0.0, 1.0)
+    least = min(least, (along_squared + aside_squared).sqrt())
+  }
+
+  least
 }
 
 // The cheapest guess so far for each segment near a fix. None is dropped for being dearer than a
