@@ -32,7 +32,7 @@ None.
 - A gap is crossed by the cheapest legal route, where a turn counts as 20 m more and a U-turn as 200 m. No route may need more than about 120 km/h, and of the ways near a sample, one isn't considered if it's over 5 km farther to reach than the cheapest.
 - If the map doesn't join two parts of a trip, the part with more evidence is measured, and the rest is reported as uncovered.
 - The first sample is set aside if the path from it to the next is over 75 m long, needs over 50 km/h, and needs over twice the average speed of the minute that follows, or of the rest of the path if that's shorter. The path then begins at the next sample, and the time left out is reported as uncovered, even if that's 0 seconds. The last sample is judged likewise, against the minute before it.
-- That's done once at each end, and not to a trip of two samples or across a gap. Samples that are ignored for their accuracy don't count, and nor does a next sample that the path doesn't pass.
+- That's done once at each end, and not to a trip of two samples or across a gap. Samples that are ignored for their accuracy don't count, and nor does a next sample that the path doesn't pass. If the minute ends inside a gap, just the time before the gap counts, unless there's none.
 - A path's two ends are placed on points that are up to 15 m apart.
 - The main streets are the eight names with the most meters, leaving out any with under 50 m.
 - A trip may take 10 s of processor time and 512 MB, and is refused as too large beyond that. Those that need over 0.5 s run one at a time, and leave a "task stopped" entry in the log.

@@ -69,20 +69,29 @@ fn is_far_and_fast(meters: F64, seconds: Int) -> Bool {
   meters > max_meters and meters > max_speed * F64(seconds)
 }
 
+// Returns where the minute after the second fix's first sample ends, or the marks if that's sooner.
+fn end_of_minute(marks: [Mark]) -> Mark {
+  until = marks[2].second + compared_seconds
+  at = marks.find_where(mark => mark.second >= until) else return marks[marks.size - 1]
+  (before, after) = (marks[at - 1], marks[at])
+  seconds = after.second - before.second
+
+  // Nothing shows when a gap's meters were ridden, so the time before it is the better guide.
+  is_gap = at % 2 == 0 and seconds > max_silence
+  if is_gap and after.second > until and before.second > marks[2].second { return before }
+  share = F64(until - before.second) / F64(seconds)
+  Mark { second: until, meters: before.meters + share * (after.meters - before.meters) }
+}
+
 fn is_first_wrong(marks: [Mark]) -> Bool {
-  (first, next) = (marks[1], marks[2])
+  (first, next, later) = (marks[1], marks[2], end_of_minute(marks))
   (meters, seconds) = (next.meters - first.meters, next.second - first.second)
-  until = min(next.second + compared_seconds, marks[marks.size - 1].second)
 
   // An end across a gap is reported as weak already, and may well have been ridden. And a speed
   // can only be compared if some of the trip is left.
-  if seconds > max_silence or until == next.second { return false }
+  if seconds > max_silence or later.second == next.second { return false }
 
-  at = marks.partition_point(mark => mark.second < until)
-  (before, after) = (marks[at - 1], marks[at])
-  share = F64(until - before.second) / F64(after.second - before.second)
-  reached = before.meters + share * (after.meters - before.meters)
-  later_speed = (reached - next.meters) / F64(until - next.second)
+  later_speed = (later.meters - next.meters) / F64(later.second - next.second)
   is_far_and_fast(meters, seconds) and meters > max_speed_ratio * later_speed * F64(seconds)
 }
 

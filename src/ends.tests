@@ -177,3 +177,9 @@ test "a last sample that's far off doesn't take the wait before it along" {
   waiting = List.filled_by(14, i => (60 + 3 * i, 840))
   expect_report(measure_on_street(riding + waiting + [(100, 1377)]), 840, "uncovered 99-100")
 }
+
+test "a gap soon after a fast start doesn't make the start seem wrong, or hide a wrong one" {
+  rest = [(10, 200), (20, 400), (1000, 600), (1010, 800), (1020, 1000)]
+  expect_report(measure_on_street([(0, 0)] + rest), 1000, "gap 20-1000")
+  expect_report(measure_on_street([(5, -20)] + rest), 800, "uncovered 5-10, gap 20-1000")
+}
