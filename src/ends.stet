@@ -65,8 +65,9 @@ fn backward(marks: [Mark]) -> List<Mark> {
   marks.reversed().map(mark => Mark { second: -mark.second, meters: -mark.meters })
 }
 
+// An end across a gap is reported as weak already, and may well have been ridden.
 fn is_far_and_fast(meters: F64, seconds: Int) -> Bool {
-  meters > max_meters and meters > max_speed * F64(seconds)
+  seconds <= max_silence and meters > max_meters and meters > max_speed * F64(seconds)
 }
 
 // Returns where the minute after the second fix's first sample ends, or the marks if that's sooner.
@@ -87,9 +88,8 @@ fn is_first_wrong(marks: [Mark]) -> Bool {
   (first, next, later) = (marks[1], marks[2], end_of_minute(marks))
   (meters, seconds) = (next.meters - first.meters, next.second - first.second)
 
-  // An end across a gap is reported as weak already, and may well have been ridden. And a speed
-  // can only be compared if some of the trip is left.
-  if seconds > max_silence or later.second == next.second { return false }
+  // A speed can only be compared if some of the trip is left.
+  if later.second == next.second { return false }
 
   later_speed = (later.meters - next.meters) / F64(later.second - next.second)
   is_far_and_fast(meters, seconds) and meters > max_speed_ratio * later_speed * F64(seconds)
@@ -99,14 +99,29 @@ fn is_leap(from: Fix, to: Fix) -> Bool {
   is_far_and_fast(from.last.distance_to(to.first), to.from - from.until)
 }
 
-// Returns whether the first fix is wrong, and whether the last is. One that the matcher has left
-// out has no path to judge by, but it may have taken good fixes with it, so the straight line does.
+// An end has no path to be judged by if the matcher left it out, or left out the run of samples
+// next to it in its favor. Good fixes may have been lost that way, so the straight line has to do.
+fn has_path(found: Match, end: Size, neighbor: Size, fixes: [Fix]) -> Bool {
+  is_run = fixes[neighbor].from < fixes[neighbor].until
+  found.anchors.any(anchor => anchor.fix == end)
+    and (not is_run or found.anchors.any(anchor => anchor.fix == neighbor))
+}
+
+// Returns whether the first fix is wrong, and whether the last is.
 pub fn are_wrong(roads: Roads, fixes: [Fix], found: Match) -> (Bool, Bool) {
   marks = marks_of(roads, fixes, found)
-  (has_first, has_last) = found.has_ends()
   last = fixes.size - 1
-  (
-    if has_first { is_first_wrong(marks) } else { is_leap(fixes[0], fixes[1]) },
-    if has_last { is_first_wrong(backward(marks)) } else { is_leap(fixes[last - 1], fixes[last]) },
-  )
+  first_is_wrong = if has_path(found, 0, 1, fixes) {
+    is_first_wrong(marks)
+  } else {
+    is_leap(fixes[0], fixes[1])
+  }
+
+  last_is_wrong = if has_path(found, last, last - 1, fixes) {
+    is_first_wrong(backward(marks))
+  } else {
+    is_leap(fixes[last - 1], fixes[last])
+  }
+
+  (first_is_wrong, last_is_wrong)
 }

@@ -125,12 +125,12 @@ test "any end is left out just if it's far and fast, and the rider is told" (hop
   measured = measure_on_street(track)
 
   // Such a hop can also make a wait beside it look like scatter. That end is weak, so it may stay.
-  at_hop = if is_backward { measured.stretches.last() } else { measured.stretches.first() }
-  if not can_be_ridden and at_hop is some(stretch) and stretch.weakness == :noisy {
-    expect if is_backward { stretch.until == last_second } else { stretch.from == 0 }
-    return
-  }
+  hop_second = if is_backward { last_second } else { 0 }
+  is_noisy = measured.stretches.any(
+    stretch => stretch.weakness == :noisy and stretch.from <= hop_second <= stretch.until
+  )
 
+  if is_noisy and not can_be_ridden { return }
   expect (measured.distance.total() - (end.1 - start.1)).abs() <= 30
   uncovered = measured.stretches.filter(stretch => stretch.weakness == :uncovered)
   expect uncovered.size == first + after_last
@@ -182,4 +182,10 @@ test "a gap soon after a fast start doesn't make the start seem wrong, or hide a
   rest = [(10, 200), (20, 400), (1000, 600), (1010, 800), (1020, 1000)]
   expect_report(measure_on_street([(0, 0)] + rest), 1000, "gap 20-1000")
   expect_report(measure_on_street([(5, -20)] + rest), 800, "uncovered 5-10, gap 20-1000")
+}
+
+test "a wrong first sample doesn't displace a long wait that the path would miss" {
+  waiting = List.filled_by(11, i => sample(10 + 10 * i, 0.0, 0.0))
+  samples = [sample(0, 300.0, 100.0)] + waiting + ride([(0, 0), (2000, 0)], 10, 120, speed: 8)
+  expect_report(measure_on_grid(samples), 2000, "uncovered 0-10")
 }
