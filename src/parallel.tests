@@ -64,11 +64,11 @@ test "any way beside the rider's that leads nowhere changes nothing" (other: Nei
   var map = Town.new()
   if other.link is :by_a_bridge_in_a_gap {
     fork: Spot = (-100, other.apart)
-    before: List<Spot> = [(start - 200, other.apart), fork]
+    before: List<Spot> = [(start - 300, other.apart), fork]
     map.street("Ridden", before + [(-100, -other.bridge), (0, -other.bridge), (0, 0), (end, 0)])
     map.street("Other", [fork] + beside)
     samples = other.ride(before) + other.ride([(50, other.drift), (end, other.drift)], 1000)
-    expect_whole_ride(measure(map, samples), 200 + other.apart + 2 * other.bridge + end - start)
+    expect_whole_ride(measure(map, samples), 300 + other.apart + 2 * other.bridge + end - start)
   } else {
     map.street("Ridden", [(start, 0), (0, 0), (end, 0)])
     map.street("Other", if other.link is :at_its_start { [(0, 0)] + beside } else { beside })
