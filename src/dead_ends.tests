@@ -149,8 +149,9 @@ test "any dead end that's ridden counts in full" (lane: Lane, visit: Visit) {
   expect measured.distance.total() <= meters + 30
 
   // Allowing for drift takes nothing away from it.
-  plain = matcher.best_match(map.roads(), fixes.of(samples)) else panic("nothing was matched")
-  expect measured.distance.total() >= plain.path.sum(segment => Int(segment.meters)) - 15
+  (roads, trip_fixes) = (map.roads(), fixes.of(samples))
+  plain = matcher.best_match(roads, trip_fixes) else panic("nothing was matched")
+  expect whole(avoided(roads, trip_fixes, plain)).meters() >= whole(plain).meters() - 15.0
 
   // README.md says that a turning point can be taken for a stray, if it's far from its neighbors.
   if spacing <= 115 {
