@@ -67,7 +67,9 @@ test "any way beside the rider's that leads nowhere changes nothing" (other: Nei
     before: List<Spot> = [(start - 300, other.apart), fork]
     map.street("Ridden", before + [(-100, -other.bridge), (0, -other.bridge), (0, 0), (end, 0)])
     map.street("Other", [fork] + beside)
-    samples = other.ride(before) + other.ride([(50, other.drift), (end, other.drift)], 1000)
+    early = other.ride(before)
+    after_gap = early[early.size - 1].second + 900
+    samples = early + other.ride([(50, other.drift), (end, other.drift)], after_gap)
     expect_whole_ride(measure(map, samples), 300 + other.apart + 2 * other.bridge + end - start)
   } else {
     map.street("Ridden", [(start, 0), (0, 0), (end, 0)])
