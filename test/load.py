@@ -48,6 +48,8 @@ def main():
     town, rng = city.City(430, 360), random.Random(3)  # 30 km by 25 km, with 18,000 km of ways
     town.places |= {"gate": (-500, 0), "yard": (-500, 9000)}
     town.ways.append(("highway=service", ["gate", "yard"]))
+    town.places |= {"fork": (0, -1000), "mouth": (0, -985), "tip": (15_000, -985), "end": (16_000, -1000)}
+    town.ways += [("highway=primary", [(0, 0), "fork", "end"]), ("highway=service", ["fork", "mouth", "tip"])]
     town.save("city.opl")
     route = town.random_route(rng, 6)
     ordinary = city.observe(rng, city.ride(rng, route), 5, 10, 0.02)
@@ -63,6 +65,13 @@ def main():
         # These are matched twice, and some take more than 4 bytes.
         scattered = [(*each[:3], 0) for each in city.observe(rng, track[:14_000], 1, 25, 0.08)]
         expect_distance("nearly as many, with unadmitted scatter", scattered, city.length(track[:14_000]), 0.05)
+
+        # A wrong end has all of that done again.
+        woken = [sample(0, (track[0][0], track[0][1] + 500))] + scattered[1:]
+        expect_distance("the same, with a wrong first sample", woken, city.length(track[:14_000]), 0.05)
+
+        crawl = [sample(second, (second, -985 if second <= 15_000 else -1000)) for second in range(16_001)]
+        expect_distance("a crawl past a dead end of 15 km", crawl, 16_000, 0.003)
 
         ends = [sample(0, town.places[0, 100]), sample(3600, town.places[420, 100])]
         straight_across = city.length([town.places[x, 100] for x in range(421)])
