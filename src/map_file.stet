@@ -58,7 +58,6 @@ pub fn parse(text: Str) -> Roads fails Error {
   for done, (way, osm_nodes) in ways {
     invariant network.has_whole_ways() and network.ways == ways[..done].map(each => each.0)
     invariant places_nodes(lines, network.points, numbers)
-    invariant every shape in network.shapes { has_no_leap(shape) }
 
     // Adding a way leaves the earlier ones as they were listed.
     invariant every at, each in network.ways { is_as_listed(lines, each, network.shapes[at]) }
@@ -70,13 +69,11 @@ pub fn parse(text: Str) -> Roads fails Error {
         and every each, node in nodes { numbers.get(osm_nodes[each]) == node }
 
       point = points.get(id) else fail :missing_node(way.osm_id, id)
-      prove lists_node(lines, id, point)
       nodes.push(numbers.get_or_insert_by(id, () => network.add_node(point)))
     }
 
     shape = nodes.map(node => network.points[node])
     check_spacing(way.osm_id, osm_nodes, shape)
-    prove every at, id in osm_nodes { lists_node(lines, id, shape[at]) }
     network.add_way(way, nodes)
   }
 

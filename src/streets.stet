@@ -75,6 +75,8 @@ fn distances_by_name(ways: [Way], legs: [Leg]) -> Map<Text, Distance> {
   var distances = Map<Text, Distance>()
   for at, leg in legs {
     invariant not distances.has("")
+
+    // Each name has the meters of the legs so far.
     invariant every name: Text {
       name == ""
         or ((distances.get(name)?.observed else 0) == observed_on(ways, legs[..at], name)
