@@ -13,6 +13,9 @@ None.
 7. I'm never credited with a lap that I didn't ride, with [the same exceptions](README.md#what-the-samples-cant-tell).
 8. Nobody can use the server to flood someone else: a reply is never larger than its request.
 9. A dead end beside my street doesn't lengthen my trip, however slowly I pass it.
+10. The paid distance that I send changes only the verdict. My report and the two figures never depend on it.
+11. My sure distance is never over my distance, and a gap adds no more than its straight line.
+12. The shortest legal route can really be ridden, and no legal route between my path's ends is shorter.
 
 ## Other rules
 - A gap is more than 30 seconds without a sample that could be matched.
@@ -35,5 +38,17 @@ None.
 - That's done once at each end, and not to a trip of two samples or across a gap. Samples that are ignored for their accuracy don't count, and nor does a next sample that the path doesn't pass. If the minute ends inside a gap, just the time before the gap counts, unless there's none.
 - A path's two ends are placed on points that are up to 15 m apart.
 - The main streets are the eight names with the most meters, leaving out any with under 50 m.
-- A trip may take 10 s of processor time and 512 MB, and is refused as too large beyond that. Those that need over 0.5 s run one at a time, and leave a "task stopped" entry in the log.
+- A request may give the distance that was paid for, from 1 to 1,000,000 m. Its report then comes with a sure distance, a shortest legal route and a verdict. A refusal has none of them.
+- To *trim* a length is to take 97% of it, round down to a meter, and take off 50 m, but not below 0.
+- The sure distance counts each part of the path, from one matched position to the next, by the reason that's reported for it. The parts are added up exactly, and the sum is trimmed.
+  - Gap, detour or strays: the straight line between the part's two ends on the path, rounded down to a meter, and never more than its meters. Parts that are reported as one stretch each have their own line.
+  - Noisy or parallel: 90% of its meters.
+  - Not weak: all of its meters, or 90% if a tenth or more of the trip's distance is reported as noisy.
+- The shortest legal route is the fewest meters from the path's start to its end, anywhere on the map, by the path's access and one-way rules. Turns and U-turns cost nothing, and it's 0 if the path ends where it began.
+- The verdict is the first of these that applies:
+  1. *less than any legal route:* the paid distance is under the trimmed shortest legal route.
+  2. *less than you rode:* it's under the sure distance.
+  3. *can't tell:* it's under the report's total distance, trimmed, or the uncovered stretches last over 30 seconds in all.
+  4. *no shortfall found:* otherwise.
+- A trip, with any verdict on it, may take 10 s of processor time and 512 MB, and is refused as too large beyond that. Those that need over 0.5 s run one at a time, and leave a "task stopped" entry in the log.
 - An address may use half a core, with 15 s in hand, and 64 requests are worked on at once. Beyond that the reply is "busy". A flood from forged addresses can keep the server busy for as long as it lasts, and a forger can use up another address's share, such as a mobile network's.
