@@ -1,10 +1,12 @@
 // What a rider is told about a trip.
-part sections, streets
+part sections, streets, verdict
 
 import ./legs { Leg, Weakness, are_in_order, has_gap_around, is_accounted_for, path_of }
 import ./roads { Roads, Segment, Way, is_open }
+import ./routes
+import ./sure { trim }
 import ./trail { is_connected }
-import ./trip { LongPeriod, Sample, Second, is_silent }
+import ./trip { LongPeriod, Paid, Sample, Second, is_silent }
 
 // Wherever a distance is reported, the meters that were inferred across gaps are kept apart.
 pub data Distance { observed: Size = 0, inferred: Size = 0 }
@@ -23,6 +25,7 @@ pub data Report {
   streets: List<Street>,
   stretches: List<Stretch>,
   path: List<Section>,
+  fare_check: FareCheck? = none,  // if the rider said what was paid for
 }
 
 pub spec fn length(path: [Segment]) -> Int { path.sum(segment => Int(segment.meters)) }
@@ -48,7 +51,7 @@ spec fn marks(stretches: [Stretch], weakness: Weakness, period: LongPeriod) -> B
 }
 
 // Returns none if the samples can't be matched.
-pub fn measure(roads: Roads, samples: [Sample]) -> Report? {
+pub fn measure(roads: Roads, samples: [Sample], paid: Paid? = none) -> Report? {
   // The distance is that of the matched path, and the inferred part is that of its gaps.
   claim (result is none) == legs.of(roads, samples).is_empty()
   claim if result is some(report) {
@@ -93,7 +96,7 @@ pub fn measure(roads: Roads, samples: [Sample]) -> Report? {
 
   trip_legs = legs.of(roads, samples)
   if trip_legs.is_empty() { return none }
-  report = of(roads.ways, trip_legs, samples[0].second, samples[samples.size - 1].second)
+  var report = of(roads.ways, trip_legs, samples[0].second, samples[samples.size - 1].second)
   proof pieces_follow_path(roads.ways, trip_legs)
   proof summary_can_be_ridden(
     roads,
@@ -101,6 +104,10 @@ pub fn measure(roads: Roads, samples: [Sample]) -> Report? {
     pieces_of(roads.ways, trip_legs),
     path_of(trip_legs),
   )
+  if paid is some(meters) {
+    report.fare_check = check_fare(roads, trip_legs, report, meters)
+  }
+
   report
 }
 

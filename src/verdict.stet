@@ -1,0 +1,38 @@
+// Tells a rider whether a trip was paid short.
+part of report
+
+pub table Verdict | code: u8 | words: Str {
+  under_any_route | 1        | "less than any legal route"
+  under_ridden    | 2        | "less than you rode"
+  cannot_tell     | 3        | "can't tell"
+  no_shortfall    | 4        | "no shortfall found"
+}
+
+// The shortest legal route isn't trimmed.
+pub data FareCheck { verdict: Verdict, sure_distance: Size, shortest_route: Size }
+
+// With more seconds than this uncovered, what's missing from the distance could hide a shortfall.
+const max_uncovered_seconds = 30
+
+fn check_fare(roads: Roads, legs: [Leg], report: Report, paid: Paid) -> FareCheck {
+  sure_distance = sure.distance(roads, legs)
+  shortest_route = routes.shortest_between_ends(roads, legs.flat_map(leg => leg.segments))
+  verdict = verdict_on(paid, report, sure_distance, shortest_route)
+  FareCheck { verdict, sure_distance, shortest_route }
+}
+
+fn verdict_on(paid: Paid, report: Report, sure_distance: Size, shortest_route: Size) -> Verdict {
+  if paid < trim(shortest_route) { return :under_any_route }
+  if paid < sure_distance { return :under_ridden }
+  uncovered_seconds = report.stretches.sum(each => if each.weakness == :uncovered {
+    each.until - each.from
+  } else {
+    0
+  })
+
+  if paid < trim(report.distance.total()) or uncovered_seconds > max_uncovered_seconds {
+    :cannot_tell
+  } else {
+    :no_shortfall
+  }
+}
