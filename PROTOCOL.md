@@ -42,7 +42,7 @@ A datagram gets no reply if it doesn't begin with `RIDE`, or has fewer than 16 b
 
 | Status | Meaning |
 |-|-|
-| 0 | The trip was measured, and its report follows |
+| 0 | The trip was measured, and its report follows, and then any verdict |
 | 1 | The report needs more room. The next 2 bytes are the size to pad the request to |
 | 2 | The version is unknown |
 | 3 | The request is malformed |
@@ -77,3 +77,25 @@ If a stretch has several reasons, it's given the one with the lowest number.
     01 06536162616e67 ac02 64    one street, Sabang, with all of that
     01 01 1e 46 ac02 64          one gap, from second 30 to 70, which begins at 300 m and is 100 m long
     02 12 ac02 00 12 64 01       two sections of way 9: 300 m observed, and then 100 m inferred
+
+### The verdict
+This follows the report just if the request gave a paid distance, and counts toward the room that the reply needs. A refusal has no verdict. [NOTES.md](NOTES.md#other-rules) says how the two figures are worked out.
+
+| Size | Field |
+|-|-|
+| 1 | The verdict's code |
+| varint | The sure distance, which has been trimmed |
+| varint | The shortest legal route from the path's start to its end, which hasn't |
+
+To *trim* a length is to take 97% of it, round down to a meter, and take off 50 m, but not below 0. The verdict is the first of these that applies.
+
+| Code | Words | When |
+|-|-|-|
+| 1 | less than any legal route | The paid distance is under the trimmed shortest legal route |
+| 2 | less than you rode | It's under the sure distance |
+| 3 | can't tell | It's under the report's total distance, trimmed, or the uncovered stretches last over 30 seconds in all |
+| 4 | no shortfall found | Otherwise |
+
+With a verdict, the reply above might go on:
+
+    04 d202 9003                 no shortfall found, a sure distance of 338 m, and a shortest legal route of 400 m

@@ -4,7 +4,7 @@ part reply_layout, reply_reader
 import cursor
 import leb128
 import ./legs { Weakness }
-import ./report { Distance, Report, Section, Street, Stretch }
+import ./report { Distance, FareCheck, Report, Section, Street, Stretch, Verdict }
 import ./request
 import ./trip { Second }
 import ./zigzag
@@ -78,6 +78,7 @@ fn put_report(edit out: List<u8>, report: Report) {
   put_streets(edit out, report.streets)
   put_stretches(edit out, report.stretches)
   put_path(edit out, report.path)
+  put_fare_check(edit out, report.fare_check)
 }
 
 fn put_streets(edit out: List<u8>, streets: [Street]) {
@@ -119,4 +120,13 @@ fn put_path(edit out: List<u8>, path: [Section]) {
     put_number(edit out, section.meters)
     out.push(if section.is_inferred { 1 } else { 0 })
   }
+}
+
+fn put_fare_check(edit out: List<u8>, fare_check: FareCheck?) {
+  claim out == old out + fare_check_bytes(fare_check)
+
+  checked = fare_check else return
+  out.push(checked.verdict.code)
+  put_number(edit out, checked.sure_distance)
+  put_number(edit out, checked.shortest_route)
 }

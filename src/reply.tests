@@ -19,11 +19,34 @@ test "the reply in PROTOCOL.md" {
   expect codec.hex(encode(7, :measured(example()))) == bytes.replace(" ", "")
 }
 
+fn example_with_verdict() -> Reply {
+  fare_check = FareCheck { verdict: :no_shortfall, sure_distance: 338, shortest_route: 400 }
+  :measured(Report { ..example(), fare_check })
+}
+
+test "the reply with a verdict in PROTOCOL.md" {
+  expect codec.hex(encode(7, example_with_verdict()))
+    == codec.hex(encode(7, :measured(example()))) + "04d2029003"
+}
+
+test "a verdict counts toward the room that a reply needs" {
+  expect decode(7, encode_within(7, example_with_verdict(), each(16, 42, 46))) == :needs_room(47)
+  expect decode(7, encode_within(7, example_with_verdict(), 47)) == example_with_verdict()
+}
+
+test "a verdict that's cut short, too long or unknown isn't read" {
+  var whole = encode(7, example_with_verdict())
+  expect decode(7, whole[..each(43..47)]) is none and decode(7, whole + [u8(0)]) is none
+  whole[42] = each(0, 5)
+  expect decode(7, whole) is none
+}
+
 test "a report reads back" (
   id: u64,
   streets: List<(Text, u32, u32)>,
   stretches: List<(Weakness, Second, Second, u32, u32)>,
   path: List<(Int, u32, Bool)>,
+  fare_check: FareCheck?,
 ) {
   report = Report {
     ..example(),
@@ -39,6 +62,7 @@ test "a report reads back" (
       meters: s.4,
     }),
     path: path.map(s => Section { way: s.0, meters: s.1, is_inferred: s.2 }),
+    fare_check,
   }
 
   expect decode(id, encode(id, :measured(report))) == :measured(report)

@@ -32,6 +32,7 @@ spec fn report_bytes(report: Report) -> [u8] {
     + streets_bytes(report.streets)
     + stretches_bytes(report.stretches)
     + path_bytes(report.path)
+    + fare_check_bytes(report.fare_check)
 }
 
 spec fn distance_bytes(distance: Distance) -> [u8] {
@@ -77,4 +78,20 @@ spec fn section_bytes(section: Section) -> [u8] {
   zigzag.encoding(section.way)
     + leb128.encoding(section.meters)
     + [if section.is_inferred { 1 } else { 0 }]
+}
+
+spec fn fare_check_bytes(fare_check: FareCheck?) -> [u8] {
+  checked = fare_check else return []
+  [verdict_byte(checked.verdict)]
+    + leb128.encoding(checked.sure_distance)
+    + leb128.encoding(checked.shortest_route)
+}
+
+spec fn verdict_byte(verdict: Verdict) -> u8 {
+  match verdict {
+    :under_any_route => 1
+    :under_ridden => 2
+    :cannot_tell => 3
+    :no_shortfall => 4
+  }
 }

@@ -1,5 +1,6 @@
 // Reads a reply, as a phone would. Each reader claims that if a value's bytes come next, it returns
-// that value and moves past them.
+// that value and moves past them. A verdict is only known to be absent by the datagram's end, so
+// the readers that reach it need their value's bytes to be all that's left.
 part of reply
 
 // No two replies have the same bytes, so a report's observed and inferred meters can't be confused.
@@ -20,8 +21,8 @@ pub fn decode(id: u64, datagram: [u8]) -> Reply? {
 
 fn read_reply(edit input: cursor.Cursor) -> Reply {
   claim every reply: Reply {
-    if (old input.rest).starts_with(body_bytes(reply)) {
-      succeeds and result == reply and old input.rest == body_bytes(reply) + input.rest
+    if old input.rest == body_bytes(reply) {
+      succeeds and result == reply and input.rest.is_empty()
     }
   }
 
@@ -33,8 +34,8 @@ fn read_reply(edit input: cursor.Cursor) -> Reply {
 
 fn read_report(edit input: cursor.Cursor) -> Report {
   claim every report: Report {
-    if (old input.rest).starts_with(report_bytes(report)) {
-      succeeds and result == report and old input.rest == report_bytes(report) + input.rest
+    if old input.rest == report_bytes(report) {
+      succeeds and result == report and input.rest.is_empty()
     }
   }
 
@@ -43,6 +44,7 @@ fn read_report(edit input: cursor.Cursor) -> Report {
     streets: read_streets(edit input),
     stretches: read_stretches(edit input),
     path: read_path(edit input),
+    fare_check: read_fare_check(edit input),
   }
 }
 
@@ -178,4 +180,20 @@ fn read_section(edit input: cursor.Cursor) -> Section {
 
   (way, meters) = (zigzag.read(edit input), input.varint_size())
   Section { way, meters, is_inferred: input.u8() != 0 }
+}
+
+fn read_fare_check(edit input: cursor.Cursor) -> FareCheck? {
+  claim every fare_check: FareCheck? {
+    if old input.rest == fare_check_bytes(fare_check) {
+      succeeds and result == fare_check and input.rest.is_empty()
+    }
+  }
+
+  if input.is_at_end() { return none }
+  code = input.u8()
+  FareCheck {
+    verdict: Verdict.all.first_where(verdict => verdict.code == code) else fail Unreadable {},
+    sure_distance: input.varint_size(),
+    shortest_route: input.varint_size(),
+  }
 }
