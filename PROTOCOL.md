@@ -9,9 +9,10 @@ Numbers of a fixed size are big-endian. A *varint* is an unsigned LEB128 number,
 | 4 | `RIDE` |
 | 8 | An id, which the reply repeats. Choose it at random, so that a stranger can't forge the reply |
 | 1 | The version, which is 1 |
-| 1 | 1 to ask for the whole path, and otherwise 0 |
+| 1 | 1 to ask for the whole path, and otherwise 0. Add 2 to ask for a verdict on a paid distance. Over 3 is malformed |
 | 2 | The number of samples, at least 2 |
 | | The samples, in order of time |
+| varint | The paid meters, from 1 to 1,000,000, just if a verdict is asked for. Anything else is malformed |
 | any | Padding, all zeros |
 
 Each sample holds its differences from the one before. The first holds its differences from zero.
@@ -30,6 +31,13 @@ This request has the id 7, and two samples 10 seconds apart:
     52494445 0000000000000007 01 00 0002
     00 bfd74b a0fa970a 08     second 0, at -6.20000, 106.82000, within 8 m
     0a 00 78 0c               second 10, at -6.20000, 106.82060, within 12 m
+
+This one also asks whether 1,000 m was a short payment for that trip:
+
+    52494445 0000000000000007 01 02 0002
+    00 bfd74b a0fa970a 08
+    0a 00 78 0c
+    e807                      paid for 1,000 m
 
 A datagram gets no reply if it doesn't begin with `RIDE`, or has fewer than 16 bytes.
 

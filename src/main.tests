@@ -5,7 +5,7 @@ import ./reply { Reply }
 import ./report { Report, Street }
 import ./request { Request }
 import ./town { Town, ride }
-import ./trip { Sample }
+import ./trip { Paid, Sample }
 
 with scenarios
 
@@ -63,12 +63,28 @@ test "a trip that leaves the map says which time isn't covered" {
 }
 
 test "a request that's smaller than its reply has to be padded" {
-  request = request_for(ride([(0, 0), (1000, 0)], 100))
+  request = Request { ..request_for(ride([(0, 0), (1000, 0)], 100)), paid: each(none, 900) }
   with_server(() => {
     some(:needs_room(size)) = ask("phone", request, 0) else panic("it should need padding")
     expect ask("phone", request, size - 1) == :needs_room(size)
     expect ask("phone", request, size) == ask("phone", request)
     expect ask("phone", request, size) is some(:measured(_))
+    expect (measured(ask("phone", request, size)).fare_check is none) == (request.paid is none)
+  })
+}
+
+test "a paid distance adds a verdict to the end of the same reply, and nothing to a refusal" {
+  plain = Request { ..request_for(ride([(0, 0), (1000, 0)])), wants_path: each(false, true) }
+  off_map = request_for(ride([(0, 900), (100, 900)]))
+  with_server(() => {
+    report = send("phone", plain.encode(1200))
+    short = send("phone", Request { ..plain, paid: 800 }.encode(1200))
+    full = send("phone", Request { ..plain, paid: 1000 }.encode(1200))
+    figures = short[report.size + 1..]
+    expect figures.size == 4
+    expect short == report + [u8(1)] + figures and full == report + [u8(4)] + figures
+    expect send("phone", Request { ..off_map, paid: 800 }.encode())
+      == send("phone", off_map.encode())
   })
 }
 
@@ -103,6 +119,19 @@ test "riders who ask at once each get their own answer, and the same one as if t
       expect (measured(together[i]).distance.total() - (200 + 200 * i)).abs() <= 30
       expect together[i] == ask("alone", request)
     }
+  })
+}
+
+test "riders who ask at once about one trip each get the verdict on their own paid distance" {
+  trip = request_for(ride([(0, 0), (1000, 0), (500, 0)]))
+  amounts: List<Paid?> = [300, 1000, none, 1500]
+  with_server(() => {
+    replies = simulate(only: [], () => tasks.map_index(4, i => {
+      ask("phone-{i}", Request { ..trip, paid: amounts[i] })
+    }))
+
+    expect replies.map(each => measured(each).fare_check?.verdict)
+      == [:under_any_route, :under_ridden, none, :no_shortfall]
   })
 }
 

@@ -3,7 +3,7 @@ part request_layout
 
 import cursor
 import leb128
-import ./trip { Latitude, Longitude, Sample, Second }
+import ./trip { Latitude, Longitude, Paid, Sample, Second }
 import ./zigzag
 
 pub const magic = "RIDE"
@@ -11,7 +11,11 @@ pub const version: u8 = 1
 pub const header_size = 16
 pub const max_datagram_size = 65_507  // the most that UDP carries over IPv4
 
-pub data Request { id: u64, wants_path: Bool, samples: List<Sample> }
+pub data Request { id: u64, wants_path: Bool, samples: List<Sample>, paid: Paid? = none }
+
+// The flags of the byte that says what's asked for.
+const path_flag: u8 = 1
+const paid_flag: u8 = 2
 
 pub type Problem = unknown_version | malformed
 
@@ -50,13 +54,24 @@ fn read_request(datagram: [u8]) -> Request {
   if input.u8() != version { fail Problem.unknown_version }
   flags = input.u8()
   count = input.be16()
-  if flags > 1 or count < 2 { fail Problem.malformed }
+  if flags > path_flag + paid_flag or count < 2 { fail Problem.malformed }
 
   samples = read_samples(edit input, count)
+  paid = if (flags & paid_flag) != 0 { some(read_paid(edit input)) } else { none }
 
   // Anything but padding here means that the count is wrong, and part of the trip would be lost.
   if input.rest.any(byte => byte != 0) { fail Problem.malformed }
-  Request { id, wants_path: flags == 1, samples }
+  Request { id, wants_path: (flags & path_flag) != 0, samples, paid }
+}
+
+fn read_paid(edit input: cursor.Cursor) -> Paid {
+  claim every sent: Paid {
+    if (old input.rest).starts_with(leb128.encoding(sent)) {
+      succeeds and result == sent and old input.rest == leb128.encoding(sent) + input.rest
+    }
+  }
+
+  Paid.of(input.varint_size()) else fail Problem.malformed
 }
 
 // Each sample is sent as its difference from the one before, and the first from this one.
@@ -124,7 +139,7 @@ pub fn Request.encode(self, size: Size = 0) -> List<u8> {
   var out = copy magic.bytes, previous = origin
   out.put_be64(@id)
   out.push(version)
-  out.push(if @wants_path { 1 } else { 0 })
+  out.push((if @wants_path { path_flag } else { 0 }) + (if @paid is none { 0 } else { paid_flag }))
   out.put_be16(u16(@samples.size))
   spec header = out
   for at, sample in @samples {
@@ -134,6 +149,7 @@ pub fn Request.encode(self, size: Size = 0) -> List<u8> {
     previous = sample
   }
 
+  if @paid is some(meters) { leb128.put(edit out, u64(meters)) }
   out.grow_to(size, 0)
   out
 }

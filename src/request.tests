@@ -23,16 +23,39 @@ test "the request in PROTOCOL.md" {
   expect decode(with_second_sample("0a 00 78 0c")) == request
 }
 
+fn with_flags(flags: Str, rest: Str) -> List<u8> {
+  hex("52494445 0000000000000007 01 {flags} 0002 {first_sample} 0a 00 78 0c {rest}")
+}
+
+test "a paid distance follows the samples, with or without the path" {
+  (flags, wants_path) = each(("02", false), ("03", true))
+  (bytes, paid) = each(("e807", 1000), ("01", 1), ("c0843d", 1_000_000))
+  request = Request { ..decode(with_flags("00", "")), wants_path, paid: Paid.of(paid) }
+  expect request.encode() == with_flags(flags, bytes)
+  expect decode(with_flags(flags, bytes + each("", "0000"))) == request
+}
+
+test "a paid distance that's missing, out of range or followed by more than padding is refused" {
+  rest = each("", "00", "000000", "e8", "c1843d", "ffffffffffffffffff01", "e807 01", "00 e807")
+  expect decode(with_flags(each("02", "03"), rest)) fails :malformed
+}
+
+test "an unknown flag is refused, and so is a paid distance without its flag" {
+  expect decode(with_flags(each("04", "06", "ff"), each("", "e807"))) fails :malformed
+  expect decode(with_flags(each("00", "01"), "e807")) fails :malformed
+}
+
 test "a request reads back, whatever its padding" (
   id: u64,
   wants_path: Bool,
   first: Sample,
   second: Sample,
   more: List<Sample>,
+  paid: Paid?,
   size: u8,
 ) {
   samples = (more + [first, second]).sorted_by(sample => sample.second)
-  request = Request { id, wants_path, samples }
+  request = Request { id, wants_path, samples, paid }
   datagram = request.encode(size)
   expect datagram.size >= size and id_of(datagram) == id and decode(datagram) == request
 }

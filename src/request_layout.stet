@@ -4,9 +4,24 @@ part of request
 spec fn request_bytes(request: Request) -> [u8] {
   "RIDE".bytes
     + big_endian_bytes(Int(request.id), 8)
-    + [1, if request.wants_path { 1 } else { 0 }]
+    + [1, flags_byte(request)]
     + big_endian_bytes(request.samples.size, 2)
     + samples_bytes(request.samples)
+    + paid_bytes(request.paid)
+}
+
+spec fn flags_byte(request: Request) -> u8 {
+  match (request.wants_path, request.paid) {
+    (false, none) => 0
+    (true, none) => 1
+    (false, some(_)) => 2
+    (true, some(_)) => 3
+  }
+}
+
+spec fn paid_bytes(paid: Paid?) -> [u8] {
+  meters = paid else return []
+  leb128.encoding(meters)
 }
 
 spec fn samples_bytes(samples: [Sample]) -> [u8] {
