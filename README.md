@@ -25,6 +25,28 @@ The map is OpenStreetMap data in the OPL text format, which osmium can write. Ke
 
 The server won't start if two neighboring nodes of an open way are over 20 km apart, and it names the way and both nodes. Closed ways aren't checked. **A smaller slip goes unnoticed,** and rides through that street then get a detour or are partly uncovered.
 
+## Was I paid short?
+Add `--paid` with the meters that you were paid for, and four lines come before the usual ones:
+
+    $ ./howfar ask --server 127.0.0.1:9000 --trip demo/trip.csv --paid 3900
+    Paid for: 3900 m
+    Verdict: less than any legal route
+    Sure distance: 3693 m
+    Shortest legal route: 4483 m
+    Distance: 4483 m (2475 m observed, 2008 m inferred)
+    ...
+
+The **sure distance** is what you can stand behind. It counts only the straight line across a gap, a detour or strays, and 90% of what's noisy or parallel, or of the rest too if a tenth of the trip is noisy. It's then *trimmed*, by 3% and 50 m. The **shortest legal route** is the fewest meters from your path's start to its end, so it's your answer if you're told that you took a long way round. [NOTES.md](NOTES.md#other-rules) has the exact rules.
+
+The verdict is the first of these that applies, and `ask` exits with 0 for all of them.
+
+| Verdict | When |
+|-|-|
+| less than any legal route | You were paid for less than the trimmed shortest legal route |
+| less than you rode | You were paid for less than the sure distance |
+| can't tell | You were paid for less than the trimmed distance, or over 30 seconds of the trip are uncovered |
+| no shortfall found | Otherwise |
+
 ## How good the distance is
 These are the errors on 40 simulated rides through a made-up grid of main roads and alleys, 70 m apart. The matcher was tuned on the same kind of simulation, and **hasn't been tried on real rides or a real map.**
 

@@ -4,9 +4,9 @@ import net
 import settings
 import tasks
 import ./reply { Reply }
-import ./report { Distance, Report }
+import ./report { Distance, FareCheck, Report }
 import ./request { Request, max_datagram_size }
-import ./trip { Latitude, Longitude, Sample, Second, units_per_degree }
+import ./trip { Latitude, Longitude, Paid, Sample, Second, units_per_degree }
 
 const usual_size = 1200
 const longest_wait = 30s
@@ -52,10 +52,15 @@ fn sample_of(row: Row) -> Sample? {
   }
 }
 
-pub fn ask(server: settings.Peer, samples: [Sample], wants_path: Bool) -> Reply {
+pub fn ask(
+  server: settings.Peer,
+  samples: [Sample],
+  wants_path: Bool,
+  paid: Paid? = none,
+) -> Reply {
   if samples.size > 0xffff { fail Error.too_many_samples }
   id = Random.bytes(8).be64(0) else panic("there are 8 bytes")
-  trip = Request { id, wants_path, samples: copy samples }
+  trip = Request { id, wants_path, samples: copy samples, paid }
   :ok(socket) = Udp.connect(server.host, server.port) else fail Error.no_reply
   first = exchange(socket, trip, usual_size)
   :needs_room(size) = first else return first
@@ -95,6 +100,15 @@ fn receive(socket: net.Socket, id: u64) -> Reply? {
     :ok(_, _) = Udp.receive(socket, edit bytes, max_datagram_size) else return none
     if reply.decode(id, bytes) is some(answer) { return answer }
   }
+}
+
+pub fn describe_fare_check(paid: Paid, checked: FareCheck) -> Text {
+  """
+    Paid for: {paid} m
+    Verdict: {checked.verdict.words}
+    Sure distance: {checked.sure_distance} m
+    Shortest legal route: {checked.shortest_route} m
+    """
 }
 
 pub fn describe(report: Report) -> Text {

@@ -9,6 +9,7 @@ import tasks
 import ./client
 import ./map_file
 import ./server
+import ./trip { Paid }
 
 // Every reply is sent by the function whose claims limit its size.
 claim never uses Udp.reply except [server.handle_datagram]
@@ -27,13 +28,14 @@ data Ask {
   server: settings.Peer,  // the server's address
   trip: cli.File,         // a CSV file of second, latitude, longitude and accuracy
   path: Bool,             // also list the ways of the whole path
+  paid: Paid?,            // the meters that were paid for, to ask if that was short
 }
 
 fn main() -> u8 {
   command = cli.read<Command>("howfar") catch e { return cli.report(e) }
   match command {
     :serve(options) => run_server(options.map.path(), options.listen)
-    :ask(options) => run_client(options.server, options.trip.path(), options.path)
+    :ask(options) => run_client(options.server, options.trip.path(), options.path, options.paid)
   }
 }
 
@@ -53,14 +55,21 @@ fn run_server(map: Path, address: net.Address) -> u8 {
 }
 
 // The exit code is 2 if the trip can't be read, and 1 if it wasn't measured.
-fn run_client(peer: settings.Peer, trip: Path, wants_path: Bool) -> u8 {
+fn run_client(peer: settings.Peer, trip: Path, wants_path: Bool, paid: Paid?) -> u8 {
   samples = client.read_samples(io.read_text(trip)) catch e {
     return io.report(2, "howfar: can't read the trip: {e}")
   }
 
-  reply = client.ask(peer, samples, wants_path) catch e { return io.report(1, "howfar: {e}") }
+  reply = client.ask(peer, samples, wants_path, paid) catch e { return io.report(1, "howfar: {e}") }
   match reply {
-    :measured(report) => Console.print(client.describe(report))
+    :measured(report) => {
+      if paid is some(meters) {
+        checked = report.fare_check else return io.report(1, "howfar: the server gave no verdict")
+        Console.print(client.describe_fare_check(meters, checked))
+      }
+
+      Console.print(client.describe(report))
+    }
     :refused(refusal) => return io.report(1, "howfar: {refusal.message}")
     :needs_room(_) => return io.report(1, "howfar: the server keeps asking for more padding")
   }

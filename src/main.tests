@@ -174,6 +174,42 @@ test "the client pads its request when the report is long" {
   })
 }
 
+test "the client prints a verdict before its usual lines, and exits with 0 whatever it is" {
+  (paid, words) = each(
+    (1, "less than any legal route"),
+    (2000, "less than you rode"),
+    (2250, "can't tell"),
+    (1_000_000, "no shortfall found"),
+  )
+
+  command = "ask --server 127.0.0.1:8090 --trip trip.csv" + each("", " --path")
+  samples = ride([(0, 0), (1000, 0), (1000, 1000), (1000, 500)])
+    .filter(each => not (60 < each.second < 140))
+  rows = samples.map(s => "{s.second},{F64(s.latitude) / 1e5},{F64(s.longitude) / 1e5},5\n")
+  with_server(() => {
+    checked = measured(ask("phone", Request { ..request_for(samples), paid: 1 })).fare_check
+      else panic("a paid distance gets a verdict")
+    scenarios.write_file("trip.csv", "second,latitude,longitude,accuracy\n" + rows.join(""))
+    result = scenarios.run_command("{command} --paid {paid}")
+    expect result.exit_code == 0 and result.stdout == """
+      Paid for: {paid} m
+      Verdict: {words}
+      Sure distance: {checked.sure_distance} m
+      Shortest legal route: {checked.shortest_route} m
+      {scenarios.run_command(command).stdout}
+      """
+  })
+}
+
+test "the client sends nothing if the paid distance isn't a whole number in range" {
+  paid = each("0", "4.2", "1000001", "-5", "far", "")
+  with_server(() => {
+    scenarios.write_file("trip.csv", "second,latitude,longitude,accuracy\n0,1,1,5\n9,1,1,5\n")
+    result = scenarios.run_command("ask --server 127.0.0.1:8090 --trip trip.csv --paid {paid}")
+    expect result.exit_code == 2 and result.stderr.contains("--paid") and result.stdout == ""
+  })
+}
+
 test "the client fails if no server replies" {
   with_server(() => {
     scenarios.write_file("trip.csv", "second,latitude,longitude,accuracy\n0,1,1,5\n9,1,1,5\n")
@@ -201,6 +237,15 @@ test "the example in README.md" {
     () => {
       result = scenarios.run_command("ask --server 127.0.0.1:8090 --trip trip.csv")
       expect result.stdout.starts_with("Distance: 4483 m (2475 m observed, 2008 m inferred)\n")
+
+      paid = scenarios.run_command("ask --server 127.0.0.1:8090 --trip trip.csv --paid 3900")
+      expect paid.stdout == """
+        Paid for: 3900 m
+        Verdict: less than any legal route
+        Sure distance: 3693 m
+        Shortest legal route: 4483 m
+        {result.stdout}
+        """
     },
   )
 }
