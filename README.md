@@ -88,6 +88,21 @@ These are the exceptions to rules 6 and 7 in NOTES.md, on noise and on laps.
 - A phone that says it's only good to 100 m loses the ride's small turns. Such trips read 5 to 30% short, and are marked as noisy.
 - A ride against a one-way street gets the cheapest legal route, once. It can still read long if the samples are poor, or the street turns every 60 m or less. And a real lap that's so quick that only one sample falls on its one-way side can be missed.
 
+## How good the verdict is
+These are the verdicts on the 480 simulated rides of the two tables above. A ride is *called short* if it gets either of the first two.
+
+| Paid for | Called short | Can't tell | No shortfall found |
+|-|-:|-:|-:|
+| Its true length | 3 (0.6%) | 24 | 453 |
+| 10% short | 243 (51%) | 203 | 34 |
+| 20% short | 467 (97%) | 13 | 0 |
+| 30% short | 480 (100%) | 0 | 0 |
+
+- **Drift that looks like riding can make the sure distance too high,** and so can a wrong first or last sample that's believed.
+- **A ride the wrong way can be shorter than any legal route.** It can then get "less than any legal route" though it was paid in full. So can a ride on a closed road, or on a street that the map lacks.
+
+On the map of Jakarta's size, a 30 km ride from one side to the other gets its verdict in about 0.2 s.
+
 ## What's proved
 These hold for every map and request, whenever the work finishes. A trip that panics or runs over its budget is refused.
 

@@ -1,11 +1,13 @@
 #!/usr/bin/env python3
 """Sends noisy rides to the built server, and compares its reports with what was really ridden."""
+import math
 import random
 import statistics
+from collections import Counter
 
 from support import city, phone
 
-GAP = 1
+GAP, UNCOVERED = 1, 2
 RIDES = 40
 MAX_AVERAGE_ERROR = 2  # percent
 
@@ -27,8 +29,12 @@ POOR_CONDITIONS = ["towers, every second", "towers, every 5 s"]
 FALSE_ACCURACIES = {"unknown": 0, "said to be 10 m": 10}
 MAX_FALSE_AVERAGE_ERROR, MAX_FALSE_ERROR, MIN_FALSE_WEAK = 5, 15, 50  # percent
 
-# Each set of rides comes from its own address, so that none uses up its share of the server.
-ADDRESSES = (f"127.0.1.{number}" for number in range(1, 255))
+# Verdicts are counted as if these percentages of each ride's true length had been paid for.
+PAID_SHARES = [100, 90, 80, 70]
+MAX_FALSELY_SHORT = 10  # of all the rides that are paid in full
+
+# Each ride comes from its own address, so that none uses up its share of the server.
+ADDRESSES = (f"127.0.{block}.{number}" for block in (1, 2) for number in range(1, 255))
 
 
 def check_rules(town, samples, report):
@@ -48,12 +54,47 @@ def check_rules(town, samples, report):
             assert any(why <= 2 and start <= a[0] and b[0] <= end for why, start, end, _, _ in report.stretches)
 
 
-def measure(town, name, routes, trips):
+def trim(meters):
+    return max(meters * 97 // 100 - 50, 0)
+
+
+def expected_verdict(paid, report):
+    uncovered = sum(end - start for why, start, end, _, _ in report.stretches if why == UNCOVERED)
+    return 1 + [
+        paid < trim(report.fare_check.shortest_route),
+        paid < report.fare_check.sure_distance,
+        paid < trim(report.observed + report.inferred) or uncovered > 30,
+        True,
+    ].index(True)
+
+
+def ask_twice(samples, truth, address, verdicts):
+    """Returns a ride's report, and counts its verdicts by (share that's paid, verdict).
+
+    The server is asked about the most and the least that's paid. The verdicts in between follow from its figures.
+    """
+    amounts = [math.ceil(truth * share / 100) for share in PAID_SHARES]
+    full, short = (phone.ask(phone.request(samples, paid=paid), address) for paid in (amounts[0], amounts[-1]))
+    assert full[:-1] == short[:-1] and full.fare_check[1:] == short.fare_check[1:], "more than the verdict changed"
+    assert max(full.fare_check[1:]) <= full.observed + full.inferred
+    codes = [expected_verdict(paid, full) for paid in amounts]
+    assert (full.fare_check.verdict, short.fare_check.verdict) == (codes[0], codes[-1])
+    verdicts.update(zip(PAID_SHARES, codes))
+    return full
+
+
+def check_verdicts(counts):
+    for share in PAID_SHARES:
+        print(f"paid for {share}%, verdicts 1 to 4:", *(counts[share, verdict] for verdict in (1, 2, 3, 4)))
+    assert counts[100, 1] + counts[100, 2] <= MAX_FALSELY_SHORT
+    assert counts[70, 1] + counts[70, 2] == 480
+
+
+def measure(town, name, routes, trips, verdicts):
     """Returns the average error, the worst error and the share that's weak, all in percent."""
     errors, raw_errors, weak = [], [], []
-    address = next(ADDRESSES)
     for route, samples in zip(routes, trips):
-        report = phone.ask(phone.request(samples), address)
+        report = ask_twice(samples, city.length(route), next(ADDRESSES), verdicts)
         check_rules(town, samples, report)
         total, truth = report.observed + report.inferred, city.length(route)
         raw = city.length([(each[1] * 110_587, each[2] * 110_673) for each in samples])
@@ -67,7 +108,7 @@ def measure(town, name, routes, trips):
 
 
 def main():
-    town, rng, failures = city.City(120, 120), random.Random(2), []
+    town, rng, failures, verdicts = city.City(120, 120), random.Random(2), [], Counter()
     town.save("city.opl")
     routes = [town.random_route(rng, 4) for _ in range(RIDES)]
     with phone.server("city.opl"):
@@ -75,17 +116,18 @@ def main():
             trips = [city.observe(rng, city.ride(rng, route), interval, error, strays) for route in routes]
             if has_gaps:
                 trips = [[each for each in trip[:-1] if each[0] % 400 < 310] + trip[-1:] for trip in trips]
-            average, worst, _ = measure(town, name, routes, trips)
+            average, worst, _ = measure(town, name, routes, trips, verdicts)
             if abs(average) > MAX_AVERAGE_ERROR or worst > max_worst:
                 failures.append(name)
             if name not in POOR_CONDITIONS:
                 continue
             for label, accuracy in FALSE_ACCURACIES.items():
                 changed = [[(*each[:3], accuracy) for each in trip] for trip in trips]
-                average, worst, weak = measure(town, f"{name}, {label}", routes, changed)
+                average, worst, weak = measure(town, f"{name}, {label}", routes, changed, verdicts)
                 if abs(average) > MAX_FALSE_AVERAGE_ERROR or worst > MAX_FALSE_ERROR or weak <= MIN_FALSE_WEAK:
                     failures.append(f"{name}, {label}")
     assert not failures, failures
+    check_verdicts(verdicts)
 
 
 main()

@@ -8,6 +8,7 @@ from concurrent.futures import ThreadPoolExecutor
 from support import city, phone
 
 UNKNOWN_VERSION, TOO_LARGE, BUSY = 2, 5, 6
+UNDER_ANY_ROUTE, UNDER_RIDDEN, NO_SHORTFALL = 1, 2, 4
 
 
 def expect_distance(name, samples, meters, tolerance):
@@ -17,6 +18,17 @@ def expect_distance(name, samples, meters, tolerance):
     total = report.observed + report.inferred
     print(f"{name}: {len(samples)} samples, {total} m of {meters:.0f}, in {time.monotonic() - start:.2f} s")
     assert abs(total / meters - 1) <= tolerance
+
+
+def expect_verdict(name, samples, paid, verdict):
+    """Returns the reply's figures, and the seconds that it took."""
+    start = time.monotonic()
+    report = phone.ask(phone.request(samples, 65_507, paid), "127.0.0.6")
+    seconds = time.monotonic() - start
+    assert isinstance(report, phone.Report), f"{name}: status {report}"
+    print(f"{name}: {report.observed + report.inferred} m, paid for {paid}, {report.fare_check}, in {seconds:.2f} s")
+    assert report.fare_check.verdict == verdict
+    return report.fare_check, seconds
 
 
 def sample(second, place, accuracy=5):
@@ -60,7 +72,9 @@ def main():
         alone = phone.ask(ordinary_request)
 
         track = city.ride(rng, town.random_route(rng, 60))[:16_370]
-        expect_distance("the most samples that fit", city.observe(rng, track, 1, 4), city.length(track), 0.03)
+        most = city.observe(rng, track, 1, 4)
+        expect_distance("the most samples that fit", most, city.length(track), 0.03)
+        expect_verdict("the same, with a verdict", most, 1_000_000, NO_SHORTFALL)
 
         # These are matched twice, and some take more than 4 bytes.
         scattered = [(*each[:3], 0) for each in city.observe(rng, track[:14_000], 1, 25, 0.08)]
@@ -69,6 +83,7 @@ def main():
         # A wrong end has all of that done again.
         woken = [sample(0, (track[0][0], track[0][1] + 500))] + scattered[1:]
         expect_distance("the same, with a wrong first sample", woken, city.length(track[:14_000]), 0.05)
+        expect_verdict("the same, with a verdict", woken, 50_000, UNDER_RIDDEN)
 
         crawl = [sample(second, (second, -985 if second <= 15_000 else -1000)) for second in range(16_001)]
         expect_distance("a crawl past a dead end of 15 km", crawl, 16_000, 0.003)
@@ -76,6 +91,16 @@ def main():
         ends = [sample(0, town.places[0, 100]), sample(3600, town.places[420, 100])]
         straight_across = city.length([town.places[x, 100] for x in range(421)])
         expect_distance("a gap across the city", ends, straight_across, 0.03)
+
+        main_road = [town.places[x, 180] for x in range(430)]
+        across = city.observe(rng, city.ride(rng, main_road), 5, 4)
+        figures, seconds = expect_verdict("a ride across the city", across, 27_000, UNDER_ANY_ROUTE)
+        assert seconds < 2 and 30_000 <= figures.shortest_route <= city.length(main_road) + 40
+
+        # The search for the shortest legal route has to cover the whole map.
+        two_sides = [town.places[x, 0] for x in range(421)] + [town.places[420, y] for y in range(1, 360)]
+        corner_to_corner = city.observe(rng, city.ride(rng, two_sides), 5, 4)
+        expect_verdict("a ride from corner to corner", corner_to_corner, 52_000, UNDER_RIDDEN)
 
         cut_off = [sample(5 * i, (0, 40 * i)) for i in range(50)]
         cut_off += [sample(3600 + 5 * i, (-500, 40 * i)) for i in range(200)]

@@ -8,7 +8,8 @@ import subprocess
 from collections import namedtuple
 
 PORT = int(os.environ["PORT"])
-Report = namedtuple("Report", "observed inferred streets stretches path")
+Report = namedtuple("Report", "observed inferred streets stretches path fare_check")
+FareCheck = namedtuple("FareCheck", "verdict sure_distance shortest_route")
 
 
 @contextlib.contextmanager
@@ -41,13 +42,16 @@ def zigzag(n):
     return varint(2 * n if n >= 0 else -2 * n - 1)
 
 
-def request(samples, size=8000):
-    """Packs (second, latitude, longitude, accuracy) samples, and asks for the path."""
-    parts, last = [b"RIDE", os.urandom(8), struct.pack(">BBH", 1, 1, len(samples))], (0, 0, 0)
+def request(samples, size=8000, paid=None):
+    """Packs (second, latitude, longitude, accuracy) samples, and asks for the path, and for a verdict on any `paid`."""
+    flags = 1 if paid is None else 3
+    parts, last = [b"RIDE", os.urandom(8), struct.pack(">BBH", 1, flags, len(samples))], (0, 0, 0)
     for second, latitude, longitude, accuracy in samples:
         now = (second, round(latitude * 1e5), round(longitude * 1e5))
         parts += [varint(now[0] - last[0]), zigzag(now[1] - last[1]), zigzag(now[2] - last[2]), bytes([accuracy])]
         last = now
+    if paid is not None:
+        parts.append(varint(paid))
     return b"".join(parts).ljust(size, b"\0")
 
 
@@ -79,6 +83,7 @@ def ask(datagram, address="127.0.0.1"):
         [(rest.read(number()).decode(), number(), number()) for _ in range(number())],
         [tuple(number() for _ in range(5)) for _ in range(number())],
         [(number() // 2, number(), number()) for _ in range(number())],
+        FareCheck(number(), number(), number()) if datagram[13] & 2 else None,
     )
     assert rest.read() == b""
     return report
