@@ -94,6 +94,11 @@ pub fn measure(roads: Roads, samples: [Sample], paid: Paid? = none) -> Report? {
     }
   }
 
+  // The shortest legal route can be ridden, and none between the path's ends is shorter.
+  claim if result?.fare_check is some(checked) {
+    routes.is_shortest(roads, path_of(legs.of(roads, samples)), checked.shortest_route)
+  }
+
   trip_legs = legs.of(roads, samples)
   if trip_legs.is_empty() { return none }
   var report = of(roads.ways, trip_legs, samples[0].second, samples[samples.size - 1].second)

@@ -36,6 +36,10 @@ pub type Roads {
   claim every node, ids in @exits {
     every id in ids { id < @segments.size and @segments[id].from == node }
   }
+  claim @exits.size == @points.size
+  claim every id, segment in @segments {
+    segment.from < @exits.size and @exits[segment.from].any(exit => exit == id)
+  }
 
 pub spec fn is_open(ways: [Way], segment: Segment) -> Bool {
   segment.way < ways.size and ways[segment.way].access.allows(segment.heading)

@@ -15,6 +15,10 @@ pub data FareCheck { verdict: Verdict, sure_distance: Size, shortest_route: Size
 const max_uncovered_seconds = 30
 
 fn check_fare(roads: Roads, legs: [Leg], report: Report, paid: Paid) -> FareCheck {
+  proved require is_connected(path_of(legs))
+  proved require every segment in path_of(legs) { roads.segments.has(segment) }
+  claim routes.is_shortest(roads, path_of(legs), result.shortest_route)
+
   sure_distance = sure.distance(roads, legs)
   shortest_route = routes.shortest_between_ends(roads, legs.flat_map(leg => leg.segments))
   verdict = verdict_on(paid, report, sure_distance, shortest_route)
