@@ -94,6 +94,30 @@ pub fn measure(roads: Roads, samples: [Sample], paid: Paid? = none) -> Report? {
     }
   }
 
+  // A paid distance gets a verdict, by the report and the two figures that the rider is sent.
+  claim if result is some(report) {
+    match (report.fare_check, paid) {
+      (some(checked), some(meters)) => has_right_verdict(checked, report, meters)
+      (none, none) => true
+      else => false
+    }
+  }
+
+  // A rider who was paid for the whole distance is never told that it was short.
+  claim if result is some(report)
+      and report.fare_check is some(checked)
+      and paid is some(meters)
+      and meters >= report.distance.observed + report.distance.inferred {
+    checked.verdict is :cannot_tell | :no_shortfall
+  }
+
+  // The sure distance is never over the distance, and a gap adds no more than its straight line.
+  claim if result is some(report) and report.fare_check is some(checked) {
+    checked.sure_distance == sure.by_the_rule(roads, legs.of(roads, samples))
+      and checked.sure_distance <= report.distance.observed + report.distance.inferred
+      and checked.sure_distance <= sure.with_straight_gaps(roads, legs.of(roads, samples))
+  }
+
   // The shortest legal route can be ridden, and none between the path's ends is shorter.
   claim if result?.fare_check is some(checked) {
     routes.is_shortest(roads, path_of(legs.of(roads, samples)), checked.shortest_route)

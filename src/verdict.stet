@@ -14,10 +14,33 @@ pub data FareCheck { verdict: Verdict, sure_distance: Size, shortest_route: Size
 // With more seconds than this uncovered, what's missing from the distance could hide a shortfall.
 const max_uncovered_seconds = 30
 
+// This has its own copy of the rule in NOTES.md, so that it can't share a slip with the code.
+spec fn has_right_verdict(checked: FareCheck, report: Report, paid: Int) -> Bool {
+  is_under_any_route = paid < sure.trimmed(10 * checked.shortest_route)
+  is_short = is_under_any_route or paid < checked.sure_distance
+  is_in_doubt = paid < sure.trimmed(10 * (report.distance.observed + report.distance.inferred))
+    or report.stretches
+        .filter(each => each.weakness == :uncovered)
+        .sum(each => each.until - each.from)
+      > 30
+  match checked.verdict {
+    :under_any_route => is_under_any_route
+    :under_ridden => is_short and not is_under_any_route
+    :cannot_tell => is_in_doubt and not is_short
+    :no_shortfall => not is_in_doubt and not is_short
+  }
+}
+
 fn check_fare(roads: Roads, legs: [Leg], report: Report, paid: Paid) -> FareCheck {
   proved require is_connected(path_of(legs))
   proved require every segment in path_of(legs) { roads.segments.has(segment) }
   claim routes.is_shortest(roads, path_of(legs), result.shortest_route)
+  claim result.sure_distance == sure.by_the_rule(roads, legs)
+  claim result.sure_distance <= min(length(path_of(legs)), sure.with_straight_gaps(roads, legs))
+  claim has_right_verdict(result, report, paid)
+
+  // A rider who was paid for the whole distance is never told that it was short.
+  claim if paid >= length(path_of(legs)) { result.verdict is :cannot_tell | :no_shortfall }
 
   sure_distance = sure.distance(roads, legs)
   shortest_route = routes.shortest_between_ends(roads, legs.flat_map(leg => leg.segments))
