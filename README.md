@@ -125,10 +125,16 @@ These hold for every map and request, whenever the work finishes. A trip that pa
 - If the first leg begins after the first sample, or the last leg ends before the last sample, the report says so.
 - Which samples are matched, and where on the path, isn't proved. See below.
 
+**The verdict**
+- The paid distance changes only the verdict. A report is the same with any paid distance or none, and the two figures are the same with any. A trip that's near its budget can still be refused for the extra work.
+- The sure distance follows the rule in NOTES.md, by the reason that each leg has. It's never over the distance, and a gap adds no more than the straight line between its ends. Which legs are weak, other than gaps, is only tested.
+- Some unbroken route of the network's segments leads from the path's start to its end in just the meters of the shortest legal route, and none does in fewer.
+- A report has a verdict just if a paid distance was given, and it's the first that applies to the report and the figures that are sent. A rider who was paid for the whole reported distance is never told that it was short.
+
 **The datagrams**
-- A valid request, laid out as in PROTOCOL.md, is read as just the samples that were sent.
+- A valid request, laid out as in PROTOCOL.md, is read as just the samples and the paid distance that were sent.
 - A request gets one reply at most, which goes to its sender and is no larger than the request. The server sends no other datagrams.
-- The reply has the request's id and the report on that request's own samples, laid out as in PROTOCOL.md, with the path if that was asked for. Otherwise it says that the request can't be read or matched, what padding the report needs, or that the server is busy, has a bug or finds the trip too large. That it doesn't always say one of those last three is only tested.
+- The reply has the request's id and the report on that request's own samples, laid out as in PROTOCOL.md, with the path and the verdict if those were asked for. Otherwise it says that the request can't be read or matched, what padding the report needs, or that the server is busy, has a bug or finds the trip too large. That it doesn't always say one of those last three is only tested.
 - Every reply reads back as it was written, so observed and inferred meters can't be confused.
 - While it serves, the server uses no files and prints nothing. It has no logging of its own, but Stet logs stopped tasks, quotas and oversized datagrams.
 
@@ -144,5 +150,6 @@ The matched positions are in order, in time and along the path, from its start t
 - The order of the main streets, where along the path each weak stretch begins, and the kinds of weak stretch other than gaps and uncovered time.
 - That a malformed request is refused, and that the layouts in the proofs are those of PROTOCOL.md, by its examples and by a separate client in test/support/.
 - That each datagram that's received is handed once to the code that answers it, with the map that was loaded.
-- That the client gives the answer to any copy of its request.
+- How often a verdict is true of what was really ridden.
+- That the client gives the answer to any copy of its request, what it prints, and that it refuses a paid distance that's out of range.
 - The limits on callers, and the largest requests, on a map of Jakarta's size.

@@ -94,6 +94,12 @@ pub fn measure(roads: Roads, samples: [Sample], paid: Paid? = none) -> Report? {
     }
   }
 
+  // The rest of the report is made without the paid distance.
+  claim if result is some(report) {
+    (first, last) = (samples[0].second, samples[samples.size - 1].second)
+    Report { ..report, fare_check: none } == of(roads.ways, legs.of(roads, samples), first, last)
+  }
+
   // A paid distance gets a verdict, by the report and the two figures that the rider is sent.
   claim if result is some(report) {
     match (report.fare_check, paid) {

@@ -11,6 +11,32 @@ pub table Verdict | code: u8 | words: Str {
 // The shortest legal route isn't trimmed.
 pub data FareCheck { verdict: Verdict, sure_distance: Size, shortest_route: Size }
 
+// The report is what it would be without a paid distance, and the figures are the same for any.
+pub proof fn paid_changes_only_the_verdict(
+  roads: Roads,
+  samples: [Sample],
+  paid: Paid,
+  other: Paid,
+) {
+  claim if measure(roads, samples) returns unasked {
+    if measure(roads, samples, paid) returns first {
+      if measure(roads, samples, other) returns second {
+        differ_only_in_verdict(unasked, first, second)
+      }
+    }
+  }
+}
+
+spec fn differ_only_in_verdict(unasked: Report?, first: Report?, second: Report?) -> Bool {
+  plain = unasked else return first is none and second is none
+  a = first?.fare_check else return false
+  b = second?.fare_check else return false
+  first == Report { ..plain, fare_check: a }
+    and second == Report { ..plain, fare_check: b }
+    and a.sure_distance == b.sure_distance
+    and a.shortest_route == b.shortest_route
+}
+
 // With more seconds than this uncovered, what's missing from the distance could hide a shortfall.
 const max_uncovered_seconds = 30
 
