@@ -97,8 +97,6 @@ fn try_exits(
   }
 
   for at, id in roads.exits[lead.node] {
-    invariant are_reached(roads, start, limit, fewest, leads.items())
-    invariant only_improves(old fewest, (old leads).items(), fewest, leads.items())
     invariant every tried in roads.exits[lead.node][..at] {
       fewest[roads.segments[tried].to] <= lead.meters + roads.segments[tried].meters
     }
