@@ -43,7 +43,7 @@ None.
 - The sure distance counts each part of the path, from one matched position to the next, by the reason that's reported for it. The parts are added up exactly, and the sum is trimmed.
   - Gap, detour or strays: the straight line between the part's two ends on the path, rounded down to a meter, and never more than its meters. Parts that are reported as one stretch each have their own line.
   - Noisy or parallel: 90% of its meters.
-  - Not weak: all of its meters, or 90% if a tenth or more of the trip's distance is reported as noisy.
+  - Not weak: all of its meters, or 90% if a tenth or more of the trip's distance, with its gaps, is reported as noisy.
 - The shortest legal route is the fewest meters from the path's start to its end, anywhere on the map, by the path's access and one-way rules. Turns and U-turns cost nothing, and it's 0 if the path ends where it began.
 - The verdict is the first of these that applies:
   1. *less than any legal route:* the paid distance is under the trimmed shortest legal route.

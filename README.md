@@ -127,7 +127,7 @@ These hold for every map and request, whenever the work finishes. A trip that pa
 
 **The verdict**
 - The paid distance changes only the verdict. A report is the same with any paid distance or none, and the two figures are the same with any. A trip that's near its budget can still be refused for the extra work.
-- The sure distance follows the rule in NOTES.md, by the reason that each leg has. It's never over the distance, and a gap adds no more than the straight line between its ends. Which legs are weak, other than gaps, is only tested.
+- The sure distance follows the rule in NOTES.md, by the reason that each leg has. It's never over the distance, and a gap counts for no more than the straight line between its ends. Which legs are weak, other than gaps, is only tested.
 - Some unbroken route of the network's segments leads from the path's start to its end in just the meters of the shortest legal route, and none does in fewer.
 - A report has a verdict just if a paid distance was given, and it's the first that applies to the report and the figures that are sent. A rider who was paid for the whole reported distance is never told that it was short.
 
