@@ -201,7 +201,7 @@ test "the client prints a verdict before its usual lines, and exits with 0 whate
   })
 }
 
-test "the client sends nothing if the paid distance isn't a whole number in range" {
+test "the client refuses a paid distance that isn't a whole number in range" {
   paid = each("0", "4.2", "1000001", "-5", "far", "")
   with_server(() => {
     scenarios.write_file("trip.csv", "second,latitude,longitude,accuracy\n0,1,1,5\n9,1,1,5\n")
