@@ -9,7 +9,7 @@ import ./other_ways
 import ./roads { Roads, Segment, is_open }
 import ./scatter
 import ./trail { is_connected }
-import ./trip { LongPeriod, Sample, Second, is_silent }
+import ./trip { LongPeriod, Sample, Second, Trip, is_silent }
 
 pub table Weakness | code: u8 | message: Str {
   gap              | 1        | "a gap in the samples, so the distance is inferred"
@@ -48,17 +48,17 @@ pub spec fn is_accounted_for(legs: [Leg], period: LongPeriod) -> Bool {
 }
 
 // Returns no legs if the samples can't be matched.
-pub fn of(roads: Roads, samples: [Sample]) -> List<Leg> {
+pub fn of(roads: Roads, trip: Trip) -> List<Leg> {
   claim is_connected(path_of(result))
   claim every segment in path_of(result) { roads.segments.has(segment) }
   claim every segment in path_of(result) { is_open(roads.ways, segment) }
   claim are_in_order(result)
   claim every leg in result { (leg.weakness == :gap) == (leg.until - leg.from > 30) }
   claim every period: LongPeriod {
-    if is_silent(samples, period) { is_accounted_for(result, period) }
+    if is_silent(trip.samples, period) { is_accounted_for(result, period) }
   }
 
-  var matched = match_samples(roads, samples) else return []
+  var matched = match_samples(roads, trip.samples) else return []
   (is_first_wrong, is_last_wrong) = ends.are_wrong(roads, matched.fixes, matched.found)
 
   // The rest is matched afresh, so that the sample that's now at the end isn't part of an average.
@@ -66,7 +66,7 @@ pub fn of(roads: Roads, samples: [Sample]) -> List<Leg> {
   (had_first, had_last) = matched.found.has_ends()
   (loses_first, loses_last) = (is_first_wrong or not had_first, is_last_wrong or not had_last)
   if is_first_wrong or is_last_wrong {
-    useful = samples.filter(is_useful)
+    useful = trip.samples.filter(is_useful)
     kept = useful[Int(loses_first)..useful.size - Int(loses_last)]
     matched = match_samples(roads, kept) else return []
   }
@@ -76,9 +76,7 @@ pub fn of(roads: Roads, samples: [Sample]) -> List<Leg> {
   contested.add_all(other_ways.better_fitted(roads, trip_fixes, found))
   legs = cut(found, trip_fixes, contested)
   (from, until) = (legs[0].from, legs[legs.size - 1].until)
-  lost_instant(loses_first, samples[0].second, from)
-    + legs
-    + lost_instant(loses_last, samples[samples.size - 1].second, until)
+  lost_instant(loses_first, trip.from, from) + legs + lost_instant(loses_last, trip.until, until)
 }
 
 // The report tells of an end that's left out by the time that's missing. If the path has another

@@ -6,9 +6,13 @@ fn straight() -> Town {
   map
 }
 
+fn legs_on(map: Town, samples: [Sample]) -> List<Leg> {
+  of(map.roads(), Trip.of(samples) else panic("there are two samples"))
+}
+
 // Describes the weak legs, as in "gap 20-60".
 fn weak_legs(map: Town, samples: [Sample]) -> Text {
-  legs = of(map.roads(), samples)
+  legs = legs_on(map, samples)
   expect not legs.is_empty()
   legs.filter_map(leg => leg.weakness.map(why => "{why.name} {leg.from}-{leg.until}")).join(", ")
 }
@@ -82,7 +86,7 @@ test "riding against a one-way street gives the legal way around, which is marke
   map.street("Against", [(600, 0), (500, 0)], "highway=primary,oneway=yes")
   samples = ride([(0, 0), (1000, 0)], 10)
   expect weak_legs(map, samples) == "detour 50-60"
-  expect (of(map.roads(), samples).sum(leg => leg.meters()) - 1300).abs() <= 30
+  expect (legs_on(map, samples).sum(leg => leg.meters()) - 1300).abs() <= 30
 }
 
-expect of(straight().roads(), ride([(0, 500), (1000, 500)])).is_empty()
+expect legs_on(straight(), ride([(0, 500), (1000, 500)])).is_empty()

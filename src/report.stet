@@ -6,7 +6,7 @@ import ./roads { Roads, Segment, Way, is_open }
 import ./routes
 import ./sure { trim }
 import ./trail { is_connected }
-import ./trip { LongPeriod, Paid, Sample, Second, is_silent }
+import ./trip { LongPeriod, Paid, Sample, Second, Trip, is_silent }
 
 // Wherever a distance is reported, the meters that were inferred across gaps are kept apart.
 pub data Distance { observed: Size = 0, inferred: Size = 0 }
@@ -51,17 +51,21 @@ spec fn marks(stretches: [Stretch], weakness: Weakness, period: LongPeriod) -> B
 }
 
 // Returns none if the samples can't be matched.
-pub fn measure(roads: Roads, samples: [Sample], paid: Paid? = none) -> Report? {
+pub fn measure(roads: Roads, recording: [Sample], paid: Paid? = none) -> Report? {
+  measure_trip(roads, try Trip.of(recording), paid)
+}
+
+fn measure_trip(roads: Roads, trip: Trip, paid: Paid?) -> Report? {
   // The distance is that of the matched path, and the inferred part is that of its gaps.
-  claim (result is none) == legs.of(roads, samples).is_empty()
+  claim (result is none) == legs.of(roads, trip).is_empty()
   claim if result is some(report) {
-    report.distance.observed + report.distance.inferred == length(path_of(legs.of(roads, samples)))
-      and report.distance.inferred == gap_length(legs.of(roads, samples))
+    report.distance.observed + report.distance.inferred == length(path_of(legs.of(roads, trip)))
+      and report.distance.inferred == gap_length(legs.of(roads, trip))
   }
 
   // The path that the rider is sent is the matched one, section by section.
   claim if result is some(report) {
-    summarizes(report.path, pieces_of(roads.ways, legs.of(roads, samples)))
+    summarizes(report.path, pieces_of(roads.ways, legs.of(roads, trip)))
       and report.path.sum(section => section.meters)
         == report.distance.observed + report.distance.inferred
       and inferred_length(report.path) == report.distance.inferred
@@ -72,32 +76,31 @@ pub fn measure(roads: Roads, samples: [Sample], paid: Paid? = none) -> Report? {
 
   // The main streets are the longest on the matched path, and have the meters that it has on them.
   claim if result is some(report) {
-    have_their_meters(report.streets, roads.ways, legs.of(roads, samples))
-      and are_the_longest(report.streets, roads.ways, legs.of(roads, samples))
+    have_their_meters(report.streets, roads.ways, legs.of(roads, trip))
+      and are_the_longest(report.streets, roads.ways, legs.of(roads, trip))
   }
 
-  // The rider is told if the path leaves out either end of the samples.
+  // The rider is told if the path leaves out either end of the trip.
   claim if result is some(report) {
-    matched = legs.of(roads, samples)
-    (first, last) = (samples[0].second, samples[samples.size - 1].second)
+    matched = legs.of(roads, trip)
     (from, until) = (matched[0].from, matched[matched.size - 1].until)
-    (from <= first or says_uncovered(report, first, from))
-      and (last <= until or says_uncovered(report, until, last))
+    (from <= trip.from or says_uncovered(report, trip.from, from))
+      and (trip.until <= until or says_uncovered(report, until, trip.until))
   }
 
   // Any silence during the trip lies wholly inside a stretch that's inferred or uncovered.
   claim every period: LongPeriod {
     if result is some(report)
-        and period.is_within(samples[0].second, samples[samples.size - 1].second)
-        and is_silent(samples, period) {
+        and period.is_within(trip.from, trip.until)
+        and is_silent(trip.samples, period) {
       marks(report.stretches, :gap, period) or marks(report.stretches, :uncovered, period)
     }
   }
 
   // The rest of the report is made without the paid distance.
   claim if result is some(report) {
-    (first, last) = (samples[0].second, samples[samples.size - 1].second)
-    Report { ..report, fare_check: none } == of(roads.ways, legs.of(roads, samples), first, last)
+    Report { ..report, fare_check: none }
+      == of(roads.ways, legs.of(roads, trip), trip.from, trip.until)
   }
 
   // A paid distance gets a verdict, by the report and the two figures that the rider is sent.
@@ -119,19 +122,19 @@ pub fn measure(roads: Roads, samples: [Sample], paid: Paid? = none) -> Report? {
 
   // The sure distance is never over the distance, and a gap adds no more than its straight line.
   claim if result is some(report) and report.fare_check is some(checked) {
-    checked.sure_distance == sure.by_the_rule(roads, legs.of(roads, samples))
+    checked.sure_distance == sure.by_the_rule(roads, legs.of(roads, trip))
       and checked.sure_distance <= report.distance.observed + report.distance.inferred
-      and checked.sure_distance <= sure.with_straight_gaps(roads, legs.of(roads, samples))
+      and checked.sure_distance <= sure.with_straight_gaps(roads, legs.of(roads, trip))
   }
 
   // The shortest legal route can be ridden, and none between the path's ends is shorter.
   claim if result?.fare_check is some(checked) {
-    routes.is_shortest(roads, path_of(legs.of(roads, samples)), checked.shortest_route)
+    routes.is_shortest(roads, path_of(legs.of(roads, trip)), checked.shortest_route)
   }
 
-  trip_legs = legs.of(roads, samples)
+  trip_legs = legs.of(roads, trip)
   if trip_legs.is_empty() { return none }
-  var report = of(roads.ways, trip_legs, samples[0].second, samples[samples.size - 1].second)
+  var report = of(roads.ways, trip_legs, trip.from, trip.until)
   proof pieces_follow_path(roads.ways, trip_legs)
   proof summary_can_be_ridden(
     roads,
@@ -146,7 +149,7 @@ pub fn measure(roads: Roads, samples: [Sample], paid: Paid? = none) -> Report? {
   report
 }
 
-// `from` and `until` are the times of the trip's first and last samples, matched or not.
+// `from` and `until` are when the trip begins and ends, whether or not the path does.
 fn of(ways: [Way], legs: [Leg], from: Second, until: Second) -> Report {
   require not legs.is_empty()
   proved require are_in_order(legs)

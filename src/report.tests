@@ -103,7 +103,8 @@ test "the rules hold for any samples at all" (steps: List<(u8, u8, u8, u8)>) {
   }
 
   report = measure(roads, samples) else return
-  path = legs.of(roads, samples).flat_map(leg => leg.segments)
+  trip = Trip.of(samples) else panic("it was measured")
+  path = legs.of(roads, trip).flat_map(leg => leg.segments)
   var ground = 0.0
   for at, segment in path {
     (from, to) = (roads.points[segment.from], roads.points[segment.to])

@@ -16,6 +16,16 @@ pub data Sample {
   accuracy: u8,  // the phone's own estimate of its error in meters, or 0 if it has none
 }
 
+// What's measured: the seconds when a trip begins and ends, and its samples.
+pub data Trip { from: Second, until: Second, samples: List<Sample> }
+
+// Returns none if there are fewer than two samples.
+pub fn Trip.of(recording: [Sample]) -> Trip? {
+  if recording.size < 2 { return none }
+  (first, last) = (recording[0], recording[recording.size - 1])
+  Trip { from: first.second, until: last.second, samples: copy recording }
+}
+
 // The meters that the platform paid for.
 pub type Paid = Int where 1 <= it <= 1_000_000
 
