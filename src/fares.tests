@@ -2,21 +2,8 @@
 import ./report { FareCheck, Report }
 import ./roads { Roads }
 import ./sure { trim }
-import ./town { Spot, Town, ride, sample }
+import ./town { Spot, Town, grid, ride, sample }
 import ./trip { Paid, Sample }
-
-fn grid() -> Roads {
-  var map = Town.new()
-  for y in -8..=8 {
-    map.street("Row{y}", List.filled_by(31, x => (100 * x - 500, 100 * y)))
-  }
-
-  for x in -5..=25 {
-    map.street("Column{x}", List.filled_by(17, y => (100 * x, 100 * y - 800)))
-  }
-
-  map.roads()
-}
 
 const straight: List<Spot> = [(0, 0), (2000, 0)]
 const long_way: List<Spot> = [(0, 0), (0, 800), (1200, 800), (1200, 0)]

@@ -6,7 +6,7 @@ import ./roads { Roads, Segment, Way, is_open }
 import ./routes
 import ./sure { trim }
 import ./trail { is_connected }
-import ./trip { LongPeriod, Paid, Sample, Second, Trip, is_silent }
+import ./trip { LongPeriod, Order, Paid, Sample, Second, Trip, is_silent }
 
 // Wherever a distance is reported, the meters that were inferred across gaps are kept apart.
 pub data Distance { observed: Size = 0, inferred: Size = 0 }
@@ -50,9 +50,14 @@ spec fn marks(stretches: [Stretch], weakness: Weakness, period: LongPeriod) -> B
   }
 }
 
-// Returns none if the samples can't be matched.
-pub fn measure(roads: Roads, recording: [Sample], paid: Paid? = none) -> Report? {
-  measure_trip(roads, try Trip.of(recording), paid)
+// Returns none if the trip's samples are too few, or can't be matched.
+pub fn measure(
+  roads: Roads,
+  recording: [Sample],
+  paid: Paid? = none,
+  order: Order? = none,
+) -> Report? {
+  measure_trip(roads, try Trip.of(recording, order), paid)
 }
 
 fn measure_trip(roads: Roads, trip: Trip, paid: Paid?) -> Report? {

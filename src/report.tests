@@ -94,16 +94,7 @@ fn expect_stretches_in_place(report: Report, first: Second, last: Second) {
   expect is_in_gap == report.path.flat_map(each => List.filled(each.meters, each.is_inferred))
 }
 
-test "the rules hold for any samples at all" (steps: List<(u8, u8, u8, u8)>) {
-  roads = awkward_town().roads()
-  var samples = List<Sample>(), second = 0
-  for (elapsed, east, north, accuracy) in steps {
-    second += elapsed % 64
-    samples.push(town.sample(second, F64(east), F64(north), accuracy % 110))
-  }
-
-  report = measure(roads, samples) else return
-  trip = Trip.of(samples) else panic("it was measured")
+fn expect_rules(roads: Roads, trip: Trip, report: Report) {
   path = legs.of(roads, trip).flat_map(leg => leg.segments)
   var ground = 0.0
   for at, segment in path {
@@ -117,19 +108,61 @@ test "the rules hold for any samples at all" (steps: List<(u8, u8, u8, u8)>) {
 
   expect ground.is_near(F64(report.distance.total()), 1.0 + 0.01 * ground)
 
-  expect_stretches_in_place(report, samples[0].second, samples[samples.size - 1].second)
+  expect_stretches_in_place(report, trip.from, trip.until)
 
   // Every silence lies in a stretch that's inferred, or that the path doesn't cover. A sample
   // that's too poor to use doesn't end one.
-  times = [samples[0].second]
-    + samples.filter(sample => sample.accuracy <= 100).map(sample => sample.second)
-    + [samples[samples.size - 1].second]
+  times = [trip.from]
+    + trip.samples.filter(sample => sample.accuracy <= 100).map(sample => sample.second)
+    + [trip.until]
   for at in 1..times.size {
     (from, until) = (times[at - 1], times[at])
     expect until - from <= 30 or report.stretches.any(stretch => {
       stretch.weakness is :gap | :uncovered and stretch.from <= from and until <= stretch.until
     })
   }
+}
+
+type Step = (u8, u8, u8, u8)
+
+fn samples_of(steps: [Step]) -> List<Sample> {
+  var samples = List<Sample>(), second = 0
+  for (elapsed, east, north, accuracy) in steps {
+    second += elapsed % 64
+    samples.push(town.sample(second, F64(east), F64(north), accuracy % 110))
+  }
+
+  samples
+}
+
+test "the rules hold for any samples at all" (steps: List<Step>) {
+  (roads, samples) = (awkward_town().roads(), samples_of(steps))
+  report = measure(roads, samples) else return
+  trip = Trip { from: samples[0].second, until: samples[samples.size - 1].second, samples }
+  expect_rules(roads, trip, report)
+}
+
+test "they hold for any order too, whatever is recorded before and after it" (
+  steps: List<Step>,
+  from: u8,
+  seconds: u8,
+  paid: Paid?,
+) {
+  (roads, recording) = (awkward_town().roads(), samples_of(steps))
+  order = Order { pickup: from / 4, dropoff: from / 4 + 1 + Int(seconds) }
+  var samples = copy recording
+  while samples.first() is some(first) and first.second < order.pickup { _ = samples.remove(0) }
+  while samples.last() is some(last) and last.second > order.dropoff { _ = samples.pop() }
+  measured = measure(roads, recording, paid, order)
+  expect measured == measure(roads, samples, paid, order)
+
+  // It's what a phone would get if it had begun and ended with a sample that's too poor to use.
+  (start, end) =
+    (town.sample(order.pickup, 0.0, 0.0, 255), town.sample(order.dropoff, 0.0, 0.0, 255))
+  expect measured == measure(roads, [start] + samples + [end], paid)
+
+  report = measured else return
+  expect_rules(roads, Trip { from: order.pickup, until: order.dropoff, samples }, report)
 }
 
 test "the earliest and latest times, and samples that share a second, are measured" {

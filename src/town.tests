@@ -44,6 +44,20 @@ pub fn Town.roads(self) -> Roads {
   map_file.parse(@opl()) catch e { panic("{e}") }
 }
 
+// A two-way street every 100 m, from -500 to 2,500 east and from -800 to 800 north.
+pub fn grid() -> Roads {
+  var map = Town.new()
+  for y in -8..=8 {
+    map.street("Row{y}", List.filled_by(31, x => (100 * x - 500, 100 * y)))
+  }
+
+  for x in -5..=25 {
+    map.street("Column{x}", List.filled_by(17, y => (100 * x, 100 * y - 800)))
+  }
+
+  map.roads()
+}
+
 // Returns exact samples of a ride through these spots, from its start to its end. `speed` is in
 // m/s.
 pub fn ride(

@@ -16,14 +16,25 @@ pub data Sample {
   accuracy: u8,  // the phone's own estimate of its error in meters, or 0 if it has none
 }
 
+// When the passenger was aboard, on the samples' clock.
+pub data Order { pickup: Second, dropoff: Second } where pickup < dropoff
+
 // What's measured: the seconds when a trip begins and ends, and its samples.
 pub data Trip { from: Second, until: Second, samples: List<Sample> }
 
-// Returns none if there are fewer than two samples.
-pub fn Trip.of(recording: [Sample]) -> Trip? {
-  if recording.size < 2 { return none }
-  (first, last) = (recording[0], recording[recording.size - 1])
-  Trip { from: first.second, until: last.second, samples: copy recording }
+// Without an order, the trip is the whole recording. Returns none if it has under two samples.
+pub fn Trip.of(recording: [Sample], order: Order? = none) -> Trip? {
+  (first, last) = (try recording.first(), try recording.last())
+  trip = match order {
+    none => Trip { from: first.second, until: last.second, samples: copy recording }
+    some(Order { pickup, dropoff }) => Trip {
+      from: pickup,
+      until: dropoff,
+      samples: recording.filter(sample => pickup <= sample.second <= dropoff),
+    }
+  }
+
+  if trip.samples.size < 2 { none } else { trip }
 }
 
 // The meters that the platform paid for.
