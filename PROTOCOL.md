@@ -9,10 +9,12 @@ Numbers of a fixed size are big-endian. A *varint* is an unsigned LEB128 number,
 | 4 | `RIDE` |
 | 8 | An id, which the reply repeats. Choose it at random, so that a stranger can't forge the reply |
 | 1 | The version, which is 1 |
-| 1 | 1 to ask for the whole path, and otherwise 0. Add 2 to ask for a verdict on a paid distance. Over 3 is malformed |
+| 1 | 1 to ask for the whole path, and otherwise 0. Add 2 to ask for a verdict on a paid distance, and 4 to give a pickup and a drop-off. Over 7 is malformed |
 | 2 | The number of samples, at least 2 |
 | | The samples, in order of time |
 | varint | The paid meters, from 1 to 1,000,000, just if a verdict is asked for. Anything else is malformed |
+| varint | The pickup's second, just if 4 was added. It has to fit in 32 bits |
+| varint | The drop-off's second, likewise. It has to be later than the pickup's. Anything else is malformed |
 | any | Padding, all zeros |
 
 Each sample holds its differences from the one before. The first holds its differences from zero.
@@ -41,6 +43,19 @@ This one also asks whether 1,000 m was a short payment for that trip:
 
 A datagram gets no reply if it doesn't begin with `RIDE`, or has fewer than 16 bytes.
 
+### The pickup and the drop-off
+Both are seconds on the samples' clock, and neither is a difference. The trip runs from the pickup to the drop-off, both included. Without them, it runs from the first sample to the last.
+
+    52494445 0000000000000007 01 06 0002
+    00 bfd74b a0fa970a 08
+    0a 00 78 0c
+    e807                      paid for 1,000 m
+    00 0a                     picked up at second 0, and dropped off at second 10
+
+- Samples before or after the trip must be well formed, but aren't used. If fewer than two samples are left, the status is 4.
+- The report and the verdict are the trip's. The report's seconds stay on the samples' clock, and its meters count from the start of the trip's path.
+- Any time from the pickup to the path's start, or from the path's end to the drop-off, is reported as uncovered. So take a sample at each of those moments, if you can.
+
 ## The reply
 | Size | Field |
 |-|-|
@@ -54,7 +69,7 @@ A datagram gets no reply if it doesn't begin with `RIDE`, or has fewer than 16 b
 | 1 | The report needs more room. The next 2 bytes are the size to pad the request to |
 | 2 | The version is unknown |
 | 3 | The request is malformed |
-| 4 | The samples don't follow any ways that are open to motorcycles |
+| 4 | The samples don't follow any ways that are open to motorcycles, or fewer than two are from the pickup to the drop-off |
 | 5 | The trip is too much for one request, so send it in parts |
 | 6 | The server is busy, or this address has asked too often. Try again later |
 | 7 | The server has a bug |
@@ -72,7 +87,7 @@ All distances are in whole meters. A *distance* is two varints: the meters that 
 | Reason | Name | Meaning |
 |-|-|-|
 | 1 | gap | No sample was matched for over 30 seconds. These stretches add up to the inferred meters |
-| 2 | uncovered | The path begins after the first sample, or ends before the last. **What was ridden then is missing from the distance.** It lasts 0 seconds if the sample that's left out shares its second with the next |
+| 2 | uncovered | The path begins after the trip does, or ends before it does. **What was ridden then is missing from the distance.** It lasts 0 seconds if the sample that's left out shares its second with the next |
 | 3 | detour | The legal route is much longer than the line of the samples |
 | 4 | strays | Several samples in a row fit no open way, or one went against a one-way street, and they were set aside |
 | 5 | noisy | The positions are poor, as among tall buildings, by the phone's own estimate or by how they scatter |

@@ -1,11 +1,12 @@
 // These tests run the real main on a simulated network and clock.
+import codec
 import tasks
 import server/scenarios { checkpoint, send_sigterm, udp_connect_to, write_bytes }
 import ./reply { Reply }
 import ./report { Report, Street }
 import ./request { Request }
 import ./town { Town, ride }
-import ./trip { Paid, Sample }
+import ./trip { Order, Paid, Sample }
 
 with scenarios
 
@@ -88,6 +89,23 @@ test "a paid distance adds a verdict to the end of the same reply, and nothing t
   })
 }
 
+// Sends the first request in PROTOCOL.md, with these flags, and these bytes before its padding.
+fn send_example(flags: Str, rest: Str) -> List<u8> {
+  hex = "52494445 0000000000000007 01 {flags} 0002 00bfd74ba0fa970a08 0a00780c {rest}"
+  bytes = codec.from_hex(hex.replace(" ", "")) else panic("that's hex")
+  send("phone", bytes + List.filled(100, u8(0)))
+}
+
+test "an order that has every sample gets the same reply, and one that leaves just one is refused" {
+  with_server(() => {
+    expect reply.decode(7, send_example("00", "")) is some(:measured(_))
+    expect send_example("04", "00 0a") == send_example("00", "")
+    expect send_example("06", "e807 00 0a") == send_example("02", "e807")
+    expect reply.decode(7, send_example("04", "00 09")) == :refused(:no_match)
+    expect reply.decode(7, send_example("04", "0a 0a")) == :refused(:malformed)
+  })
+}
+
 test "a request that can't be answered is refused, with its id and the reason" {
   with_server(() => {
     var datagram = request_for(ride([(0, 900), (100, 900)])).encode()
@@ -132,6 +150,24 @@ test "riders who ask at once about one trip each get the verdict on their own pa
 
     expect replies.map(each => measured(each).fare_check?.verdict)
       == [:under_any_route, :under_ridden, none, :no_shortfall]
+  })
+}
+
+test "riders who ask at once about one recording each get the report on their own order" {
+  recording = request_for(ride([(0, 0), (1000, 0), (1000, 500)]))
+  orders: List<Order?> = [
+    Order { pickup: 0, dropoff: 30 },
+    none,
+    Order { pickup: 60, dropoff: 150 },
+  ]
+  with_server(() => {
+    replies = simulate(only: [], () => tasks.map_index(3, i => {
+      ask("phone-{i}", Request { ..recording, order: orders[i] })
+    }))
+
+    for i, meters in [300, 1500, 900] {
+      expect (measured(replies[i]).distance.total() - meters).abs() <= 30
+    }
   })
 }
 

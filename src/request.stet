@@ -3,7 +3,7 @@ part request_layout
 
 import cursor
 import leb128
-import ./trip { Latitude, Longitude, Paid, Sample, Second }
+import ./trip { Latitude, Longitude, Order, Paid, Sample, Second }
 import ./zigzag
 
 pub const magic = "RIDE"
@@ -11,11 +11,18 @@ pub const version: u8 = 1
 pub const header_size = 16
 pub const max_datagram_size = 65_507  // the most that UDP carries over IPv4
 
-pub data Request { id: u64, wants_path: Bool, samples: List<Sample>, paid: Paid? = none }
+pub data Request {
+  id: u64,
+  wants_path: Bool,
+  samples: List<Sample>,
+  paid: Paid? = none,
+  order: Order? = none,
+}
 
 // The flags of the byte that says what's asked for.
 const path_flag: u8 = 1
 const paid_flag: u8 = 2
+const order_flag: u8 = 4
 
 pub type Problem = unknown_version | malformed
 
@@ -54,14 +61,15 @@ fn read_request(datagram: [u8]) -> Request {
   if input.u8() != version { fail Problem.unknown_version }
   flags = input.u8()
   count = input.be16()
-  if flags > path_flag + paid_flag or count < 2 { fail Problem.malformed }
+  if flags > path_flag + paid_flag + order_flag or count < 2 { fail Problem.malformed }
 
   samples = read_samples(edit input, count)
   paid = if (flags & paid_flag) != 0 { some(read_paid(edit input)) } else { none }
+  order = if (flags & order_flag) != 0 { some(read_order(edit input)) } else { none }
 
   // Anything but padding here means that the count is wrong, and part of the trip would be lost.
   if input.rest.any(byte => byte != 0) { fail Problem.malformed }
-  Request { id, wants_path: (flags & path_flag) != 0, samples, paid }
+  Request { id, wants_path: (flags & path_flag) != 0, samples, paid, order }
 }
 
 fn read_paid(edit input: cursor.Cursor) -> Paid {
@@ -72,6 +80,19 @@ fn read_paid(edit input: cursor.Cursor) -> Paid {
   }
 
   Paid.of(input.varint_size()) else fail Problem.malformed
+}
+
+fn read_order(edit input: cursor.Cursor) -> Order {
+  claim every sent: Order {
+    if (old input.rest).starts_with(order_bytes(sent)) {
+      succeeds and result == sent and old input.rest == order_bytes(sent) + input.rest
+    }
+  }
+
+  pickup = Second.of(input.varint_size()) else fail Problem.malformed
+  dropoff = Second.of(input.varint_size()) else fail Problem.malformed
+  if dropoff <= pickup { fail Problem.malformed }
+  Order { pickup, dropoff }
 }
 
 // Each sample is sent as its difference from the one before, and the first from this one.
@@ -139,7 +160,7 @@ pub fn Request.encode(self, size: Size = 0) -> List<u8> {
   var out = copy magic.bytes, previous = origin
   out.put_be64(@id)
   out.push(version)
-  out.push((if @wants_path { path_flag } else { 0 }) + (if @paid is none { 0 } else { paid_flag }))
+  out.push(@flags())
   out.put_be16(u16(@samples.size))
   spec header = out
   for at, sample in @samples {
@@ -150,8 +171,21 @@ pub fn Request.encode(self, size: Size = 0) -> List<u8> {
   }
 
   if @paid is some(meters) { leb128.put(edit out, u64(meters)) }
+  if @order is some(order) {
+    leb128.put(edit out, u64(order.pickup))
+    leb128.put(edit out, u64(order.dropoff))
+  }
+
   out.grow_to(size, 0)
   out
+}
+
+fn Request.flags(self) -> u8 {
+  var flags: u8 = 0
+  if @wants_path { flags += path_flag }
+  if @paid is not none { flags += paid_flag }
+  if @order is not none { flags += order_flag }
+  flags
 }
 
 fn put_sample(edit out: List<u8>, previous: Sample, sample: Sample) {

@@ -41,8 +41,58 @@ test "a paid distance that's missing, out of range or followed by more than padd
 }
 
 test "an unknown flag is refused, and so is a paid distance without its flag" {
-  expect decode(with_flags(each("04", "06", "ff"), each("", "e807"))) fails :malformed
+  flags = each("08", "0a", "0c", "0e", "ff")
+  expect decode(with_flags(flags, each("", "e807", "00 0a", "e807 00 0a"))) fails :malformed
   expect decode(with_flags(each("00", "01"), "e807")) fails :malformed
+}
+
+test "a pickup and a drop-off follow the samples and any paid distance" {
+  (flags, wants_path, paid_bytes, paid) = each<(Str, Bool, Str, Paid?)>(
+    ("04", false, "", none),
+    ("05", true, "", none),
+    ("06", false, "e807", 1000),
+    ("07", true, "e807", 1000),
+  )
+
+  (bytes, pickup, dropoff) = each(
+    ("00 0a", 0, 10),
+    ("50 9802", 80, 280),
+    ("feffffff0f ffffffff0f", 0xffff_fffe, 0xffff_ffff),
+  )
+
+  order = Order { pickup, dropoff }
+  request = Request { ..decode(with_flags("00", "")), wants_path, paid, order }
+  expect request.encode() == with_flags(flags, paid_bytes + bytes)
+  expect decode(with_flags(flags, paid_bytes + bytes + each("", "0000"))) == request
+}
+
+test "times that are missing, out of order, too large or followed by more than padding are refused" {
+  (flags, paid) = each(("04", ""), ("05", ""), ("06", "e807"), ("07", "e807"))
+  times = each(
+    "",
+    "000000",
+    "0a",
+    "0a 0000",
+    "e807",
+    "0a 0a",
+    "0a 05",
+    "00 8080808010",
+    "8080808010 8180808010",
+    "00 ffffffffffffffffff01",
+    "00 0a 01",
+  )
+
+  expect decode(with_flags(flags, paid + times)) fails :malformed
+}
+
+expect decode(with_flags("06", each("", "00 0a"))) fails :malformed
+expect decode(with_flags("00", "00 0a")) fails :malformed
+expect decode(with_flags("02", "e807 00 0a")) fails :malformed
+
+test "a sample after the drop-off still has to be well formed" {
+  samples = "52494445 0000000000000007 01 04 0003 {first_sample} 0a 00 78 0c"
+  expect decode(hex("{samples} 0a 00 00 00 00 0a")) succeeds
+  expect decode(hex("{samples} 0a ffffff07 00 00 00 0a")) fails :malformed
 }
 
 test "a request reads back, whatever its padding" (
@@ -52,10 +102,11 @@ test "a request reads back, whatever its padding" (
   second: Sample,
   more: List<Sample>,
   paid: Paid?,
+  order: Order?,
   size: u8,
 ) {
   samples = (more + [first, second]).sorted_by(sample => sample.second)
-  request = Request { id, wants_path, samples, paid }
+  request = Request { id, wants_path, samples, paid, order }
   datagram = request.encode(size)
   expect datagram.size >= size and id_of(datagram) == id and decode(datagram) == request
 }

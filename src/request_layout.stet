@@ -8,20 +8,30 @@ spec fn request_bytes(request: Request) -> [u8] {
     + big_endian_bytes(request.samples.size, 2)
     + samples_bytes(request.samples)
     + paid_bytes(request.paid)
+    + order_bytes(request.order)
 }
 
 spec fn flags_byte(request: Request) -> u8 {
-  match (request.wants_path, request.paid) {
-    (false, none) => 0
-    (true, none) => 1
-    (false, some(_)) => 2
-    (true, some(_)) => 3
+  match (request.wants_path, request.paid, request.order) {
+    (false, none, none) => 0
+    (true, none, none) => 1
+    (false, some(_), none) => 2
+    (true, some(_), none) => 3
+    (false, none, some(_)) => 4
+    (true, none, some(_)) => 5
+    (false, some(_), some(_)) => 6
+    (true, some(_), some(_)) => 7
   }
 }
 
 spec fn paid_bytes(paid: Paid?) -> [u8] {
   meters = paid else return []
   leb128.encoding(meters)
+}
+
+spec fn order_bytes(order: Order?) -> [u8] {
+  times = order else return []
+  leb128.encoding(times.pickup) + leb128.encoding(times.dropoff)
 }
 
 spec fn samples_bytes(samples: [Sample]) -> [u8] {
