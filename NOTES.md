@@ -19,7 +19,7 @@ None.
 13. Where I was before the pickup or after the drop-off never changes my report, my two figures or my verdict.
 
 ## Other rules
-- A request may give the seconds of a pickup and a later drop-off. The trip then runs from one to the other, both included, and otherwise from the first sample to the last. Every other rule here is about that trip and its samples alone. With fewer than two of them, it's refused as following no open ways.
+- A request may give the seconds of a pickup and a later drop-off. The trip then runs from one to the other, both included, and otherwise from the first sample to the last. Every other rule here is about that trip and its samples alone. With fewer than two of them, it's refused with status 4.
 - By rule 5, any time from the pickup to the path's start, or from the path's end to the drop-off, is reported as uncovered, and counts toward "can't tell". That's so even if it's just the wait for the next sample. By rule 13, a gap that spans the pickup or the drop-off isn't crossed, so its part of the trip is uncovered too.
 - A gap is more than 30 seconds without a sample that could be matched.
 - A ride the wrong way, on a closed road or off the map is crossed once, by the cheapest legal route, which may be longer than the ride. Its samples are set aside, even where they touch an open way for under about 100 m, and that stretch is reported as weak. But if legal ways run close beside, they're matched instead, and needn't be weak.

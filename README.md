@@ -47,6 +47,21 @@ The verdict is the first of these that applies, and `ask` exits with 0 for all o
 | can't tell | You were paid for less than the trimmed distance, or over 30 seconds of the trip are uncovered |
 | no shortfall found | Otherwise |
 
+## Count only from pickup to drop-off
+If your phone also recorded the ride to the passenger, add `--pickup` and `--dropoff` with the times on your receipt, as seconds on the samples' clock. They go together, with or without `--path` and `--paid`:
+
+    $ ./howfar ask --server 127.0.0.1:9000 --trip demo/trip.csv --paid 3600 --pickup 90 --dropoff 450
+    Paid for: 3600 m
+    Verdict: no shortfall found
+    Sure distance: 2834 m
+    Shortest legal route: 3597 m
+    Distance: 3597 m (1589 m observed, 2008 m inferred)
+    ...
+
+Your trip then runs from the pickup to the drop-off, both included, and needs at least two samples. The report's seconds stay on the samples' clock, and its meters count from the start of the trip's path. The other samples aren't used, but they're still sent, so the whole file has to fit in one datagram.
+
+**The time from the pickup to your next sample is reported as uncovered,** and so is the time from your last sample to the drop-off. What you rode then is missing from the distance. If over 30 seconds are uncovered in all, as can happen with samples over 15 s apart, you get "can't tell" in place of "no shortfall found".
+
 ## How good the distance is
 These are the errors on 40 simulated rides through a made-up grid of main roads and alleys, 70 m apart. The matcher was tuned on the same kind of simulation, and **hasn't been tried on real rides or a real map.**
 

@@ -6,7 +6,7 @@ import tasks
 import ./reply { Reply }
 import ./report { Distance, FareCheck, Report }
 import ./request { Request, max_datagram_size }
-import ./trip { Latitude, Longitude, Paid, Sample, Second, units_per_degree }
+import ./trip { Latitude, Longitude, Order, Paid, Sample, Second, units_per_degree }
 
 const usual_size = 1200
 const longest_wait = 30s
@@ -57,10 +57,11 @@ pub fn ask(
   samples: [Sample],
   wants_path: Bool,
   paid: Paid? = none,
+  order: Order? = none,
 ) -> Reply {
   if samples.size > 0xffff { fail Error.too_many_samples }
   id = Random.bytes(8).be64(0) else panic("there are 8 bytes")
-  trip = Request { id, wants_path, samples: copy samples, paid }
+  trip = Request { id, wants_path, samples: copy samples, paid, order }
   :ok(socket) = Udp.connect(server.host, server.port) else fail Error.no_reply
   first = exchange(socket, trip, usual_size)
   :needs_room(size) = first else return first

@@ -210,6 +210,11 @@ test "the client pads its request when the report is long" {
   })
 }
 
+fn csv_of(samples: [Sample]) -> Text {
+  rows = samples.map(s => "{s.second},{F64(s.latitude) / 1e5},{F64(s.longitude) / 1e5},5\n")
+  "second,latitude,longitude,accuracy\n" + rows.join("")
+}
+
 test "the client prints a verdict before its usual lines, and exits with 0 whatever it is" {
   (paid, words) = each(
     (1, "less than any legal route"),
@@ -221,11 +226,10 @@ test "the client prints a verdict before its usual lines, and exits with 0 whate
   command = "ask --server 127.0.0.1:8090 --trip trip.csv" + each("", " --path")
   samples = ride([(0, 0), (1000, 0), (1000, 1000), (1000, 500)])
     .filter(each => not (60 < each.second < 140))
-  rows = samples.map(s => "{s.second},{F64(s.latitude) / 1e5},{F64(s.longitude) / 1e5},5\n")
   with_server(() => {
     checked = measured(ask("phone", Request { ..request_for(samples), paid: 1 })).fare_check
       else panic("a paid distance gets a verdict")
-    scenarios.write_file("trip.csv", "second,latitude,longitude,accuracy\n" + rows.join(""))
+    scenarios.write_file("trip.csv", csv_of(samples))
     result = scenarios.run_command("{command} --paid {paid}")
     expect result.exit_code == 0 and result.stdout == """
       Paid for: {paid} m
@@ -243,6 +247,42 @@ test "the client refuses a paid distance that isn't a whole number in range" {
     scenarios.write_file("trip.csv", "second,latitude,longitude,accuracy\n0,1,1,5\n9,1,1,5\n")
     result = scenarios.run_command("ask --server 127.0.0.1:8090 --trip trip.csv --paid {paid}")
     expect result.exit_code == 2 and result.stderr.contains("--paid") and result.stdout == ""
+  })
+}
+
+test "the client prints its usual lines for the trip from the pickup to the drop-off" {
+  command = "ask --server 127.0.0.1:8090" + each("", " --path") + each("", " --paid 900")
+  samples = ride([(0, 0), (1000, 0), (1000, 1000)])
+  with_server(() => {
+    scenarios.write_file("all.csv", csv_of(samples))
+    scenarios.write_file("part.csv", csv_of(samples.filter(each => 60 <= each.second <= 150)))
+    result = scenarios.run_command("{command} --trip all.csv --pickup 60 --dropoff 150")
+    expect result.exit_code == 0
+    expect result.stdout == scenarios.run_command("{command} --trip part.csv").stdout
+
+    after = scenarios.run_command("{command} --trip all.csv --pickup 200 --dropoff 4294967295")
+    expect after.exit_code == 1
+      and after.stderr.contains(
+        "open to motorcycles, or fewer than two are from the pickup to the drop-off"
+      )
+  })
+}
+
+test "the client refuses a pickup and a drop-off that aren't two seconds in order" {
+  (options, complaint) = each(
+    ("--pickup 80", "--pickup and --dropoff go together"),
+    ("--dropoff 280", "--pickup and --dropoff go together"),
+    ("--pickup 80 --dropoff 80", "--dropoff has to be later than --pickup"),
+    ("--pickup 80 --dropoff 79", "--dropoff has to be later than --pickup"),
+    ("--pickup 8.5 --dropoff 280", "--pickup"),
+    ("--pickup -1 --dropoff 280", "--pickup"),
+    ("--pickup 0 --dropoff 4294967296", "--dropoff"),
+  )
+
+  with_server(() => {
+    scenarios.write_file("trip.csv", csv_of(ride([(0, 0), (1000, 0)])))
+    result = scenarios.run_command("ask --server 127.0.0.1:8090 --trip trip.csv {options}")
+    expect result.exit_code == 2 and result.stderr.contains(complaint) and result.stdout == ""
   })
 }
 
@@ -282,6 +322,17 @@ test "the example in README.md" {
         Shortest legal route: 4483 m
         {result.stdout}
         """
+
+      order = scenarios.run_command(
+        "ask --server 127.0.0.1:8090 --trip trip.csv --paid 3600 --pickup 90 --dropoff 450"
+      )
+      expect order.stdout.starts_with("""
+        Paid for: 3600 m
+        Verdict: no shortfall found
+        Sure distance: 2834 m
+        Shortest legal route: 3597 m
+        Distance: 3597 m (1589 m observed, 2008 m inferred)
+        """)
     },
   )
 }
