@@ -31,6 +31,16 @@ def expect_verdict(name, samples, paid, verdict):
     return report.fare_check, seconds
 
 
+def expect_order(name, samples, pickup, dropoff):
+    """An order that begins and ends at a sample gets the reply that its own samples get."""
+    start = time.monotonic()
+    report = phone.ask(phone.request(samples, 65_507, 5000, (pickup, dropoff)), "127.0.0.7")
+    assert isinstance(report, phone.Report), f"{name}: status {report}"
+    print(f"{name}: {report.observed + report.inferred} m, in {time.monotonic() - start:.2f} s")
+    aboard = [each for each in samples if pickup <= each[0] <= dropoff]
+    assert report == phone.ask(phone.request(aboard, 65_507, 5000), "127.0.0.7")
+
+
 def sample(second, place, accuracy=5):
     return (second, *city.degrees(place), accuracy)
 
@@ -75,6 +85,8 @@ def main():
         most = city.observe(rng, track, 1, 4)
         expect_distance("the most samples that fit", most, city.length(track), 0.03)
         expect_verdict("the same, with a verdict", most, 1_000_000, NO_SHORTFALL)
+        expect_order("the same, as one order", most, 0, most[-1][0])
+        expect_order("the same, with an order in the middle", most, 8000, 9000)
 
         # These are matched twice, and some take more than 4 bytes.
         scattered = [(*each[:3], 0) for each in city.observe(rng, track[:14_000], 1, 25, 0.08)]
@@ -114,6 +126,10 @@ def main():
         endless = [sample(7200 * i, (29_400 * (i % 2), 24_500 * (i % 2)), 100) for i in range(100)]
         hostile = phone.request(endless, 0)
         assert beside_riders([hostile], "127.0.0.2", ordinary_request, alone) == [TOO_LARGE]
+
+        # It costs nothing if it's after the drop-off.
+        later = [(100_000 + each[0], *each[1:]) for each in endless]
+        expect_order("an ordinary order, and then that", ordinary + later, 0, ordinary[-1][0])
 
         # The client sends it again while it waits, and the server is too busy with the first copy for that one.
         complaint = phone.run_client(endless).stderr

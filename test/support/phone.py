@@ -42,9 +42,12 @@ def zigzag(n):
     return varint(2 * n if n >= 0 else -2 * n - 1)
 
 
-def request(samples, size=8000, paid=None):
-    """Packs (second, latitude, longitude, accuracy) samples, and asks for the path, and for a verdict on any `paid`."""
-    flags = 1 if paid is None else 3
+def request(samples, size=8000, paid=None, order=None):
+    """Packs (second, latitude, longitude, accuracy) samples, and asks for the path, and for a verdict on any `paid`.
+
+    An `order` is the seconds of a pickup and a drop-off.
+    """
+    flags = 1 + 2 * (paid is not None) + 4 * (order is not None)
     parts, last = [b"RIDE", os.urandom(8), struct.pack(">BBH", 1, flags, len(samples))], (0, 0, 0)
     for second, latitude, longitude, accuracy in samples:
         now = (second, round(latitude * 1e5), round(longitude * 1e5))
@@ -52,6 +55,8 @@ def request(samples, size=8000, paid=None):
         last = now
     if paid is not None:
         parts.append(varint(paid))
+    if order is not None:
+        parts += map(varint, order)
     return b"".join(parts).ljust(size, b"\0")
 
 
