@@ -128,6 +128,10 @@ These hold for every map and request, whenever the work finishes. A trip that pa
 - No two neighboring nodes of a way in the network are over 20 km apart.
 - This starts from what the reader makes of each line, and trusts the formulas for positions and distances on the earth. Those are only tested.
 
+**The trip**
+- With a pickup and a drop-off, the trip runs from one to the other, and has just the samples of that time, both ends included. Otherwise it runs from the first sample to the last, and has them all. One with fewer than two samples gets no report. What follows is about that trip.
+- Two recordings with the same samples from the pickup to the drop-off get the same report, two figures and verdict, whatever else they hold. The other samples still add to a request's size, and so to the room for its reply.
+
 **The path**
 - The matched path is made of the network's segments, and each starts at the node where the last one ended.
 - The path that the rider is sent is that one. Each section stands for a run of its segments, in order, and has their way's id, their meters and whether they're inferred. So it names only open ways, and each leads to the next.
@@ -135,9 +139,9 @@ These hold for every map and request, whenever the work finishes. A trip that pa
 - Each main street has exactly the path's observed and inferred meters on the ways of that name. There are at most eight, and a named street of 50 m or more is only left out for eight that are at least as long.
 
 **Gaps**
-- Any silence of over 30 seconds between a trip's first and last samples lies wholly inside a stretch that's reported as a gap or as uncovered. A sample that's worse than 100 m doesn't end a silence, and the times of a run of samples that's averaged never span one.
+- Any silence of over 30 seconds between a trip's start and its end lies wholly inside a stretch that's reported as a gap or as uncovered. A sample that's worse than 100 m doesn't end a silence, and the times of a run of samples that's averaged never span one.
 - The path is cut into legs, each with the times and the segments from one matched position to the next. The inferred meters are exactly those of the legs that last over 30 seconds, and the stretches that are marked as gaps add up to them.
-- If the first leg begins after the first sample, or the last leg ends before the last sample, the report says so.
+- If the first leg begins after the trip does, or the last leg ends before it does, the report says so.
 - Which samples are matched, and where on the path, isn't proved. See below.
 
 **The verdict**
@@ -147,9 +151,9 @@ These hold for every map and request, whenever the work finishes. A trip that pa
 - A report has a verdict just if a paid distance was given, and it's the first that applies to the report and the figures that are sent. A rider who was paid for the whole reported distance is never told that it was short.
 
 **The datagrams**
-- A valid request, laid out as in PROTOCOL.md, is read as just the samples and the paid distance that were sent.
+- A valid request, laid out as in PROTOCOL.md, is read as just the samples, the paid distance, the pickup and the drop-off that were sent.
 - A request gets one reply at most, which goes to its sender and is no larger than the request. The server sends no other datagrams.
-- The reply has the request's id and the report on that request's own samples, laid out as in PROTOCOL.md, with the path and the verdict if those were asked for. Otherwise it says that the request can't be read or matched, what padding the report needs, or that the server is busy, has a bug or finds the trip too large. That it doesn't always say one of those last three is only tested.
+- The reply has the request's id and the report on that request's own trip, laid out as in PROTOCOL.md, with the path and the verdict if those were asked for. Otherwise it says that the request can't be read or matched, what padding the report needs, or that the server is busy, has a bug or finds the trip too large. That it doesn't always say one of those last three is only tested.
 - Every reply reads back as it was written, so observed and inferred meters can't be confused.
 - While it serves, the server uses no files and prints nothing. It has no logging of its own, but Stet logs stopped tasks, quotas and oversized datagrams.
 
@@ -166,5 +170,5 @@ The matched positions are in order, in time and along the path, from its start t
 - That a malformed request is refused, and that the layouts in the proofs are those of PROTOCOL.md, by its examples and by a separate client in test/support/.
 - That each datagram that's received is handed once to the code that answers it, with the map that was loaded.
 - How often a verdict is true of what was really ridden.
-- That the client gives the answer to any copy of its request, what it prints, and that it refuses a paid distance that's out of range.
+- That the client gives the answer to any copy of its request, what it prints, and that it refuses a paid distance, a pickup or a drop-off that isn't valid.
 - The limits on callers, and the largest requests, on a map of Jakarta's size.

@@ -57,7 +57,37 @@ pub fn measure(
   paid: Paid? = none,
   order: Order? = none,
 ) -> Report? {
+  // So all that's claimed of a trip's report holds for this one.
+  claim match Trip.of(recording, order) {
+    some(trip) => result == measure_trip(roads, trip, paid)
+    none => result is none
+  }
+
+  // An order can't hide missing time. Any silence between the pickup and the drop-off is reported,
+  // even if it's before the order's first sample or after its last.
+  claim every period: LongPeriod {
+    if result is some(report)
+        and order is some(times)
+        and period.is_within(times.pickup, times.dropoff)
+        and is_silent(recording, period) {
+      marks(report.stretches, :gap, period) or marks(report.stretches, :uncovered, period)
+    }
+  }
+
   measure_trip(roads, try Trip.of(recording, order), paid)
+}
+
+// Where the rider was before the pickup or after the drop-off never changes the report, its two
+// figures or its verdict.
+pub proof fn only_the_order_counts(
+  roads: Roads,
+  recording: [Sample],
+  other: [Sample],
+  paid: Paid?,
+  order: Order,
+) {
+  require order.aboard(recording) == order.aboard(other)
+  claim measure(roads, recording, paid, order) == measure(roads, other, paid, order)
 }
 
 fn measure_trip(roads: Roads, trip: Trip, paid: Paid?) -> Report? {

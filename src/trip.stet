@@ -19,11 +19,36 @@ pub data Sample {
 // When the passenger was aboard, on the samples' clock.
 pub data Order { pickup: Second, dropoff: Second } where pickup < dropoff
 
+// The samples from the pickup to the drop-off, both included.
+pub spec fn Order.aboard(self, recording: [Sample]) -> [Sample] {
+  recording.filter(sample => not (sample.second < @pickup or sample.second > @dropoff))
+}
+
 // What's measured: the seconds when a trip begins and ends, and its samples.
 pub data Trip { from: Second, until: Second, samples: List<Sample> }
 
 // Without an order, the trip is the whole recording. Returns none if it has under two samples.
 pub fn Trip.of(recording: [Sample], order: Order? = none) -> Trip? {
+  claim if order is some(times) {
+    match result {
+      some(trip) => trip.from == times.pickup
+        and trip.until == times.dropoff
+        and trip.samples == times.aboard(recording)
+        and trip.samples.size >= 2
+      none => times.aboard(recording).size < 2
+    }
+  }
+
+  claim if order is none {
+    match result {
+      some(trip) => trip.samples == recording
+        and recording.size >= 2
+        and trip.from == recording[0].second
+        and trip.until == recording[recording.size - 1].second
+      none => recording.size < 2
+    }
+  }
+
   (first, last) = (try recording.first(), try recording.last())
   trip = match order {
     none => Trip { from: first.second, until: last.second, samples: copy recording }

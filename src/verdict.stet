@@ -17,10 +17,11 @@ pub proof fn paid_changes_only_the_verdict(
   samples: [Sample],
   paid: Paid,
   other: Paid,
+  order: Order?,
 ) {
-  claim if measure(roads, samples) returns unasked {
-    if measure(roads, samples, paid) returns first {
-      if measure(roads, samples, other) returns second {
+  claim if measure(roads, samples, none, order) returns unasked {
+    if measure(roads, samples, paid, order) returns first {
+      if measure(roads, samples, other, order) returns second {
         differ_only_in_verdict(unasked, first, second)
       }
     }
