@@ -119,42 +119,46 @@ These are the verdicts on the 480 simulated rides of the two tables above. A rid
 On the map of Jakarta's size, a 30 km ride from one side to the other gets its verdict in about 0.2 s.
 
 ## What's proved
-These hold for every map and request, whenever the work finishes. A trip that panics or runs over its budget is refused.
+These hold for every map and request, whenever the work finishes. A trip that hits a bug or needs too much time or memory is refused.
+
+**It isn't proved that the path is the one that you rode,** so a distance or a verdict can keep every rule here and still be wrong. Which samples are matched, and where on the path, is [only tested](#whats-only-tested).
+
+A *way* is a road or an alley in the map, and its *nodes* are the points that give its shape. The server cuts the open ways into short *segments*, which make up its road network. A *leg* is the part of a path from one matched position to the next.
 
 **The map**
 - A way is open in a direction just when its tags say so, by the access rules in NOTES.md.
 - The road network has all of the map's open ways and none of its closed ones. Each has the id, the name and the access that its own line gives, and the positions of its own nodes.
-- Each segment is a piece of the line between two neighboring nodes of its way, and leads in a direction that's open. Its length is the difference of its ends' distances along the way, each rounded to a meter. In each open direction, a way's segments add up to its whole length.
+- Each segment lies along its way, leads in a direction that's open, and has its length to within a meter. The rounding doesn't build up: in each open direction, a way's segments add up to its whole length, to the nearest meter.
 - No two neighboring nodes of a way in the network are over 20 km apart.
-- This starts from what the reader makes of each line, and trusts the formulas for positions and distances on the earth. Those are only tested.
+- These rules rely on three things that are only tested: reading each line of the map, joining ways where they meet, and the formulas for positions and distances on the earth.
 
 **The trip**
 - With a pickup and a drop-off, the trip runs from one to the other, and has just the samples of that time, both ends included. Otherwise it runs from the first sample to the last, and has them all. One with fewer than two samples gets no report. What follows is about that trip.
-- Two recordings with the same samples from the pickup to the drop-off get the same report, two figures and verdict, whatever else they hold. The other samples still add to a request's size, and so to the room for its reply.
+- Two recordings with the same samples from the pickup to the drop-off get the same report, two figures and verdict, whatever else they hold. The other samples must still be well formed and fit in the datagram, and can change whether padding is asked for.
 
 **The path**
 - The matched path is made of the network's segments, and each starts at the node where the last one ended.
-- The path that the rider is sent is that one. Each section stands for a run of its segments, in order, and has their way's id, their meters and whether they're inferred. So it names only open ways, and each leads to the next.
+- A rider who asks for the path is sent that one, in order. Each *section* of it is a run of segments on one way, with their meters and whether they're inferred. So it names only open ways, and each leads to the next.
 - The segments' lengths add up exactly to the report's observed and inferred meters, and so do the sections.
 - Each main street has exactly the path's observed and inferred meters on the ways of that name. There are at most eight, and a named street of 50 m or more is only left out for eight that are at least as long.
 
 **Gaps**
-- Any silence of over 30 seconds between a trip's start and its end lies wholly inside a stretch that's reported as a gap or as uncovered. A sample that's worse than 100 m doesn't end a silence, and the times of a run of samples that's averaged never span one.
-- The path is cut into legs, each with the times and the segments from one matched position to the next. The inferred meters are exactly those of the legs that last over 30 seconds, and the stretches that are marked as gaps add up to them.
-- If the first leg begins after the trip does, or the last leg ends before it does, the report says so.
-- Which samples are matched, and where on the path, isn't proved. See below.
+- Any silence of over 30 seconds between a trip's start and its end lies wholly inside a stretch that's reported as a gap or as uncovered. A sample whose accuracy is worse than 100 m doesn't end a silence.
+- The inferred meters are exactly those of the legs that last over 30 seconds, and the stretches that are marked as gaps add up to them.
+- If the path begins later than the trip or ends earlier, the missing time is reported as uncovered.
 
 **The verdict**
 - The paid distance changes only the verdict. A report is the same with any paid distance or none, and the two figures are the same with any. A trip that's near its budget can still be refused for the extra work.
-- The sure distance follows the rule in NOTES.md, by the reason that each leg has. It's never over the distance, and a gap counts for no more than the straight line between its ends. Which legs are weak, other than gaps, is only tested.
-- Some unbroken route of the network's segments leads from the path's start to its end in just the meters of the shortest legal route, and none does in fewer.
-- A report has a verdict just if a paid distance was given, and it's the first that applies to the report and the figures that are sent. A rider who was paid for the whole reported distance is never told that it was short.
+- The sure distance follows the rule in NOTES.md, and is never over the distance. Which legs are weak, other than gaps, is only tested.
+- Each leg across a gap counts for no more than its own straight line. Gaps in a row are reported as one stretch, which can count for more than the line between its ends.
+- The network has a route from the path's start to its end that's exactly as long as the shortest legal route, and has none that's shorter. "Legal" goes by the access and one-way rules alone, so that route may make a forbidden turn, pass a gate, or use a street at a time when it's closed.
+- A report has a verdict just if a paid distance was given, and it's the first one in [the table of verdicts](#was-i-paid-short) that applies. A rider who was paid for the whole reported distance is never told that it was short.
 
 **The datagrams**
 - A valid request, laid out as in PROTOCOL.md, is read as just the samples, the paid distance, the pickup and the drop-off that were sent.
 - A request gets one reply at most, which goes to its sender and is no larger than the request. The server sends no other datagrams.
-- The reply has the request's id and the report on that request's own trip, laid out as in PROTOCOL.md, with the path and the verdict if those were asked for. Otherwise it says that the request can't be read or matched, what padding the report needs, or that the server is busy, has a bug or finds the trip too large. That it doesn't always say one of those last three is only tested.
-- Every reply reads back as it was written, so observed and inferred meters can't be confused.
+- The reply has the request's id and the report on that request's own trip, laid out as in PROTOCOL.md, with the path and the verdict if those were asked for. Otherwise it says that the request can't be read or matched, what padding the report needs, or that the server is busy, has a bug or finds the trip too large. That an ordinary trip gets a report, and not a refusal, is only tested.
+- The client decodes every reply to just what the server meant, so observed and inferred meters can't be confused.
 - While it serves, the server uses no files and prints nothing. It has no logging of its own, but Stet logs stopped tasks, quotas and oversized datagrams.
 
 ## What's checked on every trip
