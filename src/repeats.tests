@@ -51,3 +51,66 @@ test "a real wait at one position is neither a gap nor uncovered" {
   expect is_about(measured, 2000) and measured.stretches.is_empty()
   expect measured.fare_check?.verdict == :no_shortfall
 }
+
+// A ride over the grid that goes east, and north or south, by turns.
+type Ride { blocks: [i8; 6], speed: Int where 2 <= it <= 20 }
+
+fn Ride.spots(self) -> List<Spot> {
+  var spots: List<Spot> = [(0, 0)]
+  for count in @blocks {
+    (east, north) = spots[spots.size - 1]
+    turn = east + 100 + 100 * Int(count).floor_mod(3)
+    spots += [(turn, north), (turn, 100 * (Int(count) % 4))]
+  }
+
+  spots.dedup()
+  spots
+}
+
+// The seconds that a phone takes to get its next position.
+type Interval = Int where 2 <= it <= 30
+
+// Keeps the first sample, and one after each of the intervals in turn.
+fn thinned(samples: [Sample], intervals: [Int]) -> List<Sample> {
+  var kept: List<Sample> = [samples[0]]
+  for each in samples {
+    if each.second - kept[kept.size - 1].second >= intervals[kept.size % intervals.size] {
+      kept.push(each)
+    }
+  }
+
+  kept
+}
+
+test "any ride gets the same report whether or not its positions are logged again" (
+  route: Ride,
+  intervals: [Interval; 3],
+  last_seconds: Interval,
+) {
+  samples = ride(route.spots(), 1, speed: route.speed)
+  once = thinned(samples, intervals.map(seconds => Int(seconds)))
+  if once.size < 3 { return }
+
+  (plain, again) = (measure(once, 1000), measure(repeated(once, last_seconds), 1000))
+  expect again.path == plain.path
+
+  // If the last position is set aside, then its repeats are uncovered too.
+  expect again == plain or plain.stretches.any(stretch => stretch.weakness == :uncovered)
+}
+
+// A wait on the way from (0, 0) to (2000, 0), or at either end.
+type Stop {
+  interval: Int where 1 <= it <= 30,
+  speed: Int where 2 <= it <= 13,  // Over 50 km/h, an end may be set aside.
+  blocks_before: Int where 0 <= it <= 20,
+  seconds: Int where 1 <= it <= 400,
+}
+
+test "any real wait is observed, however often the phone gets a position" (stop: Stop) {
+  spot: Spot = (100 * stop.blocks_before, 0)
+  before = ride([(0, 0), spot], 1, speed: stop.speed)
+  after = ride([spot, (2000, 0)], 1, before.size + stop.seconds, stop.speed)
+  once = thinned(repeated(before + after, stop.interval), [stop.interval])
+  measured = measure(each(once, repeated(once, stop.interval)))
+  expect is_about(measured, 2000) and measured.stretches.is_empty()
+}
