@@ -17,10 +17,12 @@ None.
 11. My sure distance is never over my distance, and a gap adds no more than its straight line.
 12. The shortest legal route can really be ridden, and no legal route between my path's ends is shorter.
 13. Where I was before the pickup or after the drop-off never changes my report, my two figures or my verdict.
+14. Logging each position again until the next one comes doesn't make my ride much shorter or longer. A real wait, where my position rightly stays the same, is neither a gap nor uncovered.
 
 ## Other rules
 - A request may give the seconds of a pickup and a later drop-off. The trip then runs from one to the other, both included, and otherwise from the first sample to the last. Every other rule here is about that trip and its samples alone. With fewer than two of them, it's refused with status 4.
 - By rule 5, any time from the pickup to the path's start, or from the path's end to the drop-off, is reported as uncovered, and counts toward "can't tell". That's so even if it's just the wait for the next sample. By rule 13, a gap that spans the pickup or the drop-off isn't crossed, so its part of the trip is uncovered too.
+- A *repeat* is a sample with exactly the position of the one before, whatever its accuracy. A phone is *repeating* at a position if a third or more of the three on either side have repeats and last 30 seconds at most. A position that lasts 30 seconds at most then counts only when it was first logged, though the last one's repeats are still covered. One that lasts longer is a wait, which is taken to end as long before the next position as the longest of those neighbors lasts.
 - A gap is more than 30 seconds without a sample that could be matched.
 - A ride the wrong way, on a closed road or off the map is crossed once, by the cheapest legal route, which may be longer than the ride. Its samples are set aside, even where they touch an open way for under about 100 m, and that stretch is reported as weak. But if legal ways run close beside, they're matched instead, and needn't be weak.
 - If the legal route around a one-way street would be too fast, good samples on either side are set aside until there's time for it, or else the smaller part is reported as uncovered.

@@ -166,6 +166,7 @@ The matched positions are in order, in time and along the path, from its start t
 
 ## What's only tested
 - That a path is found at all, that it's the one that was ridden, that noise, waiting and ways beside it add little to it, that a dead end counts just if it was ridden, and that it has no lap that wasn't ridden.
+- That repeats of a position change nothing, and that a real wait is observed.
 - Which first and last samples are set aside, and that the rider is told of one that shares its second with the path's end.
 - The averaging of positions, that each matched position is near its samples, and that no leg is faster than a motorcycle.
 - Reading a line of the map, and refusing a faulty one. That ways are joined just where they share a node's id, and that no segment is over 15 m.

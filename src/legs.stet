@@ -6,6 +6,7 @@ import ./ends
 import ./fixes { Fix, are_clear_of, is_useful, max_silence }
 import ./matcher { Anchor, Match }
 import ./other_ways
+import ./repeats
 import ./roads { Roads, Segment, is_open }
 import ./scatter
 import ./trail { is_connected }
@@ -58,7 +59,8 @@ pub fn of(roads: Roads, trip: Trip) -> List<Leg> {
     if is_silent(trip.samples, period) { is_accounted_for(result, period) }
   }
 
-  var matched = match_samples(roads, trip.samples) else return []
+  fresh = repeats.fresh(trip.samples)
+  var matched = match_samples(roads, fresh) else return []
   (is_first_wrong, is_last_wrong) = ends.are_wrong(roads, matched.fixes, matched.found)
 
   // The rest is matched afresh, so that the sample that's now at the end isn't part of an average.
@@ -66,8 +68,7 @@ pub fn of(roads: Roads, trip: Trip) -> List<Leg> {
   (had_first, had_last) = matched.found.has_ends()
   (loses_first, loses_last) = (is_first_wrong or not had_first, is_last_wrong or not had_last)
   if is_first_wrong or is_last_wrong {
-    useful = trip.samples.filter(is_useful)
-    kept = useful[Int(loses_first)..useful.size - Int(loses_last)]
+    kept = fresh[Int(loses_first)..fresh.size - Int(loses_last)]
     matched = match_samples(roads, kept) else return []
   }
 
@@ -76,7 +77,22 @@ pub fn of(roads: Roads, trip: Trip) -> List<Leg> {
   contested.add_all(other_ways.better_fitted(roads, trip_fixes, found))
   legs = cut(found, trip_fixes, contested)
   (from, until) = (legs[0].from, legs[legs.size - 1].until)
-  lost_instant(loses_first, trip.from, from) + legs + lost_instant(loses_last, trip.until, until)
+  reaches_end = not loses_last and until == fresh[fresh.size - 1].second
+  ending = if reaches_end {
+    last_repeats(trip.samples, until)
+  } else {
+    lost_instant(loses_last, trip.until, until)
+  }
+
+  lost_instant(loses_first, trip.from, from) + legs + ending
+}
+
+// The path ends where its last position was first logged. That position's repeats weren't matched,
+// but they're no less covered than any other's.
+fn last_repeats(samples: [Sample], path_end: Second) -> List<Leg> {
+  last = samples.last_where(is_useful) else return []
+  if not (0 < last.second - path_end <= max_silence) { return [] }
+  [Leg { from: path_end, until: last.second, segments: [], weakness: none }]
 }
 
 // The report tells of an end that's left out by the time that's missing. If the path has another
