@@ -114,3 +114,24 @@ test "any real wait is observed, however often the phone gets a position" (stop:
   measured = measure(each(once, repeated(once, stop.interval)))
   expect is_about(measured, 2000) and measured.stretches.is_empty()
 }
+
+// Puts each sample after one second and before another where the rider was at the first.
+fn frozen(samples: [Sample], after: Int, before: Int) -> List<Sample> {
+  stuck = samples.last_where(each => each.second <= after) else panic("the ride has begun")
+  samples.map(each => if after < each.second < before {
+    Sample { ..stuck, second: each.second }
+  } else {
+    each
+  })
+}
+
+fn weak(measured: Report) -> Text {
+  measured.stretches.map(s => "{s.weakness.name} {s.from}-{s.until}").join(", ")
+}
+
+test "a position that freezes until the last sample leaves all of that time uncovered" {
+  from = each(0, 100)
+  measured = measure(frozen(ride([(0, 0), (2000, 0)], each(1, 5)), from, 200), 1000)
+  expect is_about(measured, 10 * from) and weak(measured) == "uncovered {from}-200"
+  expect measured.fare_check?.verdict == :cannot_tell
+}
