@@ -1,4 +1,5 @@
 // A position that's logged again is no news of where the rider is, unless the rider is waiting.
+import ./fixes
 import ./report { Report }
 import ./town { Spot, grid, ride }
 import ./trip { Paid, Sample }
@@ -134,4 +135,48 @@ test "a position that freezes until the last sample leaves all of that time unco
   measured = measure(frozen(ride([(0, 0), (2000, 0)], each(1, 5)), from, 200), 1000)
   expect is_about(measured, 10 * from) and weak(measured) == "uncovered {from}-200"
   expect measured.fare_check?.verdict == :cannot_tell
+}
+
+// The position freezes at a sample, and stays for `seconds`, or until the last one.
+type Freeze {
+  every_seconds: Int where 1 <= it <= 15,
+  speed: Int where 3 <= it <= 13,
+  percent_before: Int where 0 <= it <= 90,
+  seconds: Int where 31 <= it <= 700,
+}
+
+test "any time that a position is frozen is reported whole, as a gap or as uncovered" (
+  freeze: Freeze,
+) {
+  samples = ride([(0, 0), (2000, 0)], freeze.every_seconds, speed: freeze.speed)
+  from = samples[samples.size * freeze.percent_before / 100].second
+  end = samples[samples.size - 1].second
+  until = samples.first_where(each => each.second >= from + freeze.seconds)?.second else end
+  measured = measure(frozen(samples, from, until))
+
+  // A rider who gets no farther than this may really have waited, and then ridden on in time.
+  lost = freeze.speed * (until - from)
+  if lost <= max(80, max(15, 2 * freeze.speed) * freeze.every_seconds) { return }
+
+  if weak(measured) == "uncovered {from}-{end}" {
+    expect until == end and is_about(measured, freeze.speed * from)
+  } else {
+    expect weak(measured) == "gap {from}-{until}" and is_about(measured, 2000)
+  }
+}
+
+test "any ride on a phone that takes over 30 seconds for a position is inferred, repeats or not" (
+  route: Ride,
+  extra: Interval,
+) {
+  interval = 30 + extra
+  once = thinned(ride(route.spots(), 1, speed: route.speed), [interval])
+
+  // Positions that are any closer could be those of a wait.
+  points = fixes.readings_of(once).map(reading => reading.point)
+  if once.size < 3 or any at in 1..once.size { points[at - 1].distance_to(points[at]) <= 75.0 } {
+    return
+  }
+
+  expect measure(repeated(once, interval)).distance == measure(once).distance
 }
