@@ -1,7 +1,7 @@
 # Notes
 
 ## Open questions about the spec
-None.
+- A position that freezes until the last sample looks just like a real wait that ends with a wrong sample. The first has to be reported whole, and the second shouldn't be uncovered at all. Both are reported as uncovered, which adds no meters that weren't ridden, and gives "can't tell" past 30 seconds. Is that the right side to err on?
 
 ## Rules that must always hold
 1. My path is one unbroken line. It never jumps from one street to another.
@@ -23,6 +23,8 @@ None.
 - A request may give the seconds of a pickup and a later drop-off. The trip then runs from one to the other, both included, and otherwise from the first sample to the last. Every other rule here is about that trip and its samples alone. With fewer than two of them, it's refused with status 4.
 - By rule 5, any time from the pickup to the path's start, or from the path's end to the drop-off, is reported as uncovered, and counts toward "can't tell". That's so even if it's just the wait for the next sample. By rule 13, a gap that spans the pickup or the drop-off isn't crossed, so its part of the trip is uncovered too.
 - A *repeat* is a sample with exactly the position of the one before, whatever its accuracy. A phone is *repeating* at a position if a third or more of the three on either side have repeats and last 30 seconds at most. A position that lasts 30 seconds at most then counts only when it was first logged, though the last one's repeats are still covered. One that lasts longer is a wait, which is taken to end as long before the next position as the longest of those neighbors lasts.
+- A position has *frozen*, and counts only when it was first logged, if the way from the end of its wait to the next position is over 75 m in a straight line, needs over 50 km/h, and needs over one and a half times the speed of each of the next three moves. So over 30 seconds of it are a gap. It hasn't if one of the next four positions is back within 75 m in 30 seconds.
+- A last sample that's logged once doesn't show that. But if it's set aside as wrong, the repeats of the position before it are uncovered too.
 - A gap is more than 30 seconds without a sample that could be matched.
 - A ride the wrong way, on a closed road or off the map is crossed once, by the cheapest legal route, which may be longer than the ride. Its samples are set aside, even where they touch an open way for under about 100 m, and that stretch is reported as weak. But if legal ways run close beside, they're matched instead, and needn't be weak.
 - If the legal route around a one-way street would be too fast, good samples on either side are set aside until there's time for it, or else the smaller part is reported as uncovered.

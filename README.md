@@ -98,6 +98,7 @@ These are the exceptions to rules 6 and 7 in NOTES.md, on noise and on laps.
   - One that's up to 75 m away by road with samples 5 s apart, about 200 m at 15 s, or 400 m at 30 s. On a fast ride it's more, up to twice the usual distance between samples.
   - Either end of a trip of two samples, and the second of two wrong samples in a row.
   - One across a gap, whose meters are reported as inferred.
+- **A frozen position is taken for a wait** if it lasts to the very end, or if the ride goes on from within 75 m of it, or from as far as the rider could have got since the sample before. What was ridden meanwhile may be lost, and not marked. Otherwise its time is a gap, or uncovered if only the last sample is right. So a real wait at one position is uncovered too, if a wrong last sample follows it.
 - A real burst of speed at the very start or end of a slow ride is set aside by that rule too, and reported as uncovered.
 - A ride on a closed or unmapped road among dense alleys looks like a noisy ride through them, so the path weaves. In simulation that part read up to 40% longer than the cheapest legal route, or 60% on one long road, and at times under half of it was marked.
 - A phone that says it's only good to 100 m loses the ride's small turns. Such trips read 5 to 30% short, and are marked as noisy.
@@ -166,7 +167,7 @@ The matched positions are in order, in time and along the path, from its start t
 
 ## What's only tested
 - That a path is found at all, that it's the one that was ridden, that noise, waiting and ways beside it add little to it, that a dead end counts just if it was ridden, and that it has no lap that wasn't ridden.
-- That repeats of a position change nothing, and that a real wait is observed.
+- That repeats of a position change nothing, that a real wait is observed, and that a frozen position is reported.
 - Which first and last samples are set aside, and that the rider is told of one that shares its second with the path's end.
 - The averaging of positions, that each matched position is near its samples, and that no leg is faster than a motorcycle.
 - Reading a line of the map, and refusing a faulty one. That ways are joined just where they share a node's id, and that no segment is over 15 m.

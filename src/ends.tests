@@ -107,6 +107,8 @@ fn first_kept(track: Track) -> Size? {
   if breaks_limits(track, -3.0) { 1 } else if breaks_limits(track, 3.0) { none } else { 0 }
 }
 
+fn longitude_at(east: Int) -> Int { sample(0, F64(east), 0.0).longitude }
+
 test "any end is left out just if it's far and fast, and the rider is told" (hop: Hop) {
   // The matcher may itself leave out a hop that's too fast to ride. In a short trip, that changes
   // the speed that the other end is compared with.
@@ -119,7 +121,14 @@ test "any end is left out just if it's far and fast, and the rider is told" (hop
   track = if is_backward { toward_hop } else { hop.track() }
   first = first_kept(track) else return
   after_last = first_kept(played_backward(track)) else return
-  (start, end) = (track[first], track[track.size - 1 - after_last])
+  var start = track[first], end = track[track.size - 1 - after_last]
+
+  // A last sample that's left out takes along the repeats of the position before it.
+  if after_last == 1 {
+    end = track[first..].first_where(((_, east)) => longitude_at(east) == longitude_at(end.1))
+      else end
+  }
+
   last_second = track[track.size - 1].0
 
   measured = measure_on_street(track)
@@ -174,8 +183,11 @@ test "setting one end aside doesn't bring back the other" {
 
 test "a last sample that's far off doesn't take the wait before it along" {
   riding = List.filled_by(20, i => (3 * i, 42 * i))
-  waiting = List.filled_by(14, i => (60 + 3 * i, 840))
-  expect_report(measure_on_street(riding + waiting + [(100, 1377)]), 840, "uncovered 99-100")
+
+  // A position that doesn't wander at all may have frozen, so its time is uncovered.
+  (wander, weak) = each((2, "uncovered 99-100"), (0, "uncovered 60-100"))
+  waiting = List.filled_by(14, i => (60 + 3 * i, 840 + wander * (i % 2)))
+  expect_report(measure_on_street(riding + waiting + [(100, 1377)]), 840, weak)
 }
 
 test "a gap soon after a fast start doesn't make the start seem wrong, or hide a wrong one" {

@@ -72,9 +72,13 @@ fn Run.add(edit self, next: Fix) {
   }
 }
 
-fn fix_of(sample: Sample) -> Fix {
+pub fn point_of(sample: Sample) -> Point {
   degree = F64(units_per_degree)
-  point = earth.point(F64(sample.latitude) / degree, F64(sample.longitude) / degree)
+  earth.point(F64(sample.latitude) / degree, F64(sample.longitude) / degree)
+}
+
+fn fix_of(sample: Sample) -> Fix {
+  point = point_of(sample)
   Fix {
     point,
     accuracy: if sample.accuracy == 0 { assumed_accuracy } else { F64(sample.accuracy) },

@@ -68,7 +68,11 @@ pub fn of(roads: Roads, trip: Trip) -> List<Leg> {
   (had_first, had_last) = matched.found.has_ends()
   (loses_first, loses_last) = (is_first_wrong or not had_first, is_last_wrong or not had_last)
   if is_first_wrong or is_last_wrong {
-    kept = fresh[Int(loses_first)..fresh.size - Int(loses_last)]
+    var kept = copy fresh[Int(loses_first)..fresh.size - Int(loses_last)]
+
+    // It may be the position before the last that's wrong, by having frozen, so its repeats show
+    // nothing either.
+    if is_last_wrong { kept = repeats.until_last_move(kept) }
     matched = match_samples(roads, kept) else return []
   }
 

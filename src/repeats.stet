@@ -3,16 +3,25 @@
 // A phone may log its latest position many times before it gets a new one, which would show the
 // rider standing still and then leaping ahead. A real wait repeats a position too, and keeps its
 // samples, so that it isn't taken for a gap.
-import ./fixes { is_useful, max_silence }
+import ./fixes { is_useful, max_silence, point_of }
 import ./trip { LongPeriod, Sample, is_silent }
 
 // A position is judged by this many others on each side of it.
 const neighbors = 3
 
+// A rider who leaves a wait by more than all of these had left already.
+const max_meters = 75.0
+const max_speed = 50.0 / 3.6  // in meters per second
+const max_speed_ratio = 1.5   // to the ride that follows
+
 // The samples in a row that have one position. It's held until the next comes, or the samples end.
 data Hold { samples: [Sample], from: Int, until: Int }
 
 fn Hold.seconds(self) -> Int { @until - @from }
+
+fn Hold.distance_to(self, other: Hold) -> F64 {
+  point_of(@samples[0]).distance_to(point_of(other.samples[0]))
+}
 
 fn position_of(sample: Sample) -> (Int, Int) { (sample.latitude, sample.longitude) }
 
@@ -34,17 +43,36 @@ fn update_interval(holds: [Hold], at: Size) -> Int? {
   repeated.map(hold => hold.seconds()).max()
 }
 
+// Whether the ride goes on from too far away for the rider to have waited until the second `left`.
+fn is_frozen(hold: Hold, left: Int, later: [Hold]) -> Bool {
+  // Strays come back soon.
+  soon = later.filter(other => other.from - hold.until <= max_silence)
+  if soon.any(other => hold.distance_to(other) <= max_meters) { return false }
+
+  var speed = max_speed
+  for at in 1..later.size {
+    meters = later[at - 1].distance_to(later[at])
+    speed = max(speed, max_speed_ratio * meters / F64(max(later[at - 1].seconds(), 1)))
+  }
+
+  hold.distance_to(later[0]) > speed * F64(hold.until - left)
+}
+
 // Returns how many of a position's samples show where the rider was.
 fn fresh_count(holds: [Hold], at: Size) -> Size {
-  hold = holds[at]
+  (hold, later) = (holds[at], holds[at + 1..].first_items(neighbors + 1))
   if hold.samples.size == 1 { return 1 }
   interval = update_interval(holds, at)
   if interval is not none and hold.seconds() <= max_silence { return 1 }
-  if at == holds.size - 1 { return hold.samples.size }
+  if later.is_empty() { return hold.samples.size }
 
-  // This is a wait, which may have ended at any time since the phone last got a position.
+  // A wait may have ended at any time since the phone last got a position.
   waited = hold.samples.count(sample => sample.second < hold.until - (interval else 0))
-  min(waited + 1, hold.samples.size)
+  count = min(waited + 1, hold.samples.size)
+
+  // Nothing bears out a last sample, so it's left to the rule for a wrong end.
+  if later.size == 1 and later[0].samples.size == 1 { return count }
+  if is_frozen(hold, hold.samples[count - 1].second, later) { 1 } else { count }
 }
 
 // Returns the useful samples, less the repeats that the rider may have ridden on from.
@@ -62,4 +90,18 @@ pub fn fresh(samples: [Sample]) -> List<Sample> {
   }
 
   kept
+}
+
+// Returns the samples up to the first that has their last position. A path needs two, so a position
+// that never changes gets its first twice.
+pub fn until_last_move(samples: [Sample]) -> List<Sample> {
+  claim every period: LongPeriod {
+    if is_silent(samples, period) { is_silent(result, period) }
+  }
+
+  if samples.size < 2 { return copy samples }
+  last = position_of(samples[samples.size - 1])
+  elsewhere = samples.find_last_where(sample => position_of(sample) != last)
+    else return [samples[0], samples[0]]
+  copy samples[..elsewhere + 2]
 }

@@ -178,5 +178,7 @@ test "any ride on a phone that takes over 30 seconds for a position is inferred,
     return
   }
 
-  expect measure(repeated(once, interval)).distance == measure(once).distance
+  // The last position's repeats are a wait, which may place the path's end a segment away.
+  (plain, again) = (measure(once).distance, measure(repeated(once, interval)).distance)
+  expect (again.inferred - plain.inferred).abs() <= 15 and again.observed <= plain.observed + 15
 }
