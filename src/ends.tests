@@ -109,6 +109,16 @@ fn first_kept(track: Track) -> Size? {
 
 fn longitude_at(east: Int) -> Int { sample(0, F64(east), 0.0).longitude }
 
+// A first position that's repeated, and then left by one fast step, counts just once. It's then
+// judged as an end, unless the only other position is briefly repeated too, which leaves two
+// samples.
+fn Hop.has_frozen_start(self) -> Bool {
+  later_seconds = @later_samples * @every_seconds
+  longitude_at(@meters) == longitude_at(0)
+    and @early_samples == 1
+    and later_seconds > if @later_speed == 0 { 30 } else { 0 }
+}
+
 test "any end is left out just if it's far and fast, and the rider is told" (hop: Hop) {
   // The matcher may itself leave out a hop that's too fast to ride. In a short trip, that changes
   // the speed that the other end is compared with.
@@ -118,7 +128,10 @@ test "any end is left out just if it's far and fast, and the rider is told" (hop
   if not can_be_ridden and first_kept(toward_hop) != first_kept(without_hop) { return }
 
   is_backward = each(false, true)
-  track = if is_backward { toward_hop } else { hop.track() }
+  logged = if is_backward { toward_hop } else { hop.track() }
+
+  var track = copy logged
+  if not is_backward and hop.has_frozen_start() { _ = track.remove(1) }
   first = first_kept(track) else return
   after_last = first_kept(played_backward(track)) else return
   var start = track[first], end = track[track.size - 1 - after_last]
@@ -131,7 +144,7 @@ test "any end is left out just if it's far and fast, and the rider is told" (hop
 
   last_second = track[track.size - 1].0
 
-  measured = measure_on_street(track)
+  measured = measure_on_street(logged)
 
   // Such a hop can also make a wait beside it look like scatter. That end is weak, so it may stay.
   hop_second = if is_backward { last_second } else { 0 }
@@ -140,7 +153,11 @@ test "any end is left out just if it's far and fast, and the rider is told" (hop
   )
 
   if is_noisy and not can_be_ridden { return }
-  expect (measured.distance.total() - (end.1 - start.1)).abs() <= 30
+
+  // The path may stop a segment short of a hop that's kept though it's too fast to ride.
+  is_cut_short = not can_be_ridden and first + after_last == 0
+  error = measured.distance.total() - (end.1 - start.1)
+  expect (if is_cut_short { -45 } else { -30 }) <= error <= 30
   uncovered = measured.stretches.filter(stretch => stretch.weakness == :uncovered)
   expect uncovered.size == first + after_last
   expect first == 0 or uncovered[0].from == 0
