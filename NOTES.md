@@ -30,6 +30,7 @@
 - If the legal route around a one-way street would be too fast, good samples on either side are set aside until there's time for it, or else the smaller part is reported as uncovered.
 - If a trip begins or ends on a wrong-way stretch, the path goes to that end by the cheapest legal route, as inferred distance, or leaves it uncovered if that route is too long or too fast. Either way it's reported as weak.
 - Where a legal way through runs within 20 m of the samples, the path follows it, and not a way that forces a return that the samples don't show. That holds at any speed and rate of sampling, and for a lane of any length. A ride that the samples show going up a dead end and back counts in full.
+- A turn back is *plain*, and counts to its tip with no cost for the U-turn, if on each side of the tip four or more samples lead steadily away from it, and the two sides keep together. They have to reach 80 m with an accuracy of 25 m or better, or 45 m at about 2 m/s or more with an accuracy of 10 m or better. Samples within 10 m of the tip don't count, so the rider may stop there. Three tips in a row within 100 m of each other are a wait's drift, and aren't plain.
 - A stretch is reported as parallel where another way that leads the same way, and that could have been reached, is nearer to the samples than the path is. One position alone has to be 10 m nearer.
 - A `path`, `footway`, `pedestrian` or `cycleway` is closed unless it has a `motorcycle` tag that allows it.
 - Roads from `trunk` down to `living_street`, `service` and `track` are open. Motorways, busways and `motorroad=yes` need a `motorcycle` tag that allows them. Steps, areas and roads under construction are always closed.

@@ -92,6 +92,8 @@ These are the exceptions to rules 6 and 7 in NOTES.md, on noise and on laps.
 - **A slow, smooth drift can look just like riding.** It may be counted, even during a wait, and it may not be marked. Where a rider went against a one-way street, drift can also make the path switch between the streets on either side.
 - A drift onto a dead end is only seen through while the street is within 20 m of the samples. If many are farther, a slow ride can still be taken up the lane and back, or lose what comes after it.
 - A real ride up a dead end that's within 20 m of the street is left out if the samples don't show the return, as when the phone was off.
+- **A turn back is only sure to count if it's at least 80 m and four samples long,** and those samples lead steadily out and back, with an accuracy of 25 m or better. With an accuracy of 10 m or better, and at 2 m/s or more, 45 m is enough. It then loses at most about the distance between two samples. Any other is weighed against drift, so it may lose its tip or be lost whole, and that may not be marked. So may three turns back in a row within 100 m of each other.
+- A drift that leads out and back in just that way is counted as a turn back.
 - Where a ride turns back and its samples are about 100 m or more apart, the one at the turn can be taken for a stray. The ride to it and back is then lost, and that may not be marked.
 - A wait whose scatter shows in only a few samples, as in a minute or with samples 15 s apart, can still add a trip around the block, which may not be marked.
 - A wrong first or last sample is set aside only if the path to it is over 75 m, needs over 50 km/h, and needs over twice the speed of the minute beside it. So these are still believed, and may not be marked:
@@ -166,7 +168,7 @@ A *way* is a road or an alley in the map, and its *nodes* are the points that gi
 The matched positions are in order, in time and along the path, from its start to its end, and each is at the node that it was matched to. If they ever aren't, the reply says that the server has a bug.
 
 ## What's only tested
-- That a path is found at all, that it's the one that was ridden, that noise, waiting and ways beside it add little to it, that a dead end counts just if it was ridden, and that it has no lap that wasn't ridden.
+- That a path is found at all, that it's the one that was ridden, that noise, waiting and ways beside it add little to it, that a dead end or a turn back counts just if it was ridden, and that it has no lap that wasn't ridden.
 - That repeats of a position change nothing, that a real wait is observed, and that a frozen position is reported.
 - Which first and last samples are set aside, and that the rider is told of one that shares its second with the path's end.
 - The averaging of positions, that each matched position is near its samples, and that no leg is faster than a motorcycle.

@@ -2,6 +2,7 @@
 // together to show movement, so a wait at a light is one fix, however much its samples wander.
 import ./earth { Point }
 import ./trip { LongPeriod, Sample, Second, is_silent, units_per_degree }
+import ./turns_back
 
 // A silence of more seconds than this is a gap.
 pub const max_silence = 30
@@ -19,6 +20,7 @@ pub data Fix {
   first: Point,                // where its first sample was
   last: Point,                 // and its last
   is_scattered: Bool = false,  // true if a sample's accuracy had to be corrected
+  is_turn_back: Bool = false,  // true if it's at the tip of a plain turn back
 } where from <= until
 
 pub spec fn are_clear_of(fixes: [Fix], period: LongPeriod) -> Bool {
@@ -38,7 +40,7 @@ pub fn radius(fix: Fix) -> F64 { spread(fix) * (2.0 * skip_cost).sqrt() }
 // neighbors. Otherwise a stray fix would lengthen the straight lines, and so excuse the detour to
 // it.
 pub fn steadied(fixes: [Fix], at: Size) -> Point {
-  if at == 0 or at == fixes.size - 1 { return fixes[at].point }
+  if at == 0 or at == fixes.size - 1 or fixes[at].is_turn_back { return fixes[at].point }
   (before, fix, after) = (fixes[at - 1], fixes[at], fixes[at + 1])
   if max(fix.from - before.until, after.from - fix.until) > max_silence { return fix.point }
   earth.median(before.point, fix.point, after.point)
@@ -52,23 +54,33 @@ fn Run.new(fix: Fix) -> Run { Run { fix, weight: weight_of(fix), count: 1 } }
 fn weight_of(fix: Fix) -> F64 { 1.0 / (fix.accuracy * fix.accuracy) }
 
 fn Run.accepts(self, next: Fix) -> Bool {
-  reach = max(min_spacing, 1.5 * next.accuracy)
+  if next.is_turn_back { return false }
+
+  // A stop at a tip belongs to it, since the U-turn is only free as the path leaves that fix.
+  reach = if @fix.is_turn_back {
+    turns_back.tip_radius
+  } else {
+    max(min_spacing, 1.5 * next.accuracy)
+  }
+
   next.from - @fix.until <= max_silence and @fix.first.distance_to(next.point) < reach
 }
 
 // Errors among tall buildings last for many seconds, so more samples don't make a fix more
-// accurate.
+// accurate. A tip stays where it is, since an average would blunt it.
 fn Run.add(edit self, next: Fix) {
   @weight += weight_of(next)
   @count += 1
+  share = if @fix.is_turn_back { 0.0 } else { weight_of(next) / @weight }
   @fix = Fix {
-    point: @fix.point.toward(next.point, weight_of(next) / @weight),
+    point: @fix.point.toward(next.point, share),
     accuracy: (F64(@count) / @weight).sqrt(),
     from: @fix.from,
     until: next.until,
     first: @fix.first,
     last: next.last,
     is_scattered: @fix.is_scattered or next.is_scattered,
+    is_turn_back: @fix.is_turn_back,
   }
 }
 
@@ -91,7 +103,8 @@ fn fix_of(sample: Sample) -> Fix {
 
 // A spike jumps away and straight back, faster than a rider could. It would cut a run in two.
 fn is_spike(before: Fix, fix: Fix, after: Fix) -> Bool {
-  after.from - before.until <= 6
+  not fix.is_turn_back
+    and after.from - before.until <= 6
     and earth.detour(before.point, fix.point, after.point) > fix.accuracy + 30.0
 }
 
@@ -135,7 +148,7 @@ pub fn condense(readings: [Fix]) -> List<Fix> {
     if are_clear_of(readings, period) { are_clear_of(result, period) }
   }
 
-  singles = without_spikes(readings)
+  singles = without_spikes(turns_back.marked(readings))
   if singles.size <= 2 { return singles }
 
   var fixes: List<Fix> = [singles[0]], run = Run.new(singles[1])

@@ -128,7 +128,8 @@ fn Lattice.miss(self, fix: Size, segment: SegmentId) -> F64 {
 
 fn Lattice.miss_cost(self, fix: Size, segment: SegmentId) -> F64 {
   handicap = if @shunned.has(@trail.roads.segments[segment].to) { shun_cost } else { 0.0 }
-  miss = if @drifting.has(fix) { @miss_despite_drift(fix, segment) } else { @miss(fix, segment) }
+  may_drift = @drifting.has(fix) and not @fixes[fix].is_turn_back
+  miss = if may_drift { @miss_despite_drift(fix, segment) } else { @miss(fix, segment) }
   (miss / spread(@fixes[fix])).powi(2) / 2.0 + handicap
 }
 
@@ -151,6 +152,11 @@ fn Lattice.miss_despite_drift(self, fix: Size, segment: SegmentId) -> F64 {
   least
 }
 
+fn Lattice.is_nearest_on_its_way(self, fix: Size, segment: SegmentId) -> Bool {
+  roads = @trail.roads
+  roads.exits[roads.segments[segment].to].all(exit => @miss(fix, segment) <= @miss(fix, exit))
+}
+
 // The cheapest guess so far for each segment near a fix. None is dropped for being dearer than a
 // guess at another segment, since that one's way may turn out to lead nowhere.
 type Round { fix: Size, guesses: Map<SegmentId, Guess> = Map() }
@@ -158,6 +164,12 @@ type Round { fix: Size, guesses: Map<SegmentId, Guess> = Map() }
 fn Lattice.advance(edit self, fix: Size) {
   var nearby = @trail.roads.ending_near(@fixes[fix].point, radius(@fixes[fix]))
   nearby.retain(segment => @courses[fix].allows(@trail.roads, segment))
+
+  // A path would rather turn at an earlier node, since each meter to a tip costs it two.
+  if @fixes[fix].is_turn_back {
+    nearby.retain(segment => @is_nearest_on_its_way(fix, segment))
+  }
+
   if nearby.is_empty() { return }
 
   // A path may begin here, by setting aside all the fixes before this one.
@@ -196,7 +208,7 @@ fn Lattice.continue_from(edit self, layer: Layer, edit round: Round) {
   // An arrival that costs more than this can't improve any guess.
   useful = round.guesses.map((segment, guess) => guess.cost - @miss_cost(round.fix, segment)).max()
     else panic("a round has a guess")
-  var search = Search.new(@trail, starts, goal, round.guesses.keys())
+  var search = Search.new(@trail, starts, goal, round.guesses.keys(), from.is_turn_back)
   while search.next(edit @trail, useful * meters_per_cost) is some(arrival) {
     segment = @trail.segment(arrival.step)
     cost = arrival.cost / meters_per_cost + @miss_cost(round.fix, segment)

@@ -35,17 +35,25 @@ fn is_before(a: Lead, b: Lead) -> Bool { a.estimate < b.estimate }
 
 pub type Search {
   goal: Goal,
+  may_turn_back: Bool,
   unreached: Set<SegmentId>,
   unreached_on_mainland: Int,
   leads: Heap<Lead> = Heap(),
   settled: Set<SegmentId> = Set(),
 }
 
-// The targets are segments that end inside the goal.
-pub fn Search.new(trail: Trail, starts: [Start], goal: Goal, targets: [SegmentId]) -> Search {
+// The targets are segments that end inside the goal. With `may_turn_back`, steering costs nothing
+// at a start.
+pub fn Search.new(
+  trail: Trail,
+  starts: [Start],
+  goal: Goal,
+  targets: [SegmentId],
+  may_turn_back: Bool = false,
+) -> Search {
   unreached = Set.of(targets)
   unreached_on_mainland = unreached.count(target => trail.roads.is_on_mainland(target))
-  var search = Search { goal, unreached, unreached_on_mainland }
+  var search = Search { goal, may_turn_back, unreached, unreached_on_mainland }
   for start, Start { step, cost } in starts {
     segment = trail.segment(step)
     lead = Lead { estimate: cost, cost, meters: 0, start, segment, after: step, exit: none }
@@ -93,9 +101,11 @@ fn Search.offer_exits(edit self, trail: Trail, step: StepId, lead: Lead) {
   for exit, segment in trail.exits(step) {
     if @settled.has(segment) { continue }
     next = trail.roads.segments[segment]
-    cost = lead.cost
-      + F64(next.meters)
-      + steering_cost(trail.roads.points, trail.roads.segments[lead.segment], next)
+    var cost = lead.cost + F64(next.meters)
+    if not (@may_turn_back and lead.exit is none) {
+      cost += steering_cost(trail.roads.points, trail.roads.segments[lead.segment], next)
+    }
+
     meters = lead.meters + next.meters
     @offer(trail, Lead { ..lead, cost, meters, segment, after: step, exit: u32(exit) })
   }
