@@ -89,7 +89,7 @@ All distances are in whole meters. A *distance* is two varints: the meters that 
 | 1 | gap | No sample was matched for over 30 seconds. These stretches add up to the inferred meters |
 | 2 | uncovered | The path begins after the trip does, or ends before it does. **What was ridden then is missing from the distance.** It lasts 0 seconds if the sample that's left out shares its second with the next |
 | 3 | detour | The legal route is much longer than the line of the samples |
-| 4 | strays | Several samples in a row fit no open way, or one went against a one-way street, and they were set aside |
+| 4 | strays | Several samples in a row fit no open way, one went against a one-way street, or up to three jumped away and back, and they were set aside |
 | 5 | noisy | The positions are poor, as among tall buildings, by the phone's own estimate or by how they scatter |
 | 6 | parallel | Another way nearby fits the samples nearly as well, or better |
 

@@ -96,6 +96,12 @@ These are the exceptions to rules 6 and 7 in NOTES.md, on noise and on laps.
 - A drift that leads out and back in just that way is counted as a turn back.
 - Where a ride turns back and its samples are about 100 m or more apart, the one at the turn can be taken for a stray. The ride to it and back is then lost, and that may not be marked.
 - A wait whose scatter shows in only a few samples, as in a minute or with samples 15 s apart, can still add a trip around the block, which may not be marked.
+- **A jump in the middle of a ride is set aside** only if it's one to three samples, and the path through it is over 75 m longer, needs over 50 km/h, and needs over one and a half times the speed of the minutes before and after. So these are still believed, and may not be marked:
+  - One of four or more samples, or one that adds 75 m or less.
+  - One that there's time to ride at 50 km/h. At 36 km/h, one sample may add about 115 m with samples 15 s apart, or 230 m at 30 s, and three may add twice that. A slower ride leaves time for more.
+  - One that adds under half of what was really ridden in that time, or that's within a minute of much faster riding or of another jump.
+  - Rarely, one that's near those limits, where the path also skips a good sample beside it.
+- A real burst of speed around a block is set aside by that rule too, and reported as weak.
 - A wrong first or last sample is set aside only if the path to it is over 75 m, needs over 50 km/h, and needs over twice the speed of the minute beside it. So these are still believed, and may not be marked:
   - One that's up to 75 m away by road with samples 5 s apart, about 200 m at 15 s, or 400 m at 30 s. On a fast ride it's more, up to twice the usual distance between samples.
   - Either end of a trip of two samples, and the second of two wrong samples in a row.
@@ -170,6 +176,7 @@ The matched positions are in order, in time and along the path, from its start t
 ## What's only tested
 - That a path is found at all, that it's the one that was ridden, that noise, waiting and ways beside it add little to it, that a dead end or a turn back counts just if it was ridden, and that it has no lap that wasn't ridden.
 - That repeats of a position change nothing, that a real wait is observed, and that a frozen position is reported.
+- Which samples are set aside as a jump, that they add nothing, and that the rider is told.
 - Which first and last samples are set aside, and that the rider is told of one that shares its second with the path's end.
 - The averaging of positions, that each matched position is near its samples, and that no leg is faster than a motorcycle.
 - Reading a line of the map, and refusing a faulty one. That ways are joined just where they share a node's id, and that no segment is over 15 m.

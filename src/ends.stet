@@ -1,6 +1,7 @@
 // Finds a first or last sample that's from a few streets away, as one often is just after a phone
 // wakes. The matcher believes it, since a path to an end needn't come back.
 import ./fixes { Fix, max_silence }
+import ./jumps
 import ./matcher { Match }
 import ./pace { Place, backward, opening_speed }
 import ./roads { Roads }
@@ -30,7 +31,9 @@ fn is_leap(from: Fix, to: Fix) -> Bool {
 // An end has no path to be judged by if the matcher left it out, or left out the run of samples
 // next to it in its favor. Good fixes may have been lost that way, so the straight line has to do.
 fn has_path(found: Match, end: Size, neighbor: Size, fixes: [Fix]) -> Bool {
-  is_run = fixes[neighbor].from < fixes[neighbor].until
+  // A run that's any shorter may be a jump.
+  is_run =
+    fixes[neighbor].from < fixes[neighbor].until and fixes[neighbor].samples > jumps.max_samples
   found.anchors.any(anchor => anchor.fix == end)
     and (not is_run or found.anchors.any(anchor => anchor.fix == neighbor))
 }

@@ -19,6 +19,7 @@ pub data Fix {
   until: Second,               // and of its last
   first: Point,                // where its first sample was
   last: Point,                 // and its last
+  samples: Int = 1,            // how many it has
   is_scattered: Bool = false,  // true if a sample's accuracy had to be corrected
   is_turn_back: Bool = false,  // true if it's at the tip of a plain turn back
 } where from <= until
@@ -47,9 +48,9 @@ pub fn steadied(fixes: [Fix], at: Size) -> Point {
 }
 
 // A fix that's being gathered. Its samples are weighted by how accurate they say they are.
-type Run { fix: Fix, weight: F64, count: Int }
+type Run { fix: Fix, weight: F64 }
 
-fn Run.new(fix: Fix) -> Run { Run { fix, weight: weight_of(fix), count: 1 } }
+fn Run.new(fix: Fix) -> Run { Run { fix, weight: weight_of(fix) } }
 
 fn weight_of(fix: Fix) -> F64 { 1.0 / (fix.accuracy * fix.accuracy) }
 
@@ -70,15 +71,16 @@ fn Run.accepts(self, next: Fix) -> Bool {
 // accurate. A tip stays where it is, since an average would blunt it.
 fn Run.add(edit self, next: Fix) {
   @weight += weight_of(next)
-  @count += 1
+  samples = @fix.samples + 1
   share = if @fix.is_turn_back { 0.0 } else { weight_of(next) / @weight }
   @fix = Fix {
     point: @fix.point.toward(next.point, share),
-    accuracy: (F64(@count) / @weight).sqrt(),
+    accuracy: (F64(samples) / @weight).sqrt(),
     from: @fix.from,
     until: next.until,
     first: @fix.first,
     last: next.last,
+    samples,
     is_scattered: @fix.is_scattered or next.is_scattered,
     is_turn_back: @fix.is_turn_back,
   }

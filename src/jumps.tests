@@ -71,7 +71,11 @@ test "any jump adds nothing and is reported, unless the rule believes it" (leap:
 
   // One stray alone may go unmarked, and so may those that are dropped as spikes.
   if added <= 50 and leap.count > 1 and leap.north.abs() >= 100 and leap.every_seconds > 3 {
+    // Where the rule for ends applies instead, the path begins or ends at one of them.
     expect is_weak(measured, from, until)
+      or measured.stretches.any(
+        each => each.weakness == :uncovered and each.from <= until and from <= each.until
+      )
   }
 }
 

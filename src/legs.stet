@@ -4,6 +4,7 @@ import ./courses { Course }
 import ./dead_ends
 import ./ends
 import ./fixes { Fix, are_clear_of, is_useful, max_silence }
+import ./jumps
 import ./matcher { Anchor, Match }
 import ./other_ways
 import ./repeats
@@ -128,6 +129,11 @@ fn match_samples(roads: Roads, samples: [Sample]) -> Matched? {
   }
 
   found = dead_ends.avoided(roads, trip_fixes, found)
+  if jumps.courses_without(roads, trip_fixes, found) is some(allowed)
+      and matcher.match_along(roads, trip_fixes, allowed) is some(direct) {
+    found = dead_ends.avoided(roads, trip_fixes, direct)
+  }
+
   Matched { fixes: trip_fixes, found }
 }
 
@@ -191,10 +197,14 @@ fn weakness_of(
   // Turning a corner makes a leg up to 1.41 times as long as the straight line.
   if F64(leg.meters()) > 1.5 * from.point.distance_to(to.point) + 100.0 { return :detour }
 
-  // One stray fix leaves evidence that's no worse than a slower rate of sampling would, unless it
-  // shows that the rider had left the open ways.
-  set_aside = courses[start.fix + 1..end.fix]
-  if set_aside.size > 1 or set_aside.any(course => course is not :free) { return :strays }
+  // One stray sample leaves evidence that's no worse than a slower rate of sampling would, unless
+  // it shows that the rider had left the open ways, or it was a jump and so might have been a
+  // detour.
+  if trip_fixes[start.fix + 1..end.fix].sum(fix => fix.samples) > 1
+      or courses[start.fix + 1..end.fix].any(course => course is not :free) {
+    return :strays
+  }
+
   error = (max(from.accuracy, start.miss) + max(to.accuracy, end.miss)) / 2.0
   if error > max_good_error or from.is_scattered or to.is_scattered { return :noisy }
   if contested.has(start.fix) and contested.has(end.fix) { :parallel } else { none }
