@@ -178,7 +178,9 @@ test "any ride on a phone that takes over 30 seconds for a position is inferred,
     return
   }
 
-  // The last position's repeats are a wait, which may place the path's end a segment away.
-  (plain, again) = (measure(once).distance, measure(repeated(once, interval)).distance)
-  expect (again.inferred - plain.inferred).abs() <= 15 and again.observed <= plain.observed + 15
+  // The last position's repeats are a wait, which is part of the minute that a jump is judged by.
+  with_wait = once[..once.size - 1] + repeated(once.last_items(1), interval)
+  measured = measure(repeated(once, interval))
+  expect measured == measure(with_wait)
+  expect measured.distance.observed <= measure(once).distance.observed + 15
 }
