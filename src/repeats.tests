@@ -126,14 +126,18 @@ fn frozen(samples: [Sample], after: Int, before: Int) -> List<Sample> {
   })
 }
 
-fn weak(measured: Report) -> Text {
-  measured.stretches.map(s => "{s.weakness.name} {s.from}-{s.until}").join(", ")
+// Describes the gaps and the uncovered stretches, as in "gap 20-60".
+fn missing(measured: Report) -> Text {
+  measured.stretches
+    .filter(s => s.weakness is :gap | :uncovered)
+    .map(s => "{s.weakness.name} {s.from}-{s.until}")
+    .join(", ")
 }
 
 test "a position that freezes until the last sample leaves all of that time uncovered" {
   from = each(0, 100)
   measured = measure(frozen(ride([(0, 0), (2000, 0)], each(1, 5)), from, 200), 1000)
-  expect is_about(measured, 10 * from) and weak(measured) == "uncovered {from}-200"
+  expect is_about(measured, 10 * from) and missing(measured) == "uncovered {from}-200"
   expect measured.fare_check?.verdict == :cannot_tell
 }
 
@@ -158,10 +162,10 @@ test "any time that a position is frozen is reported whole, as a gap or as uncov
   lost = freeze.speed * (until - from)
   if lost <= max(80, max(15, 2 * freeze.speed) * freeze.every_seconds) { return }
 
-  if weak(measured) == "uncovered {from}-{end}" {
+  if missing(measured) == "uncovered {from}-{end}" {
     expect until == end and is_about(measured, freeze.speed * from)
   } else {
-    expect weak(measured) == "gap {from}-{until}" and is_about(measured, 2000)
+    expect missing(measured) == "gap {from}-{until}" and is_about(measured, 2000)
   }
 }
 
