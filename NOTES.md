@@ -46,7 +46,7 @@
 - The first sample is set aside if the path from it to the next is over 75 m long, needs over 50 km/h, and needs over twice the average speed of the minute that follows, or of the rest of the path if that's shorter. The path then begins at the next sample, and the time left out is reported as uncovered, even if that's 0 seconds. The last sample is judged likewise, against the minute before it.
 - That's done once at each end, and not to a trip of two samples or across a gap. Samples that are ignored for their accuracy don't count, and nor does a next sample that the path doesn't pass. If the minute ends inside a gap, just the time before the gap counts, unless there's none.
 - One to three samples in a row are set aside as a *jump* if the path from the sample before them to the sample after is over 75 m longer than the cheapest legal route, needs over 50 km/h, and needs over one and a half times the average speed of the minute before and of the minute after, as far as the trip has them. That stretch is reported as strays, or as a gap if it's over 30 seconds. A sample that adds nothing isn't set aside along with a jump beside it.
-- Jumps are looked for once, among the samples that the path passes, and before the ends are judged. But if an end is wrong by its own rule, the samples next to it are only a jump if the path's other step, between them and the rest of the ride, is too fast as well.
+- Jumps are looked for once, among the samples that the path passes, and before the ends are judged. If the path skips the sample before or after them, a straight line stands in for it. Then, or if that sample is a wrong end, they're only a jump if the step on their other side is too fast as well.
 - A path's two ends are placed on points that are up to 15 m apart.
 - The main streets are the eight names with the most meters, leaving out any with under 50 m.
 - A request may give the distance that was paid for, from 1 to 1,000,000 m. Its report then comes with a sure distance, a shortest legal route and a verdict. A refusal has none of them.

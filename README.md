@@ -100,7 +100,6 @@ These are the exceptions to rules 6 and 7 in NOTES.md, on noise and on laps.
   - One of four or more samples, or one that adds 75 m or less.
   - One that there's time to ride at 50 km/h. At 36 km/h, one sample may add about 115 m with samples 15 s apart, or 230 m at 30 s, and three may add twice that. A slower ride leaves time for more.
   - One that adds under half of what was really ridden in that time, or that's within a minute of much faster riding or of another jump.
-  - Rarely, one that's near those limits, where the path also skips a good sample beside it.
 - A real burst of speed around a block is set aside by that rule too, and reported as weak. So can a winding ride at over 50 km/h be, if its samples are so far apart that the minutes beside it seem slow.
 - A wrong first or last sample is set aside only if the path to it is over 75 m, needs over 50 km/h, and needs over twice the speed of the minute beside it. So these are still believed, and may not be marked:
   - One that's up to 75 m away by road with samples 5 s apart, about 200 m at 15 s, or 400 m at 30 s. On a fast ride it's more, up to twice the usual distance between samples.

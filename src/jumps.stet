@@ -23,52 +23,60 @@ fn Jump.only_widens(self, inner: Jump) -> Bool {
   @before <= inner.before and inner.after <= @after and @added <= inner.added + max_segment_meters
 }
 
-// The matcher may have left out an end of the trip in order to follow a jump. A straight line then
-// stands in for the path between that end and the `nearest` place.
-fn left_out_end(roads: Roads, fixes: [Fix], end: Size, nearest: Place) -> List<Place> {
-  if nearest.fix == end { return [] }
-  fix = fixes[end]
-  segment = roads.ending_near(fix.point, radius(fix))
-      .min_by(id => roads.end_point(id).distance_to(fix.point))
-    else return []
-  line = roads.end_point(segment).distance_to(roads.points[nearest.node])
-  meters = if end < nearest.fix { nearest.meters - line } else { nearest.meters + line }
-  mark = Mark { second: fix.from, meters }
-  [Place { fix: end, node: roads.segments[segment].to, meters, first: mark, last: mark }]
+// A sample that may be the one before a jump, or the one after. `usual_speed` is that of the minute
+// beyond it. It's in doubt if the path skips it, or if it's a wrong end.
+data Neighbor { place: Place, usual_speed: F64, is_in_doubt: Bool }
+
+fn speed_limit(usual_speed: F64) -> F64 { max(max_speed, max_speed_ratio * usual_speed) }
+
+fn could_ride(one: Fix, other: Fix, usual_speed: F64) -> Bool {
+  seconds = max(other.from - one.until, one.from - other.until)
+  one.point.distance_to(other.point) <= speed_limit(usual_speed) * F64(seconds)
 }
 
-// A trip's places in both orders, and whether the rule for ends finds its first or last fix wrong.
-data Ride { places: List<Place>, reversed: List<Place>, is_first_wrong: Bool, is_last_wrong: Bool }
+// The matcher may have skipped good samples in order to follow a jump. So this returns the next few
+// fixes from a place, as far as the next on the path, with a straight line to any that are skipped.
+// `step` is -1 for those before it, and 1 for those after.
+fn neighbors_of(
+  roads: Roads,
+  fixes: [Fix],
+  from: Place,
+  step: Int,
+  next: Neighbor?,
+) -> List<Neighbor> {
+  var neighbors = List<Neighbor>()
+  for count in 1..=max_samples {
+    at = from.fix + step * count
+    if next?.place.fix == at { break }
+    fix = fixes.get(at) else break
+    nearest = roads.ending_near(fix.point, radius(fix))
+        .min_by(id => roads.end_point(id).distance_to(fix.point))
+      else continue
+    if next is some(beyond) and not could_ride(fixes[beyond.place.fix], fix, beyond.usual_speed) {
+      continue
+    }
 
-fn Ride.new(roads: Roads, fixes: [Fix], found: Match) -> Ride {
-  on_path = pace.places_of(roads, fixes, found)
-  places = left_out_end(roads, fixes, 0, on_path[0])
-    + on_path
-    + left_out_end(roads, fixes, fixes.size - 1, on_path[on_path.size - 1])
-  (is_first_wrong, is_last_wrong) = ends.are_wrong(roads, fixes, found)
-  Ride { reversed: backward(places), places, is_first_wrong, is_last_wrong }
-}
-
-fn Ride.needs_over(self, speed: F64, from: Size, to: Size) -> Bool {
-  (start, end) = (@places[from].last, @places[to].first)
-  end.meters - start.meters > speed * F64(end.second - start.second)
-}
-
-// Whether the path between two places is too fast, both in itself and for the minutes around it.
-fn Ride.is_too_fast(self, before: Size, after: Size) -> Bool {
-  if not @needs_over(max_speed, before, after) { return false }
-  last = @places.size - 1
-  minutes = [opening_speed(@reversed[last - before..]), opening_speed(@places[after..])]
-  var limit = max_speed
-  for speed in minutes.filter_map(each => each) { limit = max(limit, max_speed_ratio * speed) }
-
-  // A wrong end makes the good samples beside it look like a jump, but it leaps only once.
-  if @is_first_wrong and before == 0 and not @needs_over(limit, after - 1, after) { return false }
-  if @is_last_wrong and after == last and not @needs_over(limit, before, before + 1) {
-    return false
+    meters = from.meters + F64(step) * roads.points[from.node].distance_to(roads.end_point(nearest))
+    (first, last) = (Mark { second: fix.from, meters }, Mark { second: fix.until, meters })
+    place = Place { fix: at, node: roads.segments[nearest].to, meters, first, last }
+    neighbors.push(Neighbor { place, usual_speed: next?.usual_speed else 0.0, is_in_doubt: true })
   }
 
-  @needs_over(limit, before, after)
+  if next is some(on_path) { neighbors.push(on_path) }
+  neighbors
+}
+
+fn needs_over(speed: F64, from: Place, to: Place) -> Bool {
+  to.first.meters - from.last.meters > speed * F64(to.first.second - from.last.second)
+}
+
+fn is_too_fast(before: Neighbor, between: [Place], after: Neighbor) -> Bool {
+  limit = speed_limit(max(before.usual_speed, after.usual_speed))
+
+  // A wrong neighbor makes good samples look like a jump, but then the path leaps only once.
+  needs_over(limit, before.place, after.place)
+    and (not before.is_in_doubt or needs_over(limit, between[between.size - 1], after.place))
+    and (not after.is_in_doubt or needs_over(limit, before.place, between[0]))
 }
 
 fn arrivals_at(roads: Roads, node: NodeId) -> List<SegmentId> {
@@ -91,18 +99,54 @@ fn excess_between(roads: Roads, start: Place, end: Place) -> F64? {
   if added > max_added { added } else { none }
 }
 
+// Returns the neighbors that come before each place, and those that come after.
+fn all_neighbors(
+  roads: Roads,
+  fixes: [Fix],
+  found: Match,
+  places: [Place],
+) -> (List<List<Neighbor>>, List<List<Neighbor>>) {
+  (reversed, last) = (backward(places), places.size - 1)
+  (is_first_wrong, is_last_wrong) = ends.are_wrong(roads, fixes, found)
+  befores = List.filled_by(places.size, at => {
+    previous = places.get(at - 1).map(place => Neighbor {
+      place,
+      usual_speed: opening_speed(reversed[last - at + 1..]) else 0.0,
+      is_in_doubt: is_first_wrong and place.fix == 0,
+    })
+
+    neighbors_of(roads, fixes, places[at], -1, previous)
+  })
+
+  afters = List.filled_by(places.size, at => {
+    next = places.get(at + 1).map(place => Neighbor {
+      place,
+      usual_speed: opening_speed(places[at + 1..]) else 0.0,
+      is_in_doubt: is_last_wrong and place.fix == fixes.size - 1,
+    })
+
+    neighbors_of(roads, fixes, places[at], 1, next)
+  })
+
+  (befores, afters)
+}
+
 fn jumps_of(roads: Roads, fixes: [Fix], found: Match) -> List<Jump> {
-  ride = Ride.new(roads, fixes, found)
+  places = pace.places_of(roads, fixes, found)
+  (befores, afters) = all_neighbors(roads, fixes, found, places)
   var jumps = List<Jump>()
   for size in 1..=max_samples {
-    for after in size + 1..ride.places.size {
-      before = after - size - 1
-      samples = ride.places[before + 1..after].sum(place => fixes[place.fix].samples)
-      if samples > max_samples or not ride.is_too_fast(before, after) { continue }
-      (start, end) = (ride.places[before], ride.places[after])
-      added = excess_between(roads, start, end) else continue
-      jump = Jump { before: start.fix, after: end.fix, added }
-      if not jumps.any(inner => jump.only_widens(inner)) { jumps.push(jump) }
+    for end in size..=places.size {
+      between = places[end - size..end]
+      if between.sum(place => fixes[place.fix].samples) > max_samples { continue }
+      for before in befores[end - size] {
+        for after in afters[end - 1] {
+          if not is_too_fast(before, between, after) { continue }
+          added = excess_between(roads, before.place, after.place) else continue
+          jump = Jump { before: before.place.fix, after: after.place.fix, added }
+          if not jumps.any(inner => jump.only_widens(inner)) { jumps.push(jump) }
+        }
+      }
     }
   }
 

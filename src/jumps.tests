@@ -40,6 +40,11 @@ test "one to three samples that jump add nothing, and the rider is told" {
   expect measured.fare_check?.verdict == :no_shortfall
 }
 
+test "a jump is set aside even if the matcher would rather lose the good sample before it" {
+  measured = measure(moved(ride(straight, 17, speed: 2), 34, 68, 486))
+  expect is_about(measured, 2000) and is_weak(measured, 34, 68)
+}
+
 test "a real ride around a block counts, however fast it steadily is" {
   (speed, every_seconds) = each((10, 5), (10, 10), (10, 15), (20, 5), (20, 10))
   spots: List<Spot> = [(0, 0), (900, 0), (900, 100), (1100, 100), (1100, 0), (2000, 0)]
