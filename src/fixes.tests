@@ -16,6 +16,11 @@ test "a spike doesn't cut a wait in two" {
   expect spans(samples) == [(0, 0), (1, 10), (11, 11)]
 }
 
+test "a corner isn't a spike, however fast it's taken" {
+  samples = [(-66.0, 0.0), (0.0, 0.0), (0.0, 66.0)]
+  expect of(List.filled_by(3, at => sample(3 * at, samples[at].0, samples[at].1))).size == 3
+}
+
 test "samples that show movement stay apart" {
   samples = List.filled_by(4, i => sample(5 * i, 30.0 * F64(i), 0.0))
   expect spans(samples) == [(0, 0), (5, 5), (10, 10), (15, 15)]
