@@ -105,9 +105,11 @@ fn fix_of(sample: Sample) -> Fix {
 
 // A spike jumps away and straight back, faster than a rider could. It would cut a run in two.
 fn is_spike(before: Fix, fix: Fix, after: Fix) -> Bool {
+  // Turning a corner adds up to 0.41 of the straight line.
+  corner = 0.45 * before.point.distance_to(after.point)
   not fix.is_turn_back
     and after.from - before.until <= 6
-    and earth.detour(before.point, fix.point, after.point) > fix.accuracy + 30.0
+    and earth.detour(before.point, fix.point, after.point) > max(fix.accuracy + 30.0, corner)
 }
 
 fn without_spikes(fixes: [Fix]) -> List<Fix> {
