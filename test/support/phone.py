@@ -25,12 +25,12 @@ def server(map_path):
         process.kill()
 
 
-def run_client(samples):
+def run_client(samples, *options):
     """Sends a trip with the built program's own client."""
     with open("trip.csv", "w") as out:
         out.write("second,latitude,longitude,accuracy\n")
         out.writelines(",".join(map(str, each)) + "\n" for each in samples)
-    command = [os.environ["PROGRAM"], "ask", "--server", f"127.0.0.1:{PORT}", "--trip", "trip.csv"]
+    command = [os.environ["PROGRAM"], "ask", "--server", f"127.0.0.1:{PORT}", "--trip", "trip.csv", *options]
     return subprocess.run(command, capture_output=True, text=True)
 
 
