@@ -73,4 +73,7 @@ test "the rider gets the answer to any copy of a request, and is told busy only 
 
   replies = sent.filter_map(each => each)
   expect told == (replies.first_where(each => each != :refused(:busy)) else replies.first())
+
+  // The server may have been busy with just the copy whose answer was lost, so another is sent.
+  if told == :refused(:busy) and fates[0] is :lost { expect Udp.write.calls.size == 3 }
 }
