@@ -19,6 +19,7 @@
 13. Where I was before the pickup or after the drop-off never changes my report, my two figures or my verdict.
 14. Logging each position again until the next one comes doesn't make my ride much shorter or longer. A real wait, where my position rightly stays the same, is neither a gap nor uncovered.
 15. Samples that are set aside as a jump add nothing to my distance, and I'm told of that stretch.
+16. On an idle server, with my address's share unused, one `ask` never gets "busy".
 
 ## Other rules
 - A request may give the seconds of a pickup and a later drop-off. The trip then runs from one to the other, both included, and otherwise from the first sample to the last. Every other rule here is about that trip and its samples alone. With fewer than two of them, it's refused with status 4.
@@ -62,4 +63,5 @@
   3. *can't tell:* it's under the report's total distance, trimmed, or the uncovered stretches last over 30 seconds in all.
   4. *no shortfall found:* otherwise.
 - A trip, with any verdict on it, may take 10 s of processor time and 512 MB, and is refused as too large beyond that. Those that need over 0.5 s run one at a time, and leave a "task stopped" entry in the log.
-- An address may use half a core, with 15 s in hand, and 64 requests are worked on at once. Beyond that the reply is "busy". A flood from forged addresses can keep the server busy for as long as it lasts, and a forger can use up another address's share, such as a mobile network's.
+- A copy of a request that's still in progress, from the same address and port, gets only the first 0.5 s, and is then refused as busy. So if a slow trip's reply is lost, it's worked out again for a later copy, and that can use up the share that rule 16 counts on.
+- An address may use half a core, with 22 s in hand, which covers the costliest trip and its padded request, and 64 requests are worked on at once. Beyond that the reply is "busy". A flood from forged addresses can keep the server busy for as long as it lasts, and a forger can use up another address's share, such as a mobile network's.

@@ -1,5 +1,5 @@
 # The protocol
-A phone sends one datagram and gets one back. If nothing comes, it sends the same request again. The server doesn't know a copy from a new request, and may refuse one as busy while it works on another. So after that reply, wait up to 30 seconds for the replies to any other copies.
+A phone sends one datagram and gets one back. If nothing comes, it sends the same request again. Send it from the same port, so that the server doesn't work a slow trip out twice at once. It may refuse one copy as busy while it works on another. So while any copy is unanswered, carry on after that reply as if none had come. A reply can take up to 30 seconds.
 
 Numbers of a fixed size are big-endian. A *varint* is an unsigned LEB128 number, and a *zigzag* is a signed one, as in Protocol Buffers.
 

@@ -185,4 +185,5 @@ The matched positions are in order, in time and along the path, from its start t
 - That each datagram that's received is handed once to the code that answers it, with the map that was loaded.
 - How often a verdict is true of what was really ridden.
 - That the client gives the answer to any copy of its request, what it prints, and that it refuses a paid distance, a pickup or a drop-off that isn't valid.
+- That an idle server doesn't refuse a slow trip as busy. test/idle_server.py tries one, and slow/never_busy.py tries every cost.
 - The limits on callers, and the largest requests, on a map of Jakarta's size.

@@ -9,8 +9,9 @@ import ./request { Request, max_datagram_size }
 import ./trip { Latitude, Longitude, Order, Paid, Sample, Second, units_per_degree }
 
 const usual_size = 1200
-const longest_wait = 30s
-const timeouts: List<Duration> = [2s, 8s, longest_wait]
+
+// An idle server has answered the first copy before the last is sent, and any has within 30 s.
+const timeouts: List<Duration> = [2s, 10s, 30s]
 
 pub type Error = bad_sample(number: Int) | too_few_samples | too_many_samples | no_reply
 
@@ -73,26 +74,23 @@ pub fn ask(
 fn exchange(socket: net.Socket, trip: Request, size: Size) -> Reply {
   datagram = trip.encode(size)
   if datagram.size > max_datagram_size { fail Error.too_many_samples }
-  for other_copies, timeout in timeouts {
+
+  // What the server is busy with may be another copy, so that's only the answer once all have had
+  // it.
+  var unanswered = 0, was_busy = false
+  for timeout in timeouts {
     if Udp.write(socket, datagram) is not :sent { break }
-    answer = tasks.limit_waits(timeout, () => receive(socket, trip.id)) else continue
-    if answer is not :refused(:busy) { return answer }
-
-    // What the server is busy with may be another copy of this request.
-    later = tasks.limit_waits(longest_wait, () => first_not_busy(socket, trip.id, other_copies))
-    return later else answer
+    unanswered += 1
+    until = Clock.monotonic() + timeout
+    while tasks.limit_waits(until - Clock.monotonic(), () => receive(socket, trip.id))
+        is some(answer) {
+      unanswered -= 1
+      if answer is not :refused(:busy) or unanswered == 0 { return answer }
+      was_busy = true
+    }
   }
 
-  fail Error.no_reply
-}
-
-fn first_not_busy(socket: net.Socket, id: u64, max_replies: Int) -> Reply? {
-  for _ in 0..max_replies {
-    answer = try receive(socket, id)
-    if answer is not :refused(:busy) { return answer }
-  }
-
-  none
+  if was_busy { :refused(:busy) } else { fail Error.no_reply }
 }
 
 fn receive(socket: net.Socket, id: u64) -> Reply? {

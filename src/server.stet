@@ -25,10 +25,32 @@ const max_requests_at_once = 64
 shared port Seats = semaphore.Semaphore
 shared port SlowLane = semaphore.Semaphore
 
+// A rider's one question can take two requests, if the first needs more padding. Each may have both
+// of its tries, and a quick one for the copy that the phone sends while it waits.
+const costliest_question: Duration = (quick.cpu * 2 + slow.cpu) * 2
+
 // Each address may keep half a core busy, since many phones share each of a mobile network's.
-const work_ms: rate.Rate = rate.Rate { name: "work", n: 500, per: 1s, burst: 15_000 }
+const work_ms: rate.Rate = rate.Rate {
+  name: "work",
+  n: 500,
+  per: 1s,
+  burst: costliest_question.ms(),
+}
 
 data Datagram { sender: net.Peer, bytes: List<u8> }
+
+// The requests that are being worked on, each by its sender and its id.
+type RequestKey = (net.Peer, u64?)
+type Requests { keys: Set<RequestKey> = Set() }
+shared port InProgress = Requests { begin, end }
+unique type Original { key: RequestKey } cleanup InProgress.end(key)
+
+// Returns none for a copy of a request that's in progress.
+fn Requests.begin(edit self, key: RequestKey) -> Original? {
+  if @keys.add(key) { Original { key } } else { none }
+}
+
+fn Requests.end(edit self, key: RequestKey) { @keys.swap_remove(key) }
 
 // Returns true if it was canceled, and false if the socket failed.
 pub fn serve(socket: net.Socket, roads: Roads) -> Bool {
@@ -46,7 +68,8 @@ pub fn serve(socket: net.Socket, roads: Roads) -> Bool {
   ]
 
   with Seats = semaphore.Semaphore.new(max_requests_at_once),
-      SlowLane = semaphore.Semaphore.new(1) {
+      SlowLane = semaphore.Semaphore.new(1),
+      InProgress = Requests {} {
     tasks.workers<Datagram>(
       limits: tasks.request_limits,
       () => next_datagram(socket),
@@ -126,8 +149,18 @@ fn answer_if_seated(roads: Roads, datagram: Datagram) -> Reply {
 fn answer_in_turn(roads: Roads, datagram: Datagram) -> Reply {
   claim is_answer_to(result, roads, datagram.bytes)
 
+  original = InProgress.begin((datagram.sender, request.id_of(datagram.bytes)))
   first_try = answer_on_quota(quick, roads, datagram)
   if first_try is not :refused(:too_large) { return first_try }
+
+  // Working a copy out again would take the lane and the share that the rider's next request needs.
+  // It isn't refused at once, since a phone whose datagram was doubled would take that for its
+  // answer.
+  if original is none {
+    _ = tasks.sleep(slow_lane_wait)
+    return :refused(:busy)
+  }
+
   semaphore.with_permit(
     SlowLane,
     slow_lane_wait,

@@ -135,7 +135,7 @@ def main():
         complaint = phone.run_client(endless).stderr
         assert "send it in parts" in complaint, complaint
 
-        # Quick tries alone would come to 50 s, but one address has only 15 s to spend at once.
+        # Quick tries alone would come to 50 s, but one address has only 22 s to spend at once.
         before = cpu_seconds(server)
         assert beside_riders([hostile] * 100, "127.0.0.3", ordinary_request, alone) == [BUSY] * 100
         assert cpu_seconds(server) - before < 35
