@@ -17,7 +17,7 @@
 11. My sure distance is never over my distance, and a gap adds no more than its straight line.
 12. The shortest legal route can really be ridden, and no legal route between my path's ends is shorter.
 13. Where I was before the pickup or after the drop-off never changes my report, my two figures or my verdict.
-14. Logging each position again until the next one comes doesn't make my ride much shorter or longer. A real wait, where my position rightly stays the same, is neither a gap nor uncovered.
+14. Logging each position again until the next one comes doesn't make my ride much shorter or longer. A real wait, where my position rightly stays the same, is neither a gap nor uncovered, except as in the open question above.
 15. Samples that are set aside as a jump add nothing to my distance, and I'm told of that stretch.
 16. On an idle server, with my address's share unused, one `ask` never gets "busy".
 

@@ -67,25 +67,25 @@ These are the errors on 40 simulated rides through a made-up grid of main roads 
 
 | Samples | Average error | Range | Error of just joining the samples |
 |-|-:|-:|-:|
-| Open sky (4 m of drift), every second | -1.0% | -2.1% to +0.1% | +16% |
-| Open sky (4 m of drift), every 5 s | -0.8% | -2.5% to +0.1% | +2% |
-| Streets (10 m), every 5 s | -1.3% | -3.7% to +0.9% | +29% |
-| Streets (10 m), every 15 s | -0.8% | -5.2% to +10.4% | +2% |
-| Streets (10 m), every 30 s | -1.7% | -10.7% to +6.6% | -5% |
-| Tall buildings (25 m), every second | -0.9% | -6.8% to +5.3% | +658% |
-| Tall buildings (25 m), every 5 s | +0.1% | -11.2% to +8.8% | +126% |
-| Streets (10 m), with gaps | -1.9% | -11.8% to +7.1% | +20% |
+| Open sky (4 m of drift), every second | -0.2% | -1.7% to +0.7% | +16% |
+| Open sky (4 m of drift), every 5 s | -0.2% | -0.9% to +0.5% | +2% |
+| Streets (10 m), every 5 s | -0.8% | -4.9% to +1.1% | +29% |
+| Streets (10 m), every 15 s | -0.9% | -5.2% to +4.1% | +2% |
+| Streets (10 m), every 30 s | -1.5% | -10.7% to +6.6% | -5% |
+| Tall buildings (25 m), every second | -1.0% | -6.8% to +5.3% | +658% |
+| Tall buildings (25 m), every 5 s | -1.8% | -11.2% to +3.6% | +126% |
+| Streets (10 m), with gaps | -1.7% | -11.8% to +1.5% | +20% |
 
 Those phones state their accuracy honestly. Where samples plainly scatter more than the phone admits, the server goes by the scatter, and reports that stretch as noisy. These are the same rides among tall buildings, with only the accuracies changed:
 
 | Samples | Accuracy | Average error | Range | Marked weak |
 |-|-|-:|-:|-:|
-| Every second | unknown | -2.4% | -7.4% to +6.0% | 100% |
-| Every second | said to be 10 m | -2.7% | -7.4% to +4.5% | 100% |
-| Every 5 s | unknown | -1.0% | -10.5% to +7.9% | 99% |
-| Every 5 s | said to be 10 m | -0.4% | -10.5% to +7.8% | 100% |
+| Every second | unknown | -2.2% | -7.4% to +6.0% | 100% |
+| Every second | said to be 10 m | -2.6% | -7.4% to +4.5% | 100% |
+| Every 5 s | unknown | -2.3% | -10.5% to +5.9% | 99% |
+| Every 5 s | said to be 10 m | -2.1% | -10.5% to +5.7% | 100% |
 
-The matcher prefers the shortest path that explains the samples, so it tends to read about 1% short. On a made-up map of Jakarta's size, the server starts in about a second and takes about 200 MB, and a 10 km trip takes under 0.1 s, or about 0.2 s among tall buildings.
+The matcher prefers the shortest path that explains the samples, so it tends to read 1 or 2% short with poor samples. On a made-up map of Jakarta's size, the server starts in about a second and takes about 200 MB, and a 10 km trip takes under 0.1 s, or about 0.2 s among tall buildings.
 
 ### What the samples can't tell
 These are the exceptions to rules 6 and 7 in NOTES.md, on noise and on laps.
@@ -98,14 +98,14 @@ These are the exceptions to rules 6 and 7 in NOTES.md, on noise and on laps.
 - A wait whose scatter shows in only a few samples, as in a minute or with samples 15 s apart, can still add a trip around the block, which may not be marked.
 - **A jump in the middle of a ride is set aside** only if it's one to three samples, and the path through it is over 75 m longer, needs over 50 km/h, and needs over one and a half times the speed of the minutes before and after. So these are still believed, and may not be marked:
   - One of four or more samples, or one that adds 75 m or less.
-  - One that there's time to ride at 50 km/h. At 36 km/h, one sample may add about 115 m with samples 15 s apart, or 230 m at 30 s, and three may add twice that. A slower ride leaves time for more.
-  - One that adds under half of what was really ridden in that time, or that's within a minute of much faster riding or of another jump.
+  - One that there's time to ride at 50 km/h, or at one and a half times the speed around it. On a ride at 36 km/h, one sample may add 150 m with samples 15 s apart, or 300 m at 30 s, and three may add twice that. A slower or a faster ride leaves time for more.
+  - One within a minute of much faster riding, or of another jump.
 - A real burst of speed around a block is set aside by that rule too, and reported as weak. So can a winding ride at over 50 km/h be, if its samples are so far apart that the minutes beside it seem slow.
 - A wrong first or last sample is set aside only if the path to it is over 75 m, needs over 50 km/h, and needs over twice the speed of the minute beside it. So these are still believed, and may not be marked:
   - One that's up to 75 m away by road with samples 5 s apart, about 200 m at 15 s, or 400 m at 30 s. On a fast ride it's more, up to twice the usual distance between samples.
   - Either end of a trip of two samples, and the second of two wrong samples in a row.
   - One across a gap, whose meters are reported as inferred.
-- **A frozen position is taken for a wait** if it lasts to the very end, or if the ride goes on from within 75 m of it, or from as far as the rider could have got since the sample before. What was ridden meanwhile may be lost, and not marked. Otherwise its time is a gap, or uncovered if only the last sample is right. So a real wait at one position is uncovered too, if a wrong last sample follows it.
+- **A frozen position is taken for a wait** if it lasts to the very end, or if the ride goes on from within 75 m of it, or from as far as the rider could have got since the sample before. What was ridden meanwhile may be lost, and not marked. Otherwise its time is a gap, or uncovered if only the last sample is right. So a real wait at one position is uncovered too, if a wrong last sample follows it, and is a gap if it's left in a burst of over 50 km/h.
 - A real burst of speed at the very start or end of a slow ride is set aside by that rule too, and reported as uncovered.
 - A ride on a closed or unmapped road among dense alleys looks like a noisy ride through them, so the path weaves. In simulation that part read up to 40% longer than the cheapest legal route, or 60% on one long road, and at times under half of it was marked.
 - A phone that says it's only good to 100 m loses the ride's small turns. Such trips read 5 to 30% short, and are marked as noisy.
@@ -116,9 +116,9 @@ These are the verdicts on the 480 simulated rides of the two tables above. A rid
 
 | Paid for | Called short | Can't tell | No shortfall found |
 |-|-:|-:|-:|
-| Its true length | 3 (0.6%) | 24 | 453 |
-| 10% short | 243 (51%) | 203 | 34 |
-| 20% short | 467 (97%) | 13 | 0 |
+| Its true length | 1 (0.2%) | 9 | 470 |
+| 10% short | 232 (48%) | 217 | 31 |
+| 20% short | 465 (97%) | 15 | 0 |
 | 30% short | 480 (100%) | 0 | 0 |
 
 - **Drift that looks like riding can make the sure distance too high,** and so can a wrong first or last sample that's believed.
