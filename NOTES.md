@@ -1,8 +1,5 @@
 # Notes
 
-## Open questions about the spec
-- A position that freezes until the last sample looks just like a real wait that ends with a wrong sample. The first has to be reported whole, and the second shouldn't be uncovered at all. Both are reported as uncovered, which adds no meters that weren't ridden, and gives "can't tell" past 30 seconds. Is that the right side to err on?
-
 ## Rules that must always hold
 1. My path is one unbroken line. It never jumps from one street to another.
 2. My path never uses a way that's closed to motorcycles, or goes against a one-way street.
@@ -17,7 +14,7 @@
 11. My sure distance is never over my distance, and a gap adds no more than its straight line.
 12. The shortest legal route can really be ridden, and no legal route between my path's ends is shorter.
 13. Where I was before the pickup or after the drop-off never changes my report, my two figures or my verdict.
-14. Logging each position again until the next one comes doesn't make my ride much shorter or longer. A real wait, where my position rightly stays the same, is neither a gap nor uncovered, except as in the open question above.
+14. Logging each position again until the next one comes doesn't make my ride much shorter or longer. A real wait, where my position rightly stays the same, is neither a gap nor uncovered. But one that ends with a wrong last sample is uncovered, since it looks just like a position that froze.
 15. Samples that are set aside as a jump add nothing to my distance, and I'm told of that stretch.
 16. On an idle server, with my address's share unused, one `ask` never gets "busy".
 
