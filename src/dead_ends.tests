@@ -1,14 +1,10 @@
 // A dead end beside the rider's street adds nothing, however slowly it's passed, unless it's
 // ridden.
+import ./checks { is_about, measure }
 import ./fixes
 import ./matcher
-import ./report { Report }
 import ./town { Spot, Town, ride, sample }
 import ./trip { Sample }
-
-fn measure(map: Town, samples: [Sample]) -> Report {
-  report.measure(map.roads(), samples) else panic("nothing was matched")
-}
 
 fn lane_map() -> Town {
   var map = Town.new()
@@ -26,7 +22,7 @@ fn drifting_ride(speed: Int, every_seconds: Int) -> List<Sample> {
 }
 
 test "a crawl past a dead end doesn't go up it and back, and is weak beside it" {
-  measured = measure(lane_map(), drifting_ride(each(1, 2, 3, 4, 10), each(1, 5)))
+  measured = measure(lane_map().roads(), drifting_ride(each(1, 2, 3, 4, 10), each(1, 5)))
   expect 4950 <= measured.distance.observed <= 5050 and measured.distance.inferred == 0
   [stretch] = measured.stretches else panic("one stretch is weak")
   expect stretch.weakness == :parallel
@@ -36,7 +32,7 @@ test "a crawl past a dead end doesn't go up it and back, and is weak beside it" 
 test "a crawl up a dead end and back counts in full" {
   up: List<Spot> = [(1000, 0), (1000, 15), (2500, 15)]
   samples = ride([(0, 0)] + up + up.reversed() + [(5000, 0)], speed: 2)
-  measured = measure(lane_map(), samples)
+  measured = measure(lane_map().roads(), samples)
   expect 7930 <= measured.distance.observed <= 8080 and measured.distance.inferred == 0
 }
 
@@ -99,7 +95,7 @@ test "any dead end that's passed adds nothing, however slowly" (lane: Lane, pass
     sample(at * pass.every_seconds, places[at], north, lane.accuracy)
   })
 
-  measured = measure(lane.map(), samples)
+  measured = measure(lane.map().roads(), samples)
 
   // If the trip's east end is in reach of the lane, the lane needs no return, so it may be taken.
   // That adds its mouth or the loop's two sides, and leaves out the few meters beyond it.
@@ -140,7 +136,7 @@ test "any dead end that's ridden counts in full" (lane: Lane, visit: Visit) {
   spots = lead_in + up.reversed() + [last]
   samples = ride(spots, visit.every_seconds, speed: visit.speed, accuracy: lane.accuracy)
   map = Lane { ..lane, way_back: :u_turn }.map()
-  measured = measure(map, samples)
+  measured = measure(map.roads(), samples)
   var meters = 0
   for at in 1..spots.size {
     meters += (spots[at].0 - spots[at - 1].0).abs() + (spots[at].1 - spots[at - 1].1).abs()
@@ -165,7 +161,7 @@ test "any dead end that's ridden counts in full" (lane: Lane, visit: Visit) {
 test "a short dead end counts if the samples show the return, though Raya is close to them all" {
   lane = Lane { way_back: :u_turn, length: 50, apart: 15, accuracy: 5 }
   spots = [(550, 0)] + lane.spots() + lane.spots().reversed() + [(-500, 0)]
-  expect (measure(lane.map(), ride(spots, 30, speed: 1)).distance.total() - 1180).abs() <= 30
+  expect is_about(measure(lane.map().roads(), ride(spots, 30, speed: 1)), 1180, 30)
 }
 
 test "a sample on the outside of a corner doesn't excuse the lane that ends there" {
@@ -175,7 +171,7 @@ test "a sample on the outside of a corner doesn't excuse the lane that ends ther
   samples = ride([(2500, -1000), (2500, -200)], 200, speed: 1)
     + ride([(2500, 15), (1100, 15)], 200, from_second: 1000, speed: 1)
     + ride([(900, 0), (0, 0)], 200, from_second: 2600, speed: 1)
-  expect (measure(map, samples).distance.total() - 3500).abs() <= 30
+  expect is_about(measure(map.roads(), samples), 3500, 30)
 }
 
 test "a row of dead ends adds nothing" {
@@ -185,6 +181,6 @@ test "a row of dead ends adds nothing" {
     map.street("Buntu", [(east, 0), (east, 15), (east + 480, 15)])
   }
 
-  measured = measure(map, ride([(0, 15), (5000, 15)], each(5, 30), speed: 1))
+  measured = measure(map.roads(), ride([(0, 15), (5000, 15)], each(5, 30), speed: 1))
   expect (measured.distance.observed - 5000).abs() <= 30 and measured.distance.inferred == 0
 }

@@ -1,30 +1,15 @@
 // A wrong position at either end of a trip adds nothing, and the rider is told what's left out.
+import ./checks { is_about, labels, measure }
 import ./report { Report }
-import ./town { Town, ride, sample }
+import ./town { Town, grid, ride, sample, straight }
 import ./trip { Sample }
 
-// A street every 100 m, from -500 to 2,500 east and from -800 to 800 north.
-fn measure_on_grid(samples: [Sample]) -> Report {
-  var map = Town.new()
-  for row in -8..=8 {
-    map.street("Row", List.filled_by(31, i => (100 * i - 500, 100 * row)))
-  }
-
-  for column in -5..=25 {
-    map.street("Column", List.filled_by(17, i => (100 * column, 100 * i - 800)))
-  }
-
-  report.measure(map.roads(), samples) else panic("nothing was matched")
-}
-
-fn straight_ride(every_seconds: Int = 5) -> List<Sample> {
-  ride([(0, 0), (2000, 0)], every_seconds, speed: 8)
-}
+fn straight_ride(every_seconds: Int = 5) -> List<Sample> { ride(straight, every_seconds, speed: 8) }
 
 // `weak` lists the weak stretches, as in "uncovered 0-5".
 fn expect_report(measured: Report, meters: Int, weak: Str) {
-  expect (measured.distance.total() - meters).abs() <= 30
-  expect measured.stretches.map(s => "{s.weakness.name} {s.from}-{s.until}").join(", ") == weak
+  expect is_about(measured, meters, 30)
+  expect labels(measured.stretches) == weak
 }
 
 test "a first sample from a few streets away is set aside" {
@@ -33,23 +18,23 @@ test "a first sample from a few streets away is set aside" {
 
   var samples = straight_ride(every_seconds)
   samples[0] = sample(0, east, north, u8(accuracy))
-  expect_report(measure_on_grid(samples), 2000 - 8 * every_seconds, "uncovered 0-{every_seconds}")
+  expect_report(measure(grid(), samples), 2000 - 8 * every_seconds, "uncovered 0-{every_seconds}")
 }
 
 test "so is a last sample" {
   var samples = straight_ride()
   samples[50] = sample(250, 2000.0, 200.0, 20)
-  expect_report(measure_on_grid(samples), 1960, "uncovered 245-250")
+  expect_report(measure(grid(), samples), 1960, "uncovered 245-250")
 }
 
 test "a ride that's fast all the way keeps its ends, and so does a trip of two samples" {
-  expect_report(measure_on_grid(ride([(0, 0), (2000, 0)], each(5, 20), speed: 20)), 2000, "")
-  expect_report(measure_on_grid([sample(0, 0.0, 0.0), sample(20, 400.0, 0.0)]), 400, "")
+  expect_report(measure(grid(), ride(straight, each(5, 20), speed: 20)), 2000, "")
+  expect_report(measure(grid(), [sample(0, 0.0, 0.0), sample(20, 400.0, 0.0)]), 400, "")
 }
 
 test "a start at an ordinary speed is kept, however slow the rest is" {
   samples = [sample(0, 0.0, 0.0)] + ride([(300, 0), (900, 0)], 30, from_second: 30, speed: 2)
-  expect_report(measure_on_grid(samples), 900, "")
+  expect_report(measure(grid(), samples), 900, "")
 }
 
 // Exact samples along one street, as seconds and meters east.
@@ -86,7 +71,7 @@ fn measure_on_street(track: Track) -> Report {
   var map = Town.new()
   map.street("Main", List.filled_by(track[track.size - 1].1 / 1000 + 3, i => (1000 * i - 500, 0)))
   samples = track.map(((second, east)) => sample(second, F64(east), 0.0))
-  report.measure(map.roads(), samples) else panic("nothing was matched")
+  measure(map.roads(), samples)
 }
 
 // The rule for the first sample, from NOTES.md, if the second were `error` meters farther on.
@@ -183,9 +168,9 @@ test "only one sample is set aside at each end, and one from a cell tower doesn'
   var samples = straight_ride(15)
   samples[0] = sample(0, 100.0, 700.0)
   samples[1] = sample(15, 100.0, 300.0)
-  expect_report(measure_on_grid(samples), 2200, "uncovered 0-15")
+  expect_report(measure(grid(), samples), 2200, "uncovered 0-15")
   samples[0].accuracy = 200
-  expect_report(measure_on_grid(samples), 1760, "uncovered 0-30")
+  expect_report(measure(grid(), samples), 1760, "uncovered 0-30")
 }
 
 test "a fast end across a gap stays, as inferred distance" {
@@ -215,6 +200,6 @@ test "a gap soon after a fast start doesn't make the start seem wrong, or hide a
 
 test "a wrong first sample doesn't displace a long wait that the path would miss" {
   waiting = List.filled_by(11, i => sample(10 + 10 * i, 0.0, 0.0))
-  samples = [sample(0, 300.0, 100.0)] + waiting + ride([(0, 0), (2000, 0)], 10, 120, speed: 8)
-  expect_report(measure_on_grid(samples), 2000, "uncovered 0-10")
+  samples = [sample(0, 300.0, 100.0)] + waiting + ride(straight, 10, 120, speed: 8)
+  expect_report(measure(grid(), samples), 2000, "uncovered 0-10")
 }

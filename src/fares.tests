@@ -1,69 +1,69 @@
 // Whole rides, with the figures and the verdicts that they get.
-import ./report { FareCheck, Report }
+import ./checks { fare_check_of, is_about, is_within, measure }
+import ./report { FareCheck, Report, Verdict }
 import ./roads { Roads }
 import ./sure { trim }
-import ./town { Spot, Town, grid, ride, sample }
+import ./town { Spot, Step, Town, grid, ride, sample, samples_of, straight }
 import ./trip { Paid, Sample }
 
-const straight: List<Spot> = [(0, 0), (2000, 0)]
 const long_way: List<Spot> = [(0, 0), (0, 800), (1200, 800), (1200, 0)]
 
-fn measure(roads: Roads, samples: [Sample], paid: Paid? = none) -> Report {
-  report.measure(roads, samples, paid) else panic("nothing was matched")
-}
-
 fn check(roads: Roads, samples: [Sample], paid: Paid) -> FareCheck {
-  measure(roads, samples, paid).fare_check else panic("a paid distance gets a verdict")
+  fare_check_of(measure(roads, samples, paid))
 }
 
-fn codes(roads: Roads, samples: [Sample], amounts: [Paid]) -> List<u8> {
-  amounts.map(paid => check(roads, samples, paid).verdict.code)
+fn verdicts(roads: Roads, samples: [Sample], amounts: [Paid]) -> List<Verdict> {
+  amounts.map(paid => check(roads, samples, paid).verdict)
 }
-
-fn is_about(meters: Int, expected: Int) -> Bool { (meters - expected).abs() <= 40 }
 
 test "a straight ride is short only if it's paid under its trimmed distance" {
   (roads, samples) = (grid(), ride(straight))
   FareCheck { sure_distance, shortest_route, .. } = check(roads, samples, 1)
-  expect is_about(shortest_route, 2000) and is_about(sure_distance, 1890)
+  expect is_within(shortest_route, 2000, 40) and is_within(sure_distance, 1890, 40)
   expect sure_distance == trim(measure(roads, samples).distance.total())
-  expect codes(roads, samples, [1800, 1950, 5000]) == [1, 4, 4]
-  expect codes(roads, samples, [sure_distance, sure_distance - 1]) == [4, 1]
+  expect verdicts(roads, samples, [1800, 1950, 5000])
+    == [:under_any_route, :no_shortfall, :no_shortfall]
+  expect verdicts(roads, samples, [sure_distance, sure_distance - 1])
+    == [:no_shortfall, :under_any_route]
 }
 
 test "a long way round tells what was ridden from what any route needs" {
   (roads, samples) = (grid(), ride(long_way))
   FareCheck { sure_distance, shortest_route, .. } = check(roads, samples, 1)
-  expect is_about(sure_distance, 2666) and is_about(shortest_route, 1200)
-  expect codes(roads, samples, [1000, 1200, 2600, 2750]) == [1, 2, 2, 4]
-  expect codes(roads, samples, [trim(shortest_route) - 1, trim(shortest_route)]) == [1, 2]
+  expect is_within(sure_distance, 2666, 40) and is_within(shortest_route, 1200, 40)
+  expect verdicts(roads, samples, [1000, 1200, 2600, 2750])
+    == [:under_any_route, :under_ridden, :under_ridden, :no_shortfall]
+  expect verdicts(roads, samples, [trim(shortest_route) - 1, trim(shortest_route)])
+    == [:under_any_route, :under_ridden]
 }
 
 test "a round trip needs next to no route" {
   checked = check(grid(), ride(long_way + [(0, 0)]), 1)
-  expect checked.shortest_route < 40 and checked.verdict.code == 2
+  expect checked.shortest_route < 40 and checked.verdict == :under_ridden
 }
 
 test "a gap is sure only for its straight line" {
   (roads, samples) = (grid(), ride(long_way).filter(each => not (40 < each.second < 110)))
   sure_distance = check(roads, samples, 1).sure_distance
-  expect is_about(sure_distance, 2472)
-  expect codes(roads, samples, [2400, 2570, 2750]) == [2, 3, 4]
+  expect is_within(sure_distance, 2472, 40)
+  expect verdicts(roads, samples, [2400, 2570, 2750])
+    == [:under_ridden, :cannot_tell, :no_shortfall]
 
   trimmed = trim(measure(roads, samples).distance.total())
-  expect codes(roads, samples, [sure_distance - 1, sure_distance, trimmed - 1, trimmed])
-    == [2, 3, 3, 4]
+  expect verdicts(roads, samples, [sure_distance - 1, sure_distance, trimmed - 1, trimmed])
+    == [:under_ridden, :cannot_tell, :cannot_tell, :no_shortfall]
 }
 
 test "a little noise lowers its own part, and a tenth of the trip lowers all of it" {
-  (from, until, sure_distance, code) = each((150, 165, 2657, 2), (120, 180, 2394, 3))
+  (from, until, sure_distance, verdict) =
+    each((150, 165, 2657, Verdict.under_ridden), (120, 180, 2394, Verdict.cannot_tell))
   var samples = ride(long_way)
   for edit each in samples {
     if from <= each.second <= until { each.accuracy = 40 }
   }
 
   checked = check(grid(), samples, 2500)
-  expect is_about(checked.sure_distance, sure_distance) and checked.verdict.code == code
+  expect is_within(checked.sure_distance, sure_distance, 40) and checked.verdict == verdict
 }
 
 const bypass: List<Spot> = [(500, 0), (500, 400), (1500, 400), (1500, 0)]
@@ -80,25 +80,29 @@ fn one_way_town() -> Roads {
 
 test "the shortest legal route keeps to one-way streets, and off the motorway" {
   eastward = straight[..1] + bypass + straight[1..]
-  (spots, sure_distance, shortest_route, code) =
-    each((eastward, 2666, 2800, 1), (eastward.reversed(), 2666, 2000, 2), (straight, 1890, 2800, 1))
+  (spots, sure_distance, shortest_route, verdict) = each(
+    (eastward, 2666, 2800, Verdict.under_any_route),
+    (eastward.reversed(), 2666, 2000, Verdict.under_ridden),
+    (straight, 1890, 2800, Verdict.under_any_route),
+  )
 
   (roads, samples) = (one_way_town(), ride(spots))
   checked = check(roads, samples, 2000)
-  expect is_about(measure(roads, samples).distance.total(), 2800)
-  expect is_about(checked.sure_distance, sure_distance)
-  expect is_about(checked.shortest_route, shortest_route) and checked.verdict.code == code
+  expect is_about(measure(roads, samples), 2800, 40)
+  expect is_within(checked.sure_distance, sure_distance, 40)
+  expect is_within(checked.shortest_route, shortest_route, 40) and checked.verdict == verdict
 }
 
 test "with over 30 seconds uncovered in all, a shortfall can be found but not ruled out" {
   roads = grid()
-  expect codes(roads, ride(straight) + [sample(230, 2000.0, 0.0, 255)], [2000]) == [4]
-  expect codes(roads, ride(straight) + [sample(231, 2000.0, 0.0, 255)], [2000, 5000, 1800])
-    == [3, 3, 1]
+  expect verdicts(roads, ride(straight) + [sample(230, 2000.0, 0.0, 255)], [2000])
+    == [:no_shortfall]
+  expect verdicts(roads, ride(straight) + [sample(231, 2000.0, 0.0, 255)], [2000, 5000, 1800])
+    == [:cannot_tell, :cannot_tell, :under_any_route]
 
   both_ends =
     [sample(0, 0.0, 0.0, 255)] + ride(straight, from_second: 20) + [sample(240, 2000.0, 0.0, 255)]
-  expect codes(roads, both_ends, [2000]) == [3]
+  expect verdicts(roads, both_ends, [2000]) == [:cannot_tell]
 }
 
 test "a rider who never moved is owed nothing" {
@@ -108,22 +112,17 @@ test "a rider who never moved is owed nothing" {
 }
 
 test "for any samples, the paid distance changes only the verdict, and the figures are in bounds" (
-  steps: List<(u8, u8, u8, u8)>,
+  steps: List<Step>,
   paid: Paid,
 ) {
-  var map = Town.new(), samples = List<Sample>(), second = 0
+  var map = Town.new()
   for line in 0..4 {
     tags = if line == 1 { "highway=primary,oneway=yes" } else { "highway=residential" }
     map.street("Row{line}", List.filled_by(4, i => (80 * i, 80 * line)), tags)
     map.street("Column{line}", List.filled_by(4, i => (80 * line, 80 * i)), tags)
   }
 
-  for (elapsed, east, north, accuracy) in steps {
-    second += elapsed % 64
-    samples.push(sample(second, F64(east), F64(north), accuracy % 110))
-  }
-
-  roads = map.roads()
+  (roads, samples) = (map.roads(), samples_of(steps))
   plain = report.measure(roads, samples) else {
     expect report.measure(roads, samples, paid) is none
     return
@@ -131,7 +130,7 @@ test "for any samples, the paid distance changes only the verdict, and the figur
 
   least = check(roads, samples, 1)
   asked = measure(roads, samples, paid)
-  verdict = asked.fare_check?.verdict else panic("a paid distance gets a verdict")
+  verdict = fare_check_of(asked).verdict
   expect plain.fare_check is none
   expect asked == Report { ..plain, fare_check: FareCheck { ..least, verdict } }
   expect max(least.sure_distance, least.shortest_route) <= plain.distance.total()

@@ -1,17 +1,8 @@
 // A few samples that jump away from a ride add nothing, and a real way around a block still counts.
+import ./checks { is_about, measure }
 import ./report { Report }
-import ./town { Spot, grid, ride }
+import ./town { Spot, grid, ride, straight }
 import ./trip { Sample }
-
-const straight: List<Spot> = [(0, 0), (2000, 0)]
-
-fn measure(samples: [Sample]) -> Report {
-  report.measure(grid(), samples, 2000) else panic("nothing was matched")
-}
-
-fn is_about(measured: Report, meters: Int) -> Bool {
-  (measured.distance.total() - meters).abs() <= 50
-}
 
 fn is_weak(measured: Report, from: Int, until: Int) -> Bool {
   measured.stretches.any(stretch => stretch.from < from and until < stretch.until)
@@ -35,20 +26,20 @@ test "one to three samples that jump add nothing, and the rider is told" {
     (30, 90, 90, 200),
   )
 
-  measured = measure(moved(ride(straight, every_seconds), from, until, north))
+  measured = measure(grid(), moved(ride(straight, every_seconds), from, until, north), 2000)
   expect is_about(measured, 2000) and is_weak(measured, from, until)
   expect measured.fare_check?.verdict == :no_shortfall
 }
 
 test "a jump is set aside even if the matcher would rather lose the good sample before it" {
-  measured = measure(moved(ride(straight, 17, speed: 2), 34, 68, 486))
+  measured = measure(grid(), moved(ride(straight, 17, speed: 2), 34, 68, 486), 2000)
   expect is_about(measured, 2000) and is_weak(measured, 34, 68)
 }
 
 test "a real ride around a block counts, however fast it steadily is" {
   (speed, every_seconds) = each((10, 5), (10, 10), (10, 15), (20, 5), (20, 10))
   spots: List<Spot> = [(0, 0), (900, 0), (900, 100), (1100, 100), (1100, 0), (2000, 0)]
-  measured = measure(ride(spots, every_seconds, speed: speed))
+  measured = measure(grid(), ride(spots, every_seconds, speed: speed), 2000)
   expect is_about(measured, 2200) and measured.stretches.is_empty()
 }
 
@@ -65,7 +56,7 @@ test "any jump adds nothing and is reported, unless the rule believes it" (leap:
   samples = ride(straight, leap.every_seconds, speed: leap.speed)
   first = 1 + (samples.size - 2 - leap.count) * leap.percent_before / 100
   (from, until) = (samples[first].second, samples[first + leap.count - 1].second)
-  measured = measure(moved(samples, from, until, leap.north))
+  measured = measure(grid(), moved(samples, from, until, leap.north), 2000)
   expect measured.distance.total() >= 1950 or not measured.stretches.is_empty()
 
   // The rule from NOTES.md, with a tenth to spare for where the samples are placed on the path.
@@ -107,6 +98,6 @@ test "any real detour that isn't a burst of speed counts, with nothing weak" (de
 
   // The samples have to show it.
   if speed * detour.every_seconds > 100 { return }
-  measured = measure(samples)
+  measured = measure(grid(), samples, 2000)
   expect is_about(measured, 2000 + 2 * north) and measured.stretches.is_empty()
 }

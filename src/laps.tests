@@ -1,7 +1,7 @@
 // A rider is credited with the laps that were ridden, and no others.
+import ./checks { is_about, measure }
 import ./report { Report }
 import ./town { Spot, Town, ride }
-import ./trip { Sample }
 
 const one_way = "highway=residential,oneway=yes"
 
@@ -19,10 +19,6 @@ fn round_of(width: Int, height: Int) -> List<Spot> {
   [(0, 0), (0, height), (width, height), (width, 0)]
 }
 
-fn measure(map: Town, samples: [Sample]) -> Report {
-  report.measure(map.roads(), samples) else panic("nothing was matched")
-}
-
 fn streets_of(measured: Report) -> Text {
   var ways = measured.path.map(section => section.way)
   ways.dedup()
@@ -31,7 +27,7 @@ fn streets_of(measured: Report) -> Text {
 
 fn expect_one_crossing(measured: Report, round_meters: Int) {
   expect streets_of(measured) == "West Round East"
-  expect (measured.distance.total() - (1000 + round_meters)).abs() <= 30
+  expect is_about(measured, 1000 + round_meters, 30)
   expect measured.stretches.all(stretch => stretch.weakness != :uncovered)
 }
 
@@ -44,13 +40,13 @@ fn is_round_weak(measured: Report, round_meters: Int, reach: Int = 30) -> Bool {
 }
 
 test "a ride against a one-way street goes around the block once" {
-  measured = measure(block(600, 200), ride([(-500, 0), (1100, 0)], speed: each(5, 10)))
+  measured = measure(block(600, 200).roads(), ride([(-500, 0), (1100, 0)], speed: each(5, 10)))
   expect_one_crossing(measured, 1000)
   expect is_round_weak(measured, 1000)
 }
 
 test "a ride against a long one-way street is inferred, and the street after it is covered" {
-  measured = measure(block(2000, 300), ride([(-500, 0), (2500, 0)], speed: each(5, 10)))
+  measured = measure(block(2000, 300).roads(), ride([(-500, 0), (2500, 0)], speed: each(5, 10)))
   expect_one_crossing(measured, 2600)
   expect is_round_weak(measured, 2600) and (measured.distance.inferred - 2600).abs() <= 30
 }
@@ -63,12 +59,12 @@ test "a ride against a one-way alley that twists goes around once" {
   map.street("Against", alley.reversed(), one_way)
   map.street("Round", round_of(300, 200))
   samples = ride([(-500, 0)] + alley + [(800, 0)], each(1, 5, 10), speed: each(3, 6, 10))
-  expect_one_crossing(measure(map, samples), 700)
+  expect_one_crossing(measure(map.roads(), samples), 700)
 }
 
 test "a lap that was really ridden counts" {
   spots = [(-500, 0)] + round_of(600, 200) + round_of(600, 200) + [(1100, 0)]
-  measured = measure(block(600, 200), ride(spots, speed: 5))
+  measured = measure(block(600, 200).roads(), ride(spots, speed: 5))
   expect streets_of(measured) == "West Round Against Round East"
   expect (measured.distance.observed - 3600).abs() <= 30
   expect measured.distance.inferred == 0 and measured.stretches.is_empty()
@@ -115,7 +111,7 @@ fn Shortcut.map(self) -> Town {
 
 fn Shortcut.measure(self, spots: [Spot]) -> Report {
   accuracy: u8 = if @knows_accuracy { 5 } else { 0 }
-  measure(@map(), ride(spots, @every_seconds, speed: @speed, accuracy: accuracy))
+  measure(@map().roads(), ride(spots, @every_seconds, speed: @speed, accuracy: accuracy))
 }
 
 test "any forbidden shortcut is crossed once, by the cheapest legal route" (shortcut: Shortcut) {
@@ -149,14 +145,14 @@ test "any laps that were really ridden count in full" (shortcut: Shortcut) {
 }
 
 test "a single sample against a one-way street makes the way around weak" {
-  measured = measure(block(100, 50), ride([(-500, 0), (600, 0)]))
+  measured = measure(block(100, 50).roads(), ride([(-500, 0), (600, 0)]))
   expect_one_crossing(measured, 200)
   expect is_round_weak(measured, 200)
 }
 
 test "no crossing is faster than a motorcycle" {
   // The legal route is 4,100 m, and the whole ride took 110 s.
-  measured = measure(block(100, 2000), ride([(-500, 0), (600, 0)]))
+  measured = measure(block(100, 2000).roads(), ride([(-500, 0), (600, 0)]))
   expect measured.distance.total() <= 600
   expect measured.stretches.any(stretch => stretch.weakness == :uncovered)
 }
@@ -167,7 +163,7 @@ test "a ride through gated streets that the map doesn't join to the rest keeps i
   map.street("East", [(1000, 0), (1500, 0)])
   map.street("Against", [(50, 0), (950, 0)])
   map.street("Round", round_of(1000, 300))
-  expect_one_crossing(measure(map, ride([(-500, 0), (1500, 0)])), 1600)
+  expect_one_crossing(measure(map.roads(), ride([(-500, 0), (1500, 0)])), 1600)
 }
 
 // Open streets that the rider leaves by a gate that's closed in the map.
@@ -193,7 +189,7 @@ test "any ride through streets with no way out keeps the parts on both sides" (e
   if estate.has_way_in { map.street("Side", [(0, 0), (50, 0)], one_way) }
 
   samples = ride([(start, 0), (end, 0)], estate.every_seconds, speed: estate.speed)
-  measured = measure(map, samples)
+  measured = measure(map.roads(), samples)
   expect streets_of(measured) == "West Round East"
-  expect (measured.distance.total() - (end - start + 200)).abs() <= 30
+  expect is_about(measured, end - start + 200, 30)
 }

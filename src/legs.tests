@@ -1,3 +1,4 @@
+import ./checks { label }
 import ./town { Town, ride, sample }
 
 fn straight() -> Town {
@@ -14,7 +15,7 @@ fn legs_on(map: Town, samples: [Sample]) -> List<Leg> {
 fn weak_legs(map: Town, samples: [Sample]) -> Text {
   legs = legs_on(map, samples)
   expect not legs.is_empty()
-  legs.filter_map(leg => leg.weakness.map(why => "{why.name} {leg.from}-{leg.until}")).join(", ")
+  legs.filter_map(leg => leg.weakness.map(why => label(why, leg.from, leg.until))).join(", ")
 }
 
 test "good samples leave no leg weak" {

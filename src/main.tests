@@ -2,6 +2,7 @@
 import codec
 import tasks
 import server/scenarios { checkpoint, send_sigterm, udp_connect_to, write_bytes }
+import ./checks { fare_check_of, labels }
 import ./reply { Reply }
 import ./report { Report, Street }
 import ./request { Request }
@@ -47,7 +48,7 @@ test "a trip is measured, with its gap kept apart, and its path if that's asked 
     expect (report.distance.observed - 1900).abs() <= 30
     expect (report.distance.inferred - 1500).abs() <= 30
     expect report.streets == [Street { name: "Sabang", distance: report.distance }]
-    expect report.stretches.map(s => "{s.weakness.name} {s.from}-{s.until}") == ["gap 100-300"]
+    expect labels(report.stretches) == "gap 100-300"
     expect report.path.is_empty()
 
     path = measured(ask("phone", Request { ..request_for(samples), wants_path: true })).path
@@ -59,7 +60,7 @@ test "a trip is measured, with its gap kept apart, and its path if that's asked 
 test "a trip that leaves the map says which time isn't covered" {
   with_server(() => {
     stretches = measured(ask("phone", request_for(ride([(1000, 0), (0, 0), (0, -900)])))).stretches
-    expect stretches.map(s => "{s.weakness.name} {s.from}-{s.until}") == ["uncovered 100-190"]
+    expect labels(stretches) == "uncovered 100-190"
   })
 }
 
@@ -83,7 +84,11 @@ test "a paid distance adds a verdict to the end of the same reply, and nothing t
     full = send("phone", Request { ..plain, paid: 1000 }.encode(1200))
     figures = short[report.size + 1..]
     expect figures.size == 4
-    expect short == report + [u8(1)] + figures and full == report + [u8(4)] + figures
+
+    // The codes that PROTOCOL.md gives these verdicts.
+    (under_any_route, no_shortfall) = (u8(1), u8(4))
+    expect short == report + [under_any_route] + figures
+      and full == report + [no_shortfall] + figures
     expect send("phone", Request { ..off_map, paid: 800 }.encode())
       == send("phone", off_map.encode())
   })
@@ -227,8 +232,7 @@ test "the client prints a verdict before its usual lines, and exits with 0 whate
   samples = ride([(0, 0), (1000, 0), (1000, 1000), (1000, 500)])
     .filter(each => not (60 < each.second < 140))
   with_server(() => {
-    checked = measured(ask("phone", Request { ..request_for(samples), paid: 1 })).fare_check
-      else panic("a paid distance gets a verdict")
+    checked = fare_check_of(measured(ask("phone", Request { ..request_for(samples), paid: 1 })))
     scenarios.write_file("trip.csv", csv_of(samples))
     result = scenarios.run_command("{command} --paid {paid}")
     expect result.exit_code == 0 and result.stdout == """

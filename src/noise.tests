@@ -1,11 +1,13 @@
 // Scatter isn't counted as riding, whatever the phone says of its accuracy, and real turns are.
 import random
+import ./checks { measure }
 import ./report { Report }
+import ./roads { Roads }
 import ./town { Spot, Town, ride, sample }
 import ./trip { Sample }
 
 // A street every 60 m, from 0 to 1,200 east and from -120 to 120 north.
-fn measure_on_grid(samples: [Sample]) -> Report {
+fn dense_grid() -> Roads {
   var map = Town.new()
   for row in -2..=2 {
     map.street("Row", List.filled_by(21, i => (60 * i, 60 * row)))
@@ -15,7 +17,7 @@ fn measure_on_grid(samples: [Sample]) -> Report {
     map.street("Column", List.filled_by(5, i => (60 * column, 60 * i - 120)))
   }
 
-  report.measure(map.roads(), samples) else panic("nothing was matched")
+  map.roads()
 }
 
 // Rides east for 1,200 m with a wait from second 60, at 600 m. `errors` has one for each sample of
@@ -43,7 +45,7 @@ fn noisy_seconds(measured: Report) -> Int {
 
 test "ten minutes of scatter add nothing, if the accuracy is unknown or too hopeful" {
   errors = List.filled_by(119, at => (30.0 * F64(at + 1).sin(), 30.0 * F64((at + 1).pow(2)).cos()))
-  measured = measure_on_grid(ride_with_wait(errors, 5, each(0, 10)))
+  measured = measure(dense_grid(), ride_with_wait(errors, 5, each(0, 10)))
   expect 1140 <= measured.distance.total() <= 1260
   expect_only_weak_between(measured, 60, 660)
   expect noisy_seconds(measured) >= 590
@@ -60,7 +62,7 @@ fn twists(count: Int) -> List<Spot> {
 }
 
 test "good samples of a ride that twists keep their length" {
-  measured = measure_on_grid(ride(twists(10), speed: 6, accuracy: each(5, 0)))
+  measured = measure(dense_grid(), ride(twists(10), speed: 6, accuracy: each(5, 0)))
   expect 2340 <= measured.distance.total() <= 2460
   expect measured.stretches.all(stretch => stretch.weakness != :noisy)
 }
@@ -83,7 +85,7 @@ fn Scatter.errors(self) -> List<(F64, F64)> {
 
 test "any wait in scatter adds nothing, and only the wait is noisy" (scatter: Scatter) {
   samples = ride_with_wait(scatter.errors(), scatter.every_seconds, scatter.accuracy)
-  measured = measure_on_grid(samples)
+  measured = measure(dense_grid(), samples)
   expect 1140 <= measured.distance.total() <= 1260
   expect_only_weak_between(measured, 60, 60 + 60 * scatter.minutes)
 
@@ -100,11 +102,12 @@ test "scatter so wide that most of its samples are dropped as spikes adds nothin
     accuracy: 3,
   }
 
-  expect 1140 <= measure_on_grid(ride_with_wait(scatter.errors(), 3, 3)).distance.total() <= 1260
+  measured = measure(dense_grid(), ride_with_wait(scatter.errors(), 3, 3))
+  expect 1140 <= measured.distance.total() <= 1260
 }
 
 test "a smooth offset isn't scatter" {
-  measured = measure_on_grid(ride([(30, 20), (1170, 20)], each(1, 5, 15)))
+  measured = measure(dense_grid(), ride([(30, 20), (1170, 20)], each(1, 5, 15)))
   expect 1110 <= measured.distance.observed <= 1170 and noisy_seconds(measured) == 0
 }
 
@@ -123,7 +126,7 @@ test "any good samples of a ride that twists keep their length" (good: GoodRide)
     each.longitude += rng.between(-4, 4)
   }
 
-  measured = measure_on_grid(samples)
+  measured = measure(dense_grid(), samples)
   expect 2340 <= measured.distance.total() <= 2460
   expect measured.stretches.all(stretch => stretch.weakness != :noisy)
 }
@@ -133,7 +136,7 @@ test "good twists on either side of scatter keep their length, and aren't noisy"
   var samples = ride(twists(5), speed: 6, accuracy: 0)
   for at, (east, north) in errors { samples.push(sample(205 + 5 * at, 600.0 + east, north, 0)) }
   onward = twists(5).map(((east, north)) => (600 + east, north))
-  measured = measure_on_grid(samples + ride(onward, 5, 505, speed: 6, accuracy: 0))
+  measured = measure(dense_grid(), samples + ride(onward, 5, 505, speed: 6, accuracy: 0))
   expect 2340 <= measured.distance.total() <= 2460
   expect_only_weak_between(measured, 200, 505)
   expect noisy_seconds(measured) >= 290

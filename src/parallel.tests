@@ -1,15 +1,12 @@
 // A way that runs beside the rider's doesn't lead the path astray, however well it fits for a time.
+import ./checks { is_about, measure }
 import ./report { Report }
 import ./town { Spot, Town, ride }
 import ./trip { Sample }
 
-fn measure(map: Town, samples: [Sample]) -> Report {
-  report.measure(map.roads(), samples) else panic("nothing was matched")
-}
-
 fn expect_whole_ride(measured: Report, meters: Int) {
   expect measured.streets.map(street => street.name) == ["Ridden"]
-  expect (measured.distance.total() - meters).abs() <= 30
+  expect is_about(measured, meters, 30)
   expect measured.stretches.all(stretch => stretch.weakness != :uncovered)
 }
 
@@ -17,7 +14,7 @@ test "samples that drift toward a dead end beside the street don't go up it and 
   var map = Town.new()
   map.street("Ridden", [(0, 0), (500, 0), (5000, 0)])
   map.street("Lane", [(500, 0), (520, 15), (2000, 15)])
-  measured = measure(map, ride([(0, 13), (5000, 13)]))
+  measured = measure(map.roads(), ride([(0, 13), (5000, 13)]))
   expect_whole_ride(measured, 5000)
   expect measured.distance.inferred == 0
 }
@@ -26,7 +23,7 @@ test "a trip that begins beside a street behind a wall keeps its beginning" {
   var map = Town.new()
   map.street("Ridden", [(0, 0), (3000, 0)])
   map.street("Lane", [(0, 15), (1000, 15)])
-  expect_whole_ride(measure(map, ride([(0, 13), (3000, 13)])), 3000)
+  expect_whole_ride(measure(map.roads(), ride([(0, 13), (3000, 13)])), 3000)
 }
 
 test "a gap that ends on the far bank of a canal is crossed by the bridge" {
@@ -35,7 +32,7 @@ test "a gap that ends on the far bank of a canal is crossed by the bridge" {
   map.street("Ridden", [(-1000, 0)] + bridge + [(2000, 20), (2000, 1500)])
   map.street("Near", [(0, 0), (3000, 0)])
   after = ride([(1100, 10), (2000, 10), (2000, 1500)], from_second: 500)
-  expect_whole_ride(measure(map, ride([(-1000, 0), (0, 0)]) + after), 6460)
+  expect_whole_ride(measure(map.roads(), ride([(-1000, 0), (0, 0)]) + after), 6460)
 }
 
 // How the other way is joined to the rider's. It's never joined at its far end.
@@ -70,11 +67,14 @@ test "any way beside the rider's that leads nowhere changes nothing" (other: Nei
     early = other.ride(before)
     after_gap = early[early.size - 1].second + 900
     samples = early + other.ride([(50, other.drift), (end, other.drift)], after_gap)
-    expect_whole_ride(measure(map, samples), 300 + other.apart + 2 * other.bridge + end - start)
+    expect_whole_ride(
+      measure(map.roads(), samples),
+      300 + other.apart + 2 * other.bridge + end - start,
+    )
   } else {
     map.street("Ridden", [(start, 0), (0, 0), (end, 0)])
     map.street("Other", if other.link is :at_its_start { [(0, 0)] + beside } else { beside })
     samples = other.ride([(start, other.drift), (end, other.drift)])
-    expect_whole_ride(measure(map, samples), end - start)
+    expect_whole_ride(measure(map.roads(), samples), end - start)
   }
 }

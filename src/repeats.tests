@@ -1,8 +1,9 @@
 // A position that's logged again is no news of where the rider is, unless the rider is waiting.
+import ./checks { is_about, labels, measure }
 import ./fixes
 import ./report { Report }
-import ./town { Spot, grid, ride }
-import ./trip { Paid, Sample }
+import ./town { Spot, grid, ride, straight }
+import ./trip { Sample }
 
 const zigzag: List<Spot> = [
   (0, 0),
@@ -14,14 +15,6 @@ const zigzag: List<Spot> = [
   (900, 300),
   (1200, 300),
 ]
-
-fn measure(samples: [Sample], paid: Paid? = none) -> Report {
-  report.measure(grid(), samples, paid) else panic("nothing was matched")
-}
-
-fn is_about(measured: Report, meters: Int) -> Bool {
-  (measured.distance.total() - meters).abs() <= 50
-}
 
 // Logs each position every second until the next comes, and the last for `last_seconds`.
 fn repeated(samples: [Sample], last_seconds: Int) -> List<Sample> {
@@ -36,19 +29,19 @@ fn repeated(samples: [Sample], last_seconds: Int) -> List<Sample> {
 
 test "a phone that repeats each position until the next keeps the whole ride" {
   interval = each(10, 15, 30)
-  measured = measure(repeated(ride(zigzag, interval), interval), 1500)
+  measured = measure(grid(), repeated(ride(zigzag, interval), interval), 1500)
   expect is_about(measured, 2100) and measured.stretches.is_empty()
   expect measured.fare_check?.verdict == :under_ridden
 }
 
 test "and so does a short ride" {
-  measured = measure(repeated(ride([(0, 0), (600, 0)], 15), 15), 450)
+  measured = measure(grid(), repeated(ride([(0, 0), (600, 0)], 15), 15), 450)
   expect is_about(measured, 600) and measured.fare_check?.verdict == :under_any_route
 }
 
 test "a real wait at one position is neither a gap nor uncovered" {
   samples = ride([(0, 0), (1000, 0)], 1) + ride([(1000, 0), (2000, 0)], 1, from_second: 220)
-  measured = measure(repeated(samples, 121), 2000)
+  measured = measure(grid(), repeated(samples, 121), 2000)
   expect is_about(measured, 2000) and measured.stretches.is_empty()
   expect measured.fare_check?.verdict == :no_shortfall
 }
@@ -92,7 +85,8 @@ test "any ride gets the same report whether or not its positions are logged agai
   once = thinned(samples, intervals.map(seconds => Int(seconds)))
   if once.size < 3 { return }
 
-  (plain, again) = (measure(once, 1000), measure(repeated(once, last_seconds), 1000))
+  (plain, again) =
+    (measure(grid(), once, 1000), measure(grid(), repeated(once, last_seconds), 1000))
   expect again.path == plain.path
 
   // If the last position is set aside, then its repeats are uncovered too.
@@ -112,7 +106,7 @@ test "any real wait is observed, however often the phone gets a position" (stop:
   before = ride([(0, 0), spot], 1, speed: stop.speed)
   after = ride([spot, (2000, 0)], 1, before.size + stop.seconds, stop.speed)
   once = thinned(repeated(before + after, stop.interval), [stop.interval])
-  measured = measure(each(once, repeated(once, stop.interval)))
+  measured = measure(grid(), each(once, repeated(once, stop.interval)))
   expect is_about(measured, 2000) and measured.stretches.is_empty()
 }
 
@@ -128,15 +122,12 @@ fn frozen(samples: [Sample], after: Int, before: Int) -> List<Sample> {
 
 // Describes the gaps and the uncovered stretches, as in "gap 20-60".
 fn missing(measured: Report) -> Text {
-  measured.stretches
-    .filter(s => s.weakness is :gap | :uncovered)
-    .map(s => "{s.weakness.name} {s.from}-{s.until}")
-    .join(", ")
+  labels(measured.stretches.filter(each => each.weakness is :gap | :uncovered))
 }
 
 test "a position that freezes until the last sample leaves all of that time uncovered" {
   from = each(0, 100)
-  measured = measure(frozen(ride([(0, 0), (2000, 0)], each(1, 5)), from, 200), 1000)
+  measured = measure(grid(), frozen(ride(straight, each(1, 5)), from, 200), 1000)
   expect is_about(measured, 10 * from) and missing(measured) == "uncovered {from}-200"
   expect measured.fare_check?.verdict == :cannot_tell
 }
@@ -152,11 +143,11 @@ type Freeze {
 test "any time that a position is frozen is reported whole, as a gap or as uncovered" (
   freeze: Freeze,
 ) {
-  samples = ride([(0, 0), (2000, 0)], freeze.every_seconds, speed: freeze.speed)
+  samples = ride(straight, freeze.every_seconds, speed: freeze.speed)
   from = samples[samples.size * freeze.percent_before / 100].second
   end = samples[samples.size - 1].second
   until = samples.first_where(each => each.second >= from + freeze.seconds)?.second else end
-  measured = measure(frozen(samples, from, until))
+  measured = measure(grid(), frozen(samples, from, until))
 
   // A rider who gets no farther than this may really have waited, and then ridden on in time.
   lost = freeze.speed * (until - from)
@@ -184,7 +175,7 @@ test "any ride on a phone that takes over 30 seconds for a position is inferred,
 
   // The last position's repeats are a wait, which is part of the minute that a jump is judged by.
   with_wait = once[..once.size - 1] + repeated(once.last_items(1), interval)
-  measured = measure(repeated(once, interval))
-  expect measured == measure(with_wait)
-  expect measured.distance.observed <= measure(once).distance.observed + 15
+  measured = measure(grid(), repeated(once, interval))
+  expect measured == measure(grid(), with_wait)
+  expect measured.distance.observed <= measure(grid(), once).distance.observed + 15
 }

@@ -29,6 +29,11 @@ test "the reply with a verdict in PROTOCOL.md" {
     == codec.hex(encode(7, :measured(example()))) + "04d2029003"
 }
 
+test "each verdict has the code that PROTOCOL.md gives it" {
+  verdicts: List<Verdict> = [:under_any_route, :under_ridden, :cannot_tell, :no_shortfall]
+  expect verdicts.map(verdict => verdict.code) == [1, 2, 3, 4]
+}
+
 test "a verdict counts toward the room that a reply needs" {
   expect decode(7, encode_within(7, example_with_verdict(), each(16, 42, 46))) == :needs_room(47)
   expect decode(7, encode_within(7, example_with_verdict(), 47)) == example_with_verdict()

@@ -1,5 +1,6 @@
 import ./access { Access }
-import ./town { Town }
+import ./checks { label, labels }
+import ./town { Step, Town, samples_of }
 
 // Way 0 has no name, and ways 1 and 11 are both called S1.
 fn ways() -> List<Way> {
@@ -57,7 +58,7 @@ test "weak legs are joined only with their neighbors, and missing ends are repor
   ]
 
   stretches = of(ways(), legs, 4, 99).stretches
-  expect stretches.map(s => "{s.weakness.name} {s.from}-{s.until} {s.start}+{s.meters}") == [
+  expect stretches.map(s => "{label(s.weakness, s.from, s.until)} {s.start}+{s.meters}") == [
     "uncovered 4-5 0+0",
     "noisy 5-20 0+30",
     "strays 20-30 30+30",
@@ -123,18 +124,6 @@ fn expect_rules(roads: Roads, trip: Trip, report: Report) {
   }
 }
 
-type Step = (u8, u8, u8, u8)
-
-fn samples_of(steps: [Step]) -> List<Sample> {
-  var samples = List<Sample>(), second = 0
-  for (elapsed, east, north, accuracy) in steps {
-    second += elapsed % 64
-    samples.push(town.sample(second, F64(east), F64(north), accuracy % 110))
-  }
-
-  samples
-}
-
 test "the rules hold for any samples at all" (steps: List<Step>) {
   (roads, samples) = (awkward_town().roads(), samples_of(steps))
   report = measure(roads, samples) else return
@@ -172,6 +161,6 @@ test "the earliest and latest times, and samples that share a second, are measur
   )
 
   report = measure(awkward_town().roads(), samples) else panic("nothing was matched")
-  expect report.stretches.map(s => "{s.weakness.name} {s.from}-{s.until}") == ["gap 0-{last}"]
+  expect labels(report.stretches) == "gap 0-{last}"
   expect (report.distance.total() - 180).abs() <= 30 and report.distance.inferred >= 105
 }

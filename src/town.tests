@@ -86,3 +86,20 @@ pub fn ride(
 
   samples
 }
+
+// A ride of 2 km along one of the grid's streets.
+pub const straight: List<Spot> = [(0, 0), (2000, 0)]
+
+// What a test draws for any sample at all: the seconds since the one before, the meters east and
+// north, and the accuracy.
+pub type Step = (u8, u8, u8, u8)
+
+pub fn samples_of(steps: [Step]) -> List<Sample> {
+  var samples = List<Sample>(), second = 0
+  for (elapsed, east, north, accuracy) in steps {
+    second += elapsed % 64
+    samples.push(sample(second, F64(east), F64(north), accuracy % 110))
+  }
+
+  samples
+}

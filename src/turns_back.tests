@@ -1,9 +1,9 @@
 // A turn back counts where the samples plainly show it, and a wait is never taken for one.
 import math { tau }
-import ./report { Report }
+import ./checks { is_about, measure }
 import ./roads { Roads }
 import ./town { Spot, Town, grid, ride, sample }
-import ./trip { Paid, Sample }
+import ./trip { Sample }
 
 // A street, with a dead end that runs north from (1000, 0).
 fn lane_map(length: Int) -> Roads {
@@ -15,14 +15,6 @@ fn lane_map(length: Int) -> Roads {
 
 fn up_the_lane(length: Int) -> List<Spot> {
   [(0, 0), (1000, 0), (1000, length), (1000, 0), (2000, 0)]
-}
-
-fn measure(roads: Roads, samples: [Sample], paid: Paid? = none) -> Report {
-  report.measure(roads, samples, paid) else panic("nothing was matched")
-}
-
-fn is_about(measured: Report, meters: Int) -> Bool {
-  (measured.distance.total() - meters).abs() <= 50
 }
 
 test "a ride up a dead end and back counts to its tip" {
