@@ -6,8 +6,8 @@ import statistics
 from collections import Counter
 
 from support import city, phone
+from support.phone import CANNOT_TELL, GAP, NO_SHORTFALL, UNCOVERED, UNDER_ANY_ROUTE, UNDER_RIDDEN, VERDICTS
 
-GAP, UNCOVERED = 1, 2
 RIDES = 40
 MAX_AVERAGE_ERROR = 2  # percent
 
@@ -31,6 +31,7 @@ MAX_FALSE_AVERAGE_ERROR, MAX_FALSE_ERROR, MIN_FALSE_WEAK = 5, 15, 50  # percent
 
 # Verdicts are counted as if these percentages of each ride's true length had been paid for.
 PAID_SHARES = [100, 90, 80, 70]
+ALL_RIDES = RIDES * (len(CONDITIONS) + len(POOR_CONDITIONS) * len(FALSE_ACCURACIES))
 MAX_FALSELY_SHORT = 10  # of all the rides that are paid in full
 
 # Each ride comes from its own address, so that none uses up its share of the server.
@@ -51,7 +52,8 @@ def check_rules(town, samples, report):
         assert inferred == sum(meters for _, meters, is_inferred in on_it if is_inferred)
     for a, b in zip(samples, samples[1:]):
         if b[0] - a[0] > 30:
-            assert any(why <= 2 and start <= a[0] and b[0] <= end for why, start, end, _, _ in report.stretches)
+            assert any(why in (GAP, UNCOVERED) and start <= a[0] and b[0] <= end
+                       for why, start, end, _, _ in report.stretches)
 
 
 def trim(meters):
@@ -60,12 +62,13 @@ def trim(meters):
 
 def expected_verdict(paid, report):
     uncovered = sum(end - start for why, start, end, _, _ in report.stretches if why == UNCOVERED)
-    return 1 + [
-        paid < trim(report.fare_check.shortest_route),
-        paid < report.fare_check.sure_distance,
-        paid < trim(report.observed + report.inferred) or uncovered > 30,
-        True,
-    ].index(True)
+    if paid < trim(report.fare_check.shortest_route):
+        return UNDER_ANY_ROUTE
+    if paid < report.fare_check.sure_distance:
+        return UNDER_RIDDEN
+    if paid < trim(report.observed + report.inferred) or uncovered > 30:
+        return CANNOT_TELL
+    return NO_SHORTFALL
 
 
 def ask_twice(samples, truth, address, verdicts):
@@ -85,9 +88,10 @@ def ask_twice(samples, truth, address, verdicts):
 
 def check_verdicts(counts):
     for share in PAID_SHARES:
-        print(f"paid for {share}%, verdicts 1 to 4:", *(counts[share, verdict] for verdict in (1, 2, 3, 4)))
-    assert counts[100, 1] + counts[100, 2] <= MAX_FALSELY_SHORT
-    assert counts[70, 1] + counts[70, 2] == 480
+        print(f"paid for {share}%, verdicts 1 to 4:", *(counts[share, verdict] for verdict in VERDICTS))
+    called_short = {share: counts[share, UNDER_ANY_ROUTE] + counts[share, UNDER_RIDDEN] for share in PAID_SHARES}
+    assert called_short[100] <= MAX_FALSELY_SHORT
+    assert called_short[70] == ALL_RIDES
 
 
 def measure(town, name, routes, trips, verdicts):

@@ -6,9 +6,7 @@ import time
 from concurrent.futures import ThreadPoolExecutor
 
 from support import city, phone
-
-UNKNOWN_VERSION, TOO_LARGE, BUSY = 2, 5, 6
-UNDER_ANY_ROUTE, UNDER_RIDDEN, NO_SHORTFALL = 1, 2, 4
+from support.phone import BUSY, NO_SHORTFALL, TOO_LARGE, UNDER_ANY_ROUTE, UNDER_RIDDEN, UNKNOWN_VERSION
 
 
 def expect_distance(name, samples, meters, tolerance):

@@ -12,6 +12,16 @@ def degrees(place):
     return -6.3 + place[1] / 110_587, 106.7 + place[0] / 110_673
 
 
+def save_map(path, places, ways):
+    """Writes a map in OPL, from each node's place and a list of (tags, nodes). An id is a position in either."""
+    ids = {node: number for number, node in enumerate(places)}
+    with open(path, "w") as out:
+        for node, place in places.items():
+            out.write("n%d y%.7f x%.7f\n" % (ids[node], *degrees(place)))
+        for way, (tags, nodes) in enumerate(ways):
+            out.write(f"w{way} T{tags} N{','.join(f'n{ids[node]}' for node in nodes)}\n")
+
+
 class City:
     """A crooked grid of alleys. Some are missing, one-way or closed, and every tenth line is a main road."""
 
@@ -53,12 +63,7 @@ class City:
                     self.exits[b].append((a, way, dislike))
 
     def save(self, path):
-        ids = {node: number for number, node in enumerate(self.places)}
-        with open(path, "w") as out:
-            for node, place in self.places.items():
-                out.write("n%d y%.7f x%.7f\n" % (ids[node], *degrees(place)))
-            for way, (tags, nodes) in enumerate(self.ways):
-                out.write(f"w{way} T{tags} N{','.join(f'n{ids[node]}' for node in nodes)}\n")
+        save_map(path, self.places, self.ways)
 
     def route(self, start, goal):
         """Returns the nodes of the route that a rider would like best, or None."""

@@ -11,6 +11,11 @@ PORT = int(os.environ["PORT"])
 Report = namedtuple("Report", "observed inferred streets stretches path fare_check")
 FareCheck = namedtuple("FareCheck", "verdict sure_distance shortest_route")
 
+# The statuses, the reasons for a weak stretch and the verdicts that the scripts look for.
+UNKNOWN_VERSION, TOO_LARGE, BUSY = 2, 5, 6
+GAP, UNCOVERED = 1, 2
+VERDICTS = UNDER_ANY_ROUTE, UNDER_RIDDEN, CANNOT_TELL, NO_SHORTFALL = 1, 2, 3, 4
+
 
 @contextlib.contextmanager
 def server(map_path):

@@ -8,12 +8,8 @@ def save_map(path):
     """Writes a straight grid with a street every 70 m, whose ways are two blocks long."""
     rows = [[(x, y) for x in range(COLUMNS)] for y in range(ROWS)]
     ways = [line[at:at + 3] for line in rows + list(zip(*rows)) for at in range(0, len(line) - 1, 2)]
-    with open(path, "w") as out:
-        for row in rows:
-            for x, y in row:
-                out.write("n%d y%.7f x%.7f\n" % (x * ROWS + y, *city.degrees((x * city.BLOCK, y * city.BLOCK))))
-        for way, nodes in enumerate(ways):
-            out.write(f"w{way} Thighway=residential N{','.join(f'n{x * ROWS + y}' for x, y in nodes)}\n")
+    places = {(x, y): (x * city.BLOCK, y * city.BLOCK) for x in range(COLUMNS) for y in range(ROWS)}
+    city.save_map(path, places, [("highway=residential", nodes) for nodes in ways])
 
 
 def trip(share=1, gaps=1):
