@@ -1,20 +1,10 @@
 // A few samples that jump away from a ride add nothing, and a real way around a block still counts.
-import ./checks { is_about, measure }
+import ./checks { is_about, labels, measure }
 import ./report { Report }
-import ./town { Spot, grid, ride, straight }
-import ./trip { Sample }
+import ./town { Spot, grid, moved, repeated, ride, straight }
 
 fn is_weak(measured: Report, from: Int, until: Int) -> Bool {
   measured.stretches.any(stretch => stretch.from < from and until < stretch.until)
-}
-
-// Moves the samples from one second to another, both included, to the north.
-fn moved(take samples: List<Sample>, from: Int, until: Int, north: Int) -> List<Sample> {
-  for edit each in samples {
-    if from <= each.second <= until { each.latitude += north * 100_000 / 110_587 }
-  }
-
-  samples
 }
 
 test "one to three samples that jump add nothing, and the rider is told" {
@@ -34,6 +24,27 @@ test "one to three samples that jump add nothing, and the rider is told" {
 test "a jump is set aside even if the matcher would rather lose the good sample before it" {
   measured = measure(grid(), moved(ride(straight, 17, speed: 2), 34, 68, 486), 2000)
   expect is_about(measured, 2000) and is_weak(measured, 34, 68)
+}
+
+test "a jump is set aside however often it's logged" {
+  measured = measure(grid(), repeated(moved(ride(straight, 10), 100, 100, 100), 10), 2000)
+  expect is_about(measured, 2000) and measured.distance.inferred == 0
+  expect labels(measured.stretches) == "strays 90-110"
+  expect measured.fare_check?.verdict == :no_shortfall
+}
+
+test "a jump and two wrong ends are all set aside" {
+  wrong_ends = moved(moved(ride(straight), 0, 0, 200), 200, 200, 200)
+  measured = measure(grid(), moved(wrong_ends, 100, 105, 100), 2000)
+  expect is_about(measured, 1900) and measured.distance.inferred == 0
+  expect labels(measured.stretches) == "uncovered 0-5, strays 95-110, uncovered 195-200"
+  expect measured.fare_check?.verdict == :no_shortfall
+}
+
+test "four samples aren't a jump" {
+  measured = measure(grid(), moved(ride(straight), 100, 115, 100), 2000)
+  expect is_about(measured, 2200) and measured.distance.inferred == 0
+  expect measured.stretches.is_empty() and measured.fare_check?.verdict == :under_ridden
 }
 
 test "a real ride around a block counts, however fast it steadily is" {

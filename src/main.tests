@@ -6,14 +6,20 @@ import ./checks { fare_check_of, labels }
 import ./reply { Reply }
 import ./report { Report, Street }
 import ./request { Request }
-import ./town { Town, ride }
+import ./town { Town, grid_town, ride, sample, straight }
 import ./trip { Order, Paid, Sample }
 
 with scenarios
 
+const ask_command = "ask --server 127.0.0.1:8090 --trip trip.csv"
+
 fn with_server(scenario: fn()) {
   var map = Town.new()
   map.street("Sabang", [(0, 0), (1000, 0), (1000, 3000)])
+  with_server_on(map, scenario)
+}
+
+fn with_server_on(map: Town, scenario: fn()) {
   scenarios.run(
     main,
     settings: ["serve", "--map", "town.opl", "--listen", "127.0.0.1:8090"],
@@ -210,7 +216,7 @@ test "the client pads its request when the report is long" {
 
   with_server(() => {
     scenarios.write_file("trip.csv", rows)
-    result = scenarios.run_command("ask --server 127.0.0.1:8090 --trip trip.csv --path")
+    result = scenarios.run_command("{ask_command} --path")
     expect result.exit_code == 0 and result.stdout.count("a gap in the samples") == 100
   })
 }
@@ -218,6 +224,44 @@ test "the client pads its request when the report is long" {
 fn csv_of(samples: [Sample]) -> Text {
   rows = samples.map(s => "{s.second},{F64(s.latitude) / 1e5},{F64(s.longitude) / 1e5},5\n")
   "second,latitude,longitude,accuracy\n" + rows.join("")
+}
+
+test "a trip file may have other columns, in any order, with CRLF and any clock" {
+  samples = ride(straight)
+  rows = samples.map(
+    s => "5,10,{F64(s.longitude) / 1e5},{F64(s.latitude) / 1e5},{1_800_000_000 + s.second}\r\n"
+  )
+
+  with_server_on(grid_town(), () => {
+    scenarios.write_file("trip.csv", csv_of(samples))
+    usual = scenarios.run_command(ask_command)
+    scenarios.write_file("trip.csv", "accuracy,speed,longitude,latitude,second\r\n" + rows.join(""))
+    result = scenarios.run_command(ask_command)
+    expect usual.stdout.starts_with("Distance: ")
+    expect result.exit_code == 0 and result.stdout == usual.stdout
+  })
+}
+
+test "the client names a column that a trip file lacks" {
+  with_server(() => {
+    scenarios.write_file("trip.csv", "second,latitude,longitude\n0,-6.2,106.82\n5,-6.2,106.8205\n")
+    result = scenarios.run_command(ask_command)
+    expect result.exit_code == 2 and result.stderr.contains("accuracy") and result.stdout == ""
+  })
+}
+
+test "the client sends a long wait if it fits in one datagram, and says so if it doesn't" {
+  wait = List.filled_by(20_000, second => sample(second, 0.0, 0.0))
+  with_server_on(grid_town(), () => {
+    scenarios.write_file("trip.csv", csv_of(wait[..16_000]))
+    fits = scenarios.run_command(ask_command)
+    expect fits.exit_code == 0 and fits.stdout == "Distance: 0 m\n"
+
+    scenarios.write_file("trip.csv", csv_of(wait))
+    too_long = scenarios.run_command(ask_command)
+    expect too_long.exit_code == 1 and too_long.stdout == ""
+    expect too_long.stderr.contains("the trip doesn't fit in one datagram")
+  })
 }
 
 test "the client prints a verdict before its usual lines, and exits with 0 whatever it is" {
@@ -228,7 +272,7 @@ test "the client prints a verdict before its usual lines, and exits with 0 whate
     (1_000_000, "no shortfall found"),
   )
 
-  command = "ask --server 127.0.0.1:8090 --trip trip.csv" + each("", " --path")
+  command = ask_command + each("", " --path")
   samples = ride([(0, 0), (1000, 0), (1000, 1000), (1000, 500)])
     .filter(each => not (60 < each.second < 140))
   with_server(() => {
@@ -249,7 +293,7 @@ test "the client refuses a paid distance that isn't a whole number in range" {
   paid = each("0", "4.2", "1000001", "-5", "far", "")
   with_server(() => {
     scenarios.write_file("trip.csv", "second,latitude,longitude,accuracy\n0,1,1,5\n9,1,1,5\n")
-    result = scenarios.run_command("ask --server 127.0.0.1:8090 --trip trip.csv --paid {paid}")
+    result = scenarios.run_command("{ask_command} --paid {paid}")
     expect result.exit_code == 2 and result.stderr.contains("--paid") and result.stdout == ""
   })
 }
@@ -285,7 +329,7 @@ test "the client refuses a pickup and a drop-off that aren't two seconds in orde
 
   with_server(() => {
     scenarios.write_file("trip.csv", csv_of(ride([(0, 0), (1000, 0)])))
-    result = scenarios.run_command("ask --server 127.0.0.1:8090 --trip trip.csv {options}")
+    result = scenarios.run_command("{ask_command} {options}")
     expect result.exit_code == 2 and result.stderr.contains(complaint) and result.stdout == ""
   })
 }
@@ -315,10 +359,10 @@ test "the example in README.md" {
     settings: ["serve", "--map", "map.opl", "--listen", "127.0.0.1:8090"],
     files: [("map.opl", demo_map), ("trip.csv", demo_trip)],
     () => {
-      result = scenarios.run_command("ask --server 127.0.0.1:8090 --trip trip.csv")
+      result = scenarios.run_command(ask_command)
       expect result.stdout.starts_with("Distance: 4483 m (2475 m observed, 2008 m inferred)\n")
 
-      paid = scenarios.run_command("ask --server 127.0.0.1:8090 --trip trip.csv --paid 3900")
+      paid = scenarios.run_command("{ask_command} --paid 3900")
       expect paid.stdout == """
         Paid for: 3900 m
         Verdict: less than any legal route
@@ -327,9 +371,7 @@ test "the example in README.md" {
         {result.stdout}
         """
 
-      order = scenarios.run_command(
-        "ask --server 127.0.0.1:8090 --trip trip.csv --paid 3600 --pickup 90 --dropoff 450"
-      )
+      order = scenarios.run_command("{ask_command} --paid 3600 --pickup 90 --dropoff 450")
       expect order.stdout.starts_with("""
         Paid for: 3600 m
         Verdict: no shortfall found

@@ -1,7 +1,7 @@
 // Recordings that hold more than the ride that was paid for.
 import ./checks { fare_check_of, is_about, is_within, labels, measure }
 import ./report { FareCheck, Report, Verdict }
-import ./town { grid, ride, sample, straight }
+import ./town { grid, repeated, ride, sample, straight }
 import ./trip { Order, Paid, Sample }
 
 fn recording() -> List<Sample> { ride([(0, 0), (0, 800), (1200, 800), (1200, 0), (2000, 0)]) }
@@ -93,6 +93,23 @@ test "a wrong first sample of an order is set aside, and reported once" {
   samples = (recording()[..16] + [sample(second, 0.0, 500.0)]) + recording()[16..]
   measured = measure(grid(), samples, paid, Order { pickup, dropoff: 280 })
   expect is_about(measured, 2000, 40) and labels(measured.stretches) == "uncovered {uncovered}"
+}
+
+test "an order that turns back to where it began counts both ways" {
+  samples = ride([(0, 0), (1500, 0), (1000, 0), (2000, 0)])
+  measured = measure(grid(), samples, 500, Order { pickup: 100, dropoff: 200 })
+  expect is_about(measured, 1000) and measured.distance.inferred == 0
+  expect measured.stretches.is_empty()
+
+  checked = fare_check_of(measured)
+  expect checked.shortest_route < 50 and checked.verdict == :under_ridden
+}
+
+test "an order may begin and end among the repeats of a position" {
+  (pickup, dropoff, meters, weak) = each((55, 155, 1000, ""), (59, 151, 900, "uncovered 59-60"))
+  measured = measure(grid(), repeated(ride(straight, 10), 10), order: Order { pickup, dropoff })
+  expect is_about(measured, meters) and measured.distance.inferred == 0
+  expect labels(measured.stretches) == weak
 }
 
 test "an order needs two samples, and those at its very ends count" {

@@ -2,7 +2,7 @@
 import ./checks { is_about, labels, measure }
 import ./fixes
 import ./report { Report }
-import ./town { Spot, grid, ride, straight }
+import ./town { Spot, grid, repeated, ride, straight }
 import ./trip { Sample }
 
 const zigzag: List<Spot> = [
@@ -15,17 +15,6 @@ const zigzag: List<Spot> = [
   (900, 300),
   (1200, 300),
 ]
-
-// Logs each position every second until the next comes, and the last for `last_seconds`.
-fn repeated(samples: [Sample], last_seconds: Int) -> List<Sample> {
-  var logged = List<Sample>()
-  for at, each in samples {
-    until = samples.get(at + 1)?.second else (each.second + last_seconds)
-    for second in each.second..until { logged.push(Sample { ..each, second }) }
-  }
-
-  logged
-}
 
 test "a phone that repeats each position until the next keeps the whole ride" {
   interval = each(10, 15, 30)

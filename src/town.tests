@@ -45,7 +45,7 @@ pub fn Town.roads(self) -> Roads {
 }
 
 // A two-way street every 100 m, from -500 to 2,500 east and from -800 to 800 north.
-pub fn grid() -> Roads {
+pub fn grid_town() -> Town {
   var map = Town.new()
   for y in -8..=8 {
     map.street("Row{y}", List.filled_by(31, x => (100 * x - 500, 100 * y)))
@@ -55,8 +55,10 @@ pub fn grid() -> Roads {
     map.street("Column{x}", List.filled_by(17, y => (100 * x, 100 * y - 800)))
   }
 
-  map.roads()
+  map
 }
+
+pub fn grid() -> Roads { grid_town().roads() }
 
 // Returns exact samples of a ride through these spots, from its start to its end. `speed` is in
 // m/s.
@@ -89,6 +91,26 @@ pub fn ride(
 
 // A ride of 2 km along one of the grid's streets.
 pub const straight: List<Spot> = [(0, 0), (2000, 0)]
+
+// Moves the samples from one second to another, both included, to the north.
+pub fn moved(take samples: List<Sample>, from: Int, until: Int, north: Int) -> List<Sample> {
+  for edit each in samples {
+    if from <= each.second <= until { each.latitude += north * 100_000 / 110_587 }
+  }
+
+  samples
+}
+
+// Logs each position every second until the next comes, and the last for `last_seconds`.
+pub fn repeated(samples: [Sample], last_seconds: Int) -> List<Sample> {
+  var logged = List<Sample>()
+  for at, each in samples {
+    until = samples.get(at + 1)?.second else (each.second + last_seconds)
+    for second in each.second..until { logged.push(Sample { ..each, second }) }
+  }
+
+  logged
+}
 
 // What a test draws for any sample at all: the seconds since the one before, the meters east and
 // north, and the accuracy.
