@@ -1,31 +1,25 @@
 // Finds a first or last sample that's from a few streets away, as one often is just after a phone
 // wakes. The matcher believes it, since a path to an end needn't come back.
 import ./fixes { Fix, max_silence }
-import ./jumps
+import ./leaps { Move, Suspect, is_too_far, max_jump_samples }
 import ./matcher { Match }
-import ./pace { Place, backward, opening_speed }
+import ./pace { Place, backward, opening_pace }
 import ./roads { Roads }
 
-const max_meters = 75.0
-const max_speed = 50.0 / 3.6  // in meters per second
-const max_speed_ratio = 2.0
-
 // An end across a gap is reported as weak already, and may well have been ridden.
-fn is_far_and_fast(meters: F64, seconds: Int) -> Bool {
-  seconds <= max_silence and meters > max_meters and meters > max_speed * F64(seconds)
+fn is_far_and_fast(move: Move, usual: [Move]) -> Bool {
+  move.seconds <= max_silence and is_too_far(move.meters) and Suspect.end.is_too_fast(move, usual)
 }
 
 fn is_first_wrong(places: [Place]) -> Bool {
-  (first, next) = (places[0].last, places[1].first)
-  (meters, seconds) = (next.meters - first.meters, next.second - first.second)
-
   // A speed can only be compared if some of the trip is left.
-  later_speed = opening_speed(places[1..]) else return false
-  is_far_and_fast(meters, seconds) and meters > max_speed_ratio * later_speed * F64(seconds)
+  later = opening_pace(places[1..]) else return false
+  is_far_and_fast(places[0].move_to(places[1]), [later])
 }
 
 fn is_leap(from: Fix, to: Fix) -> Bool {
-  is_far_and_fast(from.last.distance_to(to.first), to.from - from.until)
+  line = Move { meters: from.last.distance_to(to.first), seconds: to.from - from.until }
+  is_far_and_fast(line, [])
 }
 
 // An end has no path to be judged by if the matcher left it out, or left out the run of samples
@@ -33,7 +27,7 @@ fn is_leap(from: Fix, to: Fix) -> Bool {
 fn has_path(found: Match, end: Size, neighbor: Size, fixes: [Fix]) -> Bool {
   // A run that's any shorter may be a jump.
   is_run =
-    fixes[neighbor].from < fixes[neighbor].until and fixes[neighbor].samples > jumps.max_samples
+    fixes[neighbor].from < fixes[neighbor].until and fixes[neighbor].samples > max_jump_samples
   found.anchors.any(anchor => anchor.fix == end)
     and (not is_run or found.anchors.any(anchor => anchor.fix == neighbor))
 }

@@ -4,16 +4,12 @@
 import ./courses { Course }
 import ./ends
 import ./fixes { Fix, radius }
+import ./leaps { Move, Suspect, is_too_far, max_jump_samples }
 import ./matcher { Match }
-import ./pace { Mark, Place, backward, opening_speed }
+import ./pace { Mark, Place, backward, opening_pace }
 import ./roads { NodeId, Roads, SegmentId, max_segment_meters }
 import ./search { Goal, Search, Start }
 import ./trail { Trail }
-
-pub const max_samples = 3
-const max_added = 75.0
-const max_speed = 50.0 / 3.6  // in meters per second
-const max_speed_ratio = 1.5
 
 // The samples between two fixes, which made the path `added` meters longer.
 data Jump { before: Size, after: Size, added: F64 }
@@ -23,15 +19,18 @@ fn Jump.only_widens(self, inner: Jump) -> Bool {
   @before <= inner.before and inner.after <= @after and @added <= inner.added + max_segment_meters
 }
 
-// A sample that may be the one before a jump, or the one after. `usual_speed` is that of the minute
+// A sample that may be the one before a jump, or the one after. `usual` is the pace of the minute
 // beyond it. It's in doubt if the path skips it, or if it's a wrong end.
-data Neighbor { place: Place, usual_speed: F64, is_in_doubt: Bool }
+data Neighbor { place: Place, usual: Move, is_in_doubt: Bool }
 
-fn speed_limit(usual_speed: F64) -> F64 { max(max_speed, max_speed_ratio * usual_speed) }
+// This stands in for a minute that the trip doesn't have, and so raises no limit.
+const standstill: Move = Move { meters: 0.0, seconds: 1 }
 
-fn could_ride(one: Fix, other: Fix, usual_speed: F64) -> Bool {
+fn could_ride(one: Fix, other: Fix, usual: Move) -> Bool {
   seconds = max(other.from - one.until, one.from - other.until)
-  one.point.distance_to(other.point) <= speed_limit(usual_speed) * F64(seconds)
+  not Suspect.jump.is_too_fast(Move { meters: one.point.distance_to(other.point), seconds }, [
+    usual,
+  ])
 }
 
 // The matcher may have skipped good samples in order to follow a jump. So this returns the next few
@@ -45,38 +44,35 @@ fn neighbors_of(
   next: Neighbor?,
 ) -> List<Neighbor> {
   var neighbors = List<Neighbor>()
-  for count in 1..=max_samples {
+  for count in 1..=max_jump_samples {
     at = from.fix + step * count
     if next?.place.fix == at { break }
     fix = fixes.get(at) else break
     nearest = roads.ending_near(fix.point, radius(fix))
         .min_by(id => roads.end_point(id).distance_to(fix.point))
       else continue
-    if next is some(beyond) and not could_ride(fixes[beyond.place.fix], fix, beyond.usual_speed) {
+    if next is some(beyond) and not could_ride(fixes[beyond.place.fix], fix, beyond.usual) {
       continue
     }
 
     meters = from.meters + F64(step) * roads.points[from.node].distance_to(roads.end_point(nearest))
     (first, last) = (Mark { second: fix.from, meters }, Mark { second: fix.until, meters })
     place = Place { fix: at, node: roads.segments[nearest].to, meters, first, last }
-    neighbors.push(Neighbor { place, usual_speed: next?.usual_speed else 0.0, is_in_doubt: true })
+    neighbors.push(Neighbor { place, usual: next?.usual else standstill, is_in_doubt: true })
   }
 
   if next is some(on_path) { neighbors.push(on_path) }
   neighbors
 }
 
-fn needs_over(speed: F64, from: Place, to: Place) -> Bool {
-  to.first.meters - from.last.meters > speed * F64(to.first.second - from.last.second)
-}
-
 fn is_too_fast(before: Neighbor, between: [Place], after: Neighbor) -> Bool {
-  limit = speed_limit(max(before.usual_speed, after.usual_speed))
+  usual = [before.usual, after.usual]
+  (first, last) = (between[0], between[between.size - 1])
 
   // A wrong neighbor makes good samples look like a jump, but then the path leaps only once.
-  needs_over(limit, before.place, after.place)
-    and (not before.is_in_doubt or needs_over(limit, between[between.size - 1], after.place))
-    and (not after.is_in_doubt or needs_over(limit, before.place, between[0]))
+  Suspect.jump.is_too_fast(before.place.move_to(after.place), usual)
+    and (not before.is_in_doubt or Suspect.jump.is_too_fast(last.move_to(after.place), usual))
+    and (not after.is_in_doubt or Suspect.jump.is_too_fast(before.place.move_to(first), usual))
 }
 
 fn arrivals_at(roads: Roads, node: NodeId) -> List<SegmentId> {
@@ -92,11 +88,11 @@ fn excess_between(roads: Roads, start: Place, end: Place) -> F64? {
     starts.push(Start { step: trail.begin(id), cost: 0.0 })
   }
 
-  goal = Goal { center: roads.points[end.node], radius: 0.0, max_meters: meters - max_added }
+  goal = Goal { center: roads.points[end.node], radius: 0.0, max_meters: meters - leaps.max_meters }
   var search = Search.new(trail, starts, goal, arrivals_at(roads, end.node))
   arrival = try search.next(edit trail, F64.infinity())
   added = meters - trail.path_to(arrival.step).sum(segment => F64(segment.meters))
-  if added > max_added { added } else { none }
+  if is_too_far(added) { added } else { none }
 }
 
 // Returns the neighbors that come before each place, and those that come after.
@@ -111,7 +107,7 @@ fn all_neighbors(
   befores = List.filled_by(places.size, at => {
     previous = places.get(at - 1).map(place => Neighbor {
       place,
-      usual_speed: opening_speed(reversed[last - at + 1..]) else 0.0,
+      usual: opening_pace(reversed[last - at + 1..]) else standstill,
       is_in_doubt: is_first_wrong and place.fix == 0,
     })
 
@@ -121,7 +117,7 @@ fn all_neighbors(
   afters = List.filled_by(places.size, at => {
     next = places.get(at + 1).map(place => Neighbor {
       place,
-      usual_speed: opening_speed(places[at + 1..]) else 0.0,
+      usual: opening_pace(places[at + 1..]) else standstill,
       is_in_doubt: is_last_wrong and place.fix == fixes.size - 1,
     })
 
@@ -135,10 +131,10 @@ fn jumps_of(roads: Roads, fixes: [Fix], found: Match) -> List<Jump> {
   places = pace.places_of(roads, fixes, found)
   (befores, afters) = all_neighbors(roads, fixes, found, places)
   var jumps = List<Jump>()
-  for size in 1..=max_samples {
+  for size in 1..=max_jump_samples {
     for end in size..=places.size {
       between = places[end - size..end]
-      if between.sum(place => fixes[place.fix].samples) > max_samples { continue }
+      if between.sum(place => fixes[place.fix].samples) > max_jump_samples { continue }
       for before in befores[end - size] {
         for after in afters[end - 1] {
           if not is_too_fast(before, between, after) { continue }

@@ -1,6 +1,7 @@
 // Places a trip's samples along its matched path, to tell how fast that path has the rider going.
 import ./earth { Point }
 import ./fixes { Fix, max_silence, radius }
+import ./leaps { Move }
 import ./matcher { Anchor, Match }
 import ./roads { NodeId, Roads, Segment }
 
@@ -12,6 +13,10 @@ pub data Mark { second: Int, meters: F64 }
 // A fix on the path. Its node is `meters` along, and it has marks for its first and last samples.
 pub data Place { fix: Size, node: NodeId, meters: F64, first: Mark, last: Mark }
 
+pub fn Place.move_to(self, later: Place) -> Move {
+  Move { meters: later.first.meters - @last.meters, seconds: later.first.second - @last.second }
+}
+
 // A path's nodes are up to 15 m apart, and a fix may be the average of several samples. So this is
 // how far a sample was beyond the node of its fix, in the direction of a segment at that node.
 fn meters_beyond(roads: Roads, node: Point, segment: Segment?, sample: Point) -> F64 {
@@ -20,8 +25,9 @@ fn meters_beyond(roads: Roads, node: Point, segment: Segment?, sample: Point) ->
   heading.meters_along(node, sample)
 }
 
-// Where an end and its neighbor can't both be right, the matcher may have set the neighbor aside.
-// So this returns the anchors, and one more for any single fix between two that the path passes.
+// The matcher may have set a good fix aside in order to reach a wrong end or a jump beside it, and
+// that's the fix that they have to be judged from. So this returns the anchors, and one more for
+// any single fix between two that the path passes.
 fn passed_fixes(roads: Roads, fixes: [Fix], found: Match) -> List<Anchor> {
   var passed: List<Anchor> = [found.anchors[0]]
   for at in 1..found.anchors.size {
@@ -97,9 +103,9 @@ fn end_of_minute(places: [Place]) -> Mark {
   Mark { second: until, meters: before.meters + share * (after.meters - before.meters) }
 }
 
-// Returns the average speed of the minute after the first sample, or none if no time is left.
-pub fn opening_speed(places: [Place]) -> F64? {
+// Returns an average second of the minute after the first sample, or none if no time is left.
+pub fn opening_pace(places: [Place]) -> Move? {
   (start, end) = (places[0].first, end_of_minute(places))
   if end.second == start.second { return none }
-  (end.meters - start.meters) / F64(end.second - start.second)
+  Move { meters: (end.meters - start.meters) / F64(end.second - start.second), seconds: 1 }
 }

@@ -4,15 +4,11 @@
 // rider standing still and then leaping ahead. A real wait repeats a position too, and keeps its
 // samples, so that it isn't taken for a gap.
 import ./fixes { is_useful, max_silence, point_of }
+import ./leaps { Move, Suspect, is_too_far }
 import ./trip { LongPeriod, Sample, is_silent }
 
 // A position is judged by this many others on each side of it.
 const neighbors = 3
-
-// A rider who leaves a wait by more than all of these had left already.
-const max_meters = 75.0
-const max_speed = 50.0 / 3.6  // in meters per second
-const max_speed_ratio = 1.5   // to the ride that follows
 
 // The samples in a row that have one position. It's held until the next comes, or the samples end.
 data Hold { samples: [Sample], from: Int, until: Int }
@@ -45,17 +41,17 @@ fn update_interval(holds: [Hold], at: Size) -> Int? {
 
 // Whether the ride goes on from too far away for the rider to have waited until the second `left`.
 fn is_frozen(hold: Hold, left: Int, later: [Hold]) -> Bool {
-  // Strays come back soon.
+  // The next position has to be too far, and so do those soon after it, since strays come back.
   soon = later.filter(other => other.from - hold.until <= max_silence)
-  if soon.any(other => hold.distance_to(other) <= max_meters) { return false }
+  if soon.any(other => not is_too_far(hold.distance_to(other))) { return false }
 
-  var speed = max_speed
-  for at in 1..later.size {
-    meters = later[at - 1].distance_to(later[at])
-    speed = max(speed, max_speed_ratio * meters / F64(max(later[at - 1].seconds(), 1)))
-  }
+  onward = List.filled_by(later.size - 1, at => Move {
+    meters: later[at].distance_to(later[at + 1]),
+    seconds: max(later[at].seconds(), 1),
+  })
 
-  hold.distance_to(later[0]) > speed * F64(hold.until - left)
+  leaving = Move { meters: hold.distance_to(later[0]), seconds: hold.until - left }
+  Suspect.frozen.is_too_fast(leaving, onward)
 }
 
 // Returns how many of a position's samples show where the rider was.
