@@ -103,12 +103,12 @@ fn all_neighbors(
   places: [Place],
 ) -> (List<List<Neighbor>>, List<List<Neighbor>>) {
   (reversed, last) = (backward(places), places.size - 1)
-  (is_first_wrong, is_last_wrong) = ends.are_wrong(roads, fixes, found)
+  trip_ends = ends.of(roads, fixes, found)
   befores = List.filled_by(places.size, at => {
     previous = places.get(at - 1).map(place => Neighbor {
       place,
       usual: opening_pace(reversed[last - at + 1..]) else standstill,
-      is_in_doubt: is_first_wrong and place.fix == 0,
+      is_in_doubt: trip_ends.first is :wrong and place.fix == 0,
     })
 
     neighbors_of(roads, fixes, places[at], -1, previous)
@@ -118,7 +118,7 @@ fn all_neighbors(
     next = places.get(at + 1).map(place => Neighbor {
       place,
       usual: opening_pace(places[at + 1..]) else standstill,
-      is_in_doubt: is_last_wrong and place.fix == fixes.size - 1,
+      is_in_doubt: trip_ends.last is :wrong and place.fix == fixes.size - 1,
     })
 
     neighbors_of(roads, fixes, places[at], 1, next)

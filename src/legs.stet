@@ -1,17 +1,11 @@
 // Cuts a matched path into legs, from each matched fix to the next, and judges the evidence for
 // each.
 import ./courses { Course }
-import ./dead_ends
-import ./ends
-import ./fixes { Fix, are_clear_of, is_useful, max_silence }
-import ./jumps
+import ./fixes { Fix, are_clear_of, max_silence }
 import ./matcher { Anchor, Match }
 import ./other_ways
-import ./repeats
-import ./roads { Roads, Segment, is_open }
-import ./scatter
-import ./trail { is_connected }
-import ./trip { LongPeriod, Sample, Second, Trip, is_silent }
+import ./roads { Roads, Segment }
+import ./trip { LongPeriod, Second }
 
 pub table Weakness | code: u8 | message: Str {
   gap              | 1        | "a gap in the samples, so the distance is inferred"
@@ -49,92 +43,11 @@ pub spec fn is_accounted_for(legs: [Leg], period: LongPeriod) -> Bool {
     or has_gap_around(legs, period)
 }
 
-// Returns no legs if the samples can't be matched.
-pub fn of(roads: Roads, trip: Trip) -> List<Leg> {
-  claim is_connected(path_of(result))
-  claim every segment in path_of(result) { roads.segments.has(segment) }
-  claim every segment in path_of(result) { is_open(roads.ways, segment) }
-  claim are_in_order(result)
-  claim every leg in result { (leg.weakness == :gap) == (leg.until - leg.from > 30) }
-  claim every period: LongPeriod {
-    if is_silent(trip.samples, period) { is_accounted_for(result, period) }
-  }
-
-  fresh = repeats.fresh(trip.samples)
-  var matched = match_samples(roads, fresh) else return []
-  (is_first_wrong, is_last_wrong) = ends.are_wrong(roads, matched.fixes, matched.found)
-
-  // The rest is matched afresh, so that the sample that's now at the end isn't part of an average.
-  // An end that the matcher left out stays out, since it hasn't been judged.
-  (had_first, had_last) = matched.found.has_ends()
-  (loses_first, loses_last) = (is_first_wrong or not had_first, is_last_wrong or not had_last)
-  if is_first_wrong or is_last_wrong {
-    var kept = copy fresh[Int(loses_first)..fresh.size - Int(loses_last)]
-
-    // It may be the position before the last that's wrong, by having frozen, so its repeats show
-    // nothing either.
-    if is_last_wrong { kept = repeats.until_last_move(kept) }
-    matched = match_samples(roads, kept) else return []
-  }
-
-  Matched { fixes: trip_fixes, found } = take matched
+// Returns a leg from each matched fix to the next.
+pub fn of(roads: Roads, trip_fixes: [Fix], found: Match) -> List<Leg> {
   var contested = matcher.contested_fixes(roads, trip_fixes, found)
   contested.add_all(other_ways.better_fitted(roads, trip_fixes, found))
-  legs = cut(found, trip_fixes, contested)
-  (from, until) = (legs[0].from, legs[legs.size - 1].until)
-  reaches_end = not loses_last and until == fresh[fresh.size - 1].second
-  ending = if reaches_end {
-    last_repeats(trip.samples, until)
-  } else {
-    lost_instant(loses_last, trip.until, until)
-  }
-
-  lost_instant(loses_first, trip.from, from) + legs + ending
-}
-
-// The path ends where its last position was first logged. That position's repeats weren't matched,
-// but they're no less covered than any other's.
-fn last_repeats(samples: [Sample], path_end: Second) -> List<Leg> {
-  last = samples.last_where(is_useful) else return []
-  if not (0 < last.second - path_end <= max_silence) { return [] }
-  [Leg { from: path_end, until: last.second, segments: [], weakness: none }]
-}
-
-// The report tells of an end that's left out by the time that's missing. If the path has another
-// sample of the same second then none is, so this leg tells of it instead.
-fn lost_instant(is_left_out: Bool, trip_end: Second, path_end: Second) -> List<Leg> {
-  if not is_left_out or trip_end != path_end { return [] }
-  [Leg { from: path_end, until: path_end, segments: [], weakness: :uncovered }]
-}
-
-data Matched { fixes: List<Fix>, found: Match }
-
-fn match_samples(roads: Roads, samples: [Sample]) -> Matched? {
-  claim if result is some(matched) {
-    is_connected(matched.found.path)
-      and every segment in matched.found.path { roads.segments.has(segment) }
-  }
-
-  claim every period: LongPeriod {
-    if result is some(matched) and is_silent(samples, period) {
-      are_clear_of(matched.fixes, period)
-    }
-  }
-
-  var trip_fixes = fixes.of(samples)
-  var found = try matcher.best_match(roads, trip_fixes)
-  if scatter.corrected_fixes(samples, trip_fixes, found) is some(corrected) {
-    trip_fixes = corrected
-    found = try matcher.best_match(roads, trip_fixes)
-  }
-
-  found = dead_ends.avoided(roads, trip_fixes, found)
-  if jumps.courses_without(roads, trip_fixes, found) is some(allowed)
-      and matcher.match_along(roads, trip_fixes, allowed) is some(direct) {
-    found = dead_ends.avoided(roads, trip_fixes, direct)
-  }
-
-  Matched { fixes: trip_fixes, found }
+  cut(found, trip_fixes, contested)
 }
 
 fn cut(found: Match, trip_fixes: [Fix], contested: Set<Size>) -> List<Leg> {

@@ -1,5 +1,7 @@
 import ./checks { label }
+import ./pipeline
 import ./town { Town, ride, sample }
+import ./trip { Sample, Trip }
 
 fn straight() -> Town {
   var map = Town.new()
@@ -8,7 +10,7 @@ fn straight() -> Town {
 }
 
 fn legs_on(map: Town, samples: [Sample]) -> List<Leg> {
-  of(map.roads(), Trip.of(samples) else panic("there are two samples"))
+  pipeline.legs_of(map.roads(), Trip.of(samples) else panic("there are two samples"))
 }
 
 // Describes the weak legs, as in "gap 20-60".

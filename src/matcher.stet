@@ -42,10 +42,7 @@ fn are_along(path: [Segment], anchors: [Anchor]) -> Bool {
     })
 }
 
-// Returns whether the first fix was matched, and whether the last was.
-pub fn Match.has_ends(self) -> (Bool, Bool) {
-  (@anchors[0].fix == 0, @anchors[@anchors.size - 1].fix == @courses.size - 1)
-}
+pub fn Match.has_fix(self, fix: Size) -> Bool { @anchors.any(anchor => anchor.fix == fix) }
 
 // One place where the rider may have been at a fix, and the cheapest way to have got there.
 data Guess { fix: Size, step: StepId, cost: F64, previous: Size? }

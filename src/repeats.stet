@@ -88,16 +88,10 @@ pub fn fresh(samples: [Sample]) -> List<Sample> {
   kept
 }
 
-// Returns the samples up to the first that has their last position. A path needs two, so a position
-// that never changes gets its first twice.
-pub fn until_last_move(samples: [Sample]) -> List<Sample> {
-  claim every period: LongPeriod {
-    if is_silent(samples, period) { is_silent(result, period) }
-  }
-
-  if samples.size < 2 { return copy samples }
-  last = position_of(samples[samples.size - 1])
-  elsewhere = samples.find_last_where(sample => position_of(sample) != last)
-    else return [samples[0], samples[0]]
-  copy samples[..elsewhere + 2]
+// Returns the samples up to the first that has their last position.
+pub fn without_last_repeats(samples: [Sample]) -> [Sample] {
+  last = samples.last() else return samples
+  elsewhere = samples.find_last_where(sample => position_of(sample) != position_of(last))
+    else return samples[..1]
+  samples[..elsewhere + 2]
 }

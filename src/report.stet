@@ -2,6 +2,7 @@
 part sections, streets, verdict
 
 import ./legs { Leg, Weakness, are_in_order, has_gap_around, is_accounted_for, path_of }
+import ./pipeline { legs_of }
 import ./roads { Roads, Segment, Way, is_open }
 import ./routes
 import ./sure { trim }
@@ -92,15 +93,15 @@ pub proof fn only_the_order_counts(
 
 fn measure_trip(roads: Roads, trip: Trip, paid: Paid?) -> Report? {
   // The distance is that of the matched path, and the inferred part is that of its gaps.
-  claim (result is none) == legs.of(roads, trip).is_empty()
+  claim (result is none) == legs_of(roads, trip).is_empty()
   claim if result is some(report) {
-    report.distance.observed + report.distance.inferred == length(path_of(legs.of(roads, trip)))
-      and report.distance.inferred == gap_length(legs.of(roads, trip))
+    report.distance.observed + report.distance.inferred == length(path_of(legs_of(roads, trip)))
+      and report.distance.inferred == gap_length(legs_of(roads, trip))
   }
 
   // The path that the rider is sent is the matched one, section by section.
   claim if result is some(report) {
-    summarizes(report.path, pieces_of(roads.ways, legs.of(roads, trip)))
+    summarizes(report.path, pieces_of(roads.ways, legs_of(roads, trip)))
       and report.path.sum(section => section.meters)
         == report.distance.observed + report.distance.inferred
       and inferred_length(report.path) == report.distance.inferred
@@ -111,13 +112,13 @@ fn measure_trip(roads: Roads, trip: Trip, paid: Paid?) -> Report? {
 
   // The main streets are the longest on the matched path, and have the meters that it has on them.
   claim if result is some(report) {
-    have_their_meters(report.streets, roads.ways, legs.of(roads, trip))
-      and are_the_longest(report.streets, roads.ways, legs.of(roads, trip))
+    have_their_meters(report.streets, roads.ways, legs_of(roads, trip))
+      and are_the_longest(report.streets, roads.ways, legs_of(roads, trip))
   }
 
   // The rider is told if the path leaves out either end of the trip.
   claim if result is some(report) {
-    matched = legs.of(roads, trip)
+    matched = legs_of(roads, trip)
     (from, until) = (matched[0].from, matched[matched.size - 1].until)
     (from <= trip.from or says_uncovered(report, trip.from, from))
       and (trip.until <= until or says_uncovered(report, until, trip.until))
@@ -135,7 +136,7 @@ fn measure_trip(roads: Roads, trip: Trip, paid: Paid?) -> Report? {
   // The rest of the report is made without the paid distance.
   claim if result is some(report) {
     Report { ..report, fare_check: none }
-      == of(roads.ways, legs.of(roads, trip), trip.from, trip.until)
+      == of(roads.ways, legs_of(roads, trip), trip.from, trip.until)
   }
 
   // A paid distance gets a verdict, by the report and the two figures that the rider is sent.
@@ -157,17 +158,17 @@ fn measure_trip(roads: Roads, trip: Trip, paid: Paid?) -> Report? {
 
   // The sure distance is never over the distance, and a gap adds no more than its straight line.
   claim if result is some(report) and report.fare_check is some(checked) {
-    checked.sure_distance == sure.by_the_rule(roads, legs.of(roads, trip))
+    checked.sure_distance == sure.by_the_rule(roads, legs_of(roads, trip))
       and checked.sure_distance <= report.distance.observed + report.distance.inferred
-      and checked.sure_distance <= sure.with_straight_gaps(roads, legs.of(roads, trip))
+      and checked.sure_distance <= sure.with_straight_gaps(roads, legs_of(roads, trip))
   }
 
   // The shortest legal route can be ridden, and none between the path's ends is shorter.
   claim if result?.fare_check is some(checked) {
-    routes.is_shortest(roads, path_of(legs.of(roads, trip)), checked.shortest_route)
+    routes.is_shortest(roads, path_of(legs_of(roads, trip)), checked.shortest_route)
   }
 
-  trip_legs = legs.of(roads, trip)
+  trip_legs = legs_of(roads, trip)
   if trip_legs.is_empty() { return none }
   var report = of(roads.ways, trip_legs, trip.from, trip.until)
   proof pieces_follow_path(roads.ways, trip_legs)

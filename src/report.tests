@@ -96,7 +96,7 @@ fn expect_stretches_in_place(report: Report, first: Second, last: Second) {
 }
 
 fn expect_rules(roads: Roads, trip: Trip, report: Report) {
-  path = legs.of(roads, trip).flat_map(leg => leg.segments)
+  path = legs_of(roads, trip).flat_map(leg => leg.segments)
   var ground = 0.0
   for at, segment in path {
     (from, to) = (roads.points[segment.from], roads.points[segment.to])
