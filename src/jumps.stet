@@ -2,7 +2,7 @@
 // building makes them do. The matcher believes them, since it lets a detour go at any speed that's
 // possible.
 import ./courses { Course }
-import ./ends
+import ./ends { Fate }
 import ./fixes { Fix, radius }
 import ./leaps { Move, Suspect, is_too_far, max_jump_samples }
 import ./matcher { Match }
@@ -33,19 +33,24 @@ fn could_ride(one: Fix, other: Fix, usual: Move) -> Bool {
   ])
 }
 
+// Which way to look from a place, with the step from one fix to the next.
+table Side | step: Int {
+  before   | -1
+  after    | 1
+}
+
 // The matcher may have skipped good samples in order to follow a jump. So this returns the next few
 // fixes from a place, as far as the next on the path, with a straight line to any that are skipped.
-// `step` is -1 for those before it, and 1 for those after.
 fn neighbors_of(
   roads: Roads,
   fixes: [Fix],
   from: Place,
-  step: Int,
+  side: Side,
   next: Neighbor?,
 ) -> List<Neighbor> {
   var neighbors = List<Neighbor>()
   for count in 1..=max_jump_samples {
-    at = from.fix + step * count
+    at = from.fix + side.step * count
     if next?.place.fix == at { break }
     fix = fixes.get(at) else break
     nearest = roads.ending_near(fix.point, radius(fix))
@@ -55,7 +60,8 @@ fn neighbors_of(
       continue
     }
 
-    meters = from.meters + F64(step) * roads.points[from.node].distance_to(roads.end_point(nearest))
+    line = roads.points[from.node].distance_to(roads.end_point(nearest))
+    meters = from.meters + F64(side.step) * line
     (first, last) = (Mark { second: fix.from, meters }, Mark { second: fix.until, meters })
     place = Place { fix: at, node: roads.segments[nearest].to, meters, first, last }
     neighbors.push(Neighbor { place, usual: next?.usual else standstill, is_in_doubt: true })
@@ -65,9 +71,9 @@ fn neighbors_of(
   neighbors
 }
 
-fn is_too_fast(before: Neighbor, between: [Place], after: Neighbor) -> Bool {
+fn is_too_fast(before: Neighbor, run: [Place], after: Neighbor) -> Bool {
   usual = [before.usual, after.usual]
-  (first, last) = (between[0], between[between.size - 1])
+  (first, last) = (run[0], run[run.size - 1])
 
   // A wrong neighbor makes good samples look like a jump, but then the path leaps only once.
   Suspect.jump.is_too_fast(before.place.move_to(after.place), usual)
@@ -95,54 +101,66 @@ fn excess_between(roads: Roads, start: Place, end: Place) -> F64? {
   if is_too_far(added) { added } else { none }
 }
 
-// Returns the neighbors that come before each place, and those that come after.
+// Returns the neighbors on one side of each place. `end_fate` is that of the trip's end there.
 fn all_neighbors(
   roads: Roads,
   fixes: [Fix],
-  found: Match,
   places: [Place],
-) -> (List<List<Neighbor>>, List<List<Neighbor>>) {
-  (reversed, last) = (backward(places), places.size - 1)
-  trip_ends = ends.of(roads, fixes, found)
-  befores = List.filled_by(places.size, at => {
-    previous = places.get(at - 1).map(place => Neighbor {
+  side: Side,
+  end_fate: Fate,
+) -> List<List<Neighbor>> {
+  (outward, end) = match side {
+    :before => (backward(places), 0)
+    :after => (copy places, fixes.size - 1)
+  }
+
+  List.filled_by(places.size, at => {
+    beyond = outward.last_items(if side is :before { at } else { places.size - 1 - at })
+    next = places.get(at + side.step).map(place => Neighbor {
       place,
-      usual: opening_pace(reversed[last - at + 1..]) else standstill,
-      is_in_doubt: trip_ends.first is :wrong and place.fix == 0,
+      usual: opening_pace(beyond) else standstill,
+      is_in_doubt: end_fate is :wrong and place.fix == end,
     })
 
-    neighbors_of(roads, fixes, places[at], -1, previous)
+    neighbors_of(roads, fixes, places[at], side, next)
   })
+}
 
-  afters = List.filled_by(places.size, at => {
-    next = places.get(at + 1).map(place => Neighbor {
-      place,
-      usual: opening_pace(places[at + 1..]) else standstill,
-      is_in_doubt: trip_ends.last is :wrong and place.fix == fixes.size - 1,
-    })
+// Returns each range of places that has few enough samples to be a jump, the shortest first.
+fn short_runs(fixes: [Fix], places: [Place]) -> List<(Size, Size)> {
+  var runs = List<(Size, Size)>()
+  for size in 1..=max_jump_samples {
+    for end in size..=places.size {
+      samples = places[end - size..end].sum(place => fixes[place.fix].samples)
+      if samples <= max_jump_samples { runs.push((end - size, end)) }
+    }
+  }
 
-    neighbors_of(roads, fixes, places[at], 1, next)
-  })
+  runs
+}
 
-  (befores, afters)
+fn jump_between(roads: Roads, before: Neighbor, run: [Place], after: Neighbor) -> Jump? {
+  if not is_too_fast(before, run, after) { return none }
+  added = try excess_between(roads, before.place, after.place)
+  Jump { before: before.place.fix, after: after.place.fix, added }
+}
+
+// Returns a jump for each pair of a run's neighbors that shows it to be one.
+fn jumps_over(roads: Roads, befores: [Neighbor], run: [Place], afters: [Neighbor]) -> List<Jump> {
+  befores.flat_map(before => afters.filter_map(after => jump_between(roads, before, run, after)))
 }
 
 fn jumps_of(roads: Roads, fixes: [Fix], found: Match) -> List<Jump> {
   places = pace.places_of(roads, fixes, found)
-  (befores, afters) = all_neighbors(roads, fixes, found, places)
+  trip_ends = ends.of(roads, fixes, found)
+  befores = all_neighbors(roads, fixes, places, :before, trip_ends.first)
+  afters = all_neighbors(roads, fixes, places, :after, trip_ends.last)
+
+  // The shortest come first, so a jump is known before any that only widens it.
   var jumps = List<Jump>()
-  for size in 1..=max_jump_samples {
-    for end in size..=places.size {
-      between = places[end - size..end]
-      if between.sum(place => fixes[place.fix].samples) > max_jump_samples { continue }
-      for before in befores[end - size] {
-        for after in afters[end - 1] {
-          if not is_too_fast(before, between, after) { continue }
-          added = excess_between(roads, before.place, after.place) else continue
-          jump = Jump { before: before.place.fix, after: after.place.fix, added }
-          if not jumps.any(inner => jump.only_widens(inner)) { jumps.push(jump) }
-        }
-      }
+  for (start, end) in short_runs(fixes, places) {
+    for jump in jumps_over(roads, befores[start], places[start..end], afters[end - 1]) {
+      if not jumps.any(inner => jump.only_widens(inner)) { jumps.push(jump) }
     }
   }
 
