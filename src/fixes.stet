@@ -2,7 +2,7 @@
 // together to show movement, so a wait at a light is one fix, however much its samples wander.
 import ./earth { Point }
 import ./trip { LongPeriod, Sample, Second, is_silent, units_per_degree }
-import ./turns_back
+import ./turns_back { Role }
 
 // A silence of more seconds than this is a gap.
 pub const max_silence = 30
@@ -21,7 +21,7 @@ pub data Fix {
   last: Point,                 // and its last
   samples: Int = 1,            // how many it has
   is_scattered: Bool = false,  // true if a sample's accuracy had to be corrected
-  is_turn_back: Bool = false,  // true if it's at the tip of a plain turn back
+  role: Role = :ordinary,      // whether it's the tip of a plain turn back
 } where from <= until
 
 pub spec fn are_clear_of(fixes: [Fix], period: LongPeriod) -> Bool {
@@ -41,7 +41,7 @@ pub fn radius(fix: Fix) -> F64 { spread(fix) * (2.0 * skip_cost).sqrt() }
 // neighbors. Otherwise a stray fix would lengthen the straight lines, and so excuse the detour to
 // it.
 pub fn steadied(fixes: [Fix], at: Size) -> Point {
-  if at == 0 or at == fixes.size - 1 or fixes[at].is_turn_back { return fixes[at].point }
+  if at == 0 or at == fixes.size - 1 or not fixes[at].role.is_smoothed { return fixes[at].point }
   (before, fix, after) = (fixes[at - 1], fixes[at], fixes[at + 1])
   if max(fix.from - before.until, after.from - fix.until) > max_silence { return fix.point }
   earth.median(before.point, fix.point, after.point)
@@ -55,24 +55,17 @@ fn Run.new(fix: Fix) -> Run { Run { fix, weight: weight_of(fix) } }
 fn weight_of(fix: Fix) -> F64 { 1.0 / (fix.accuracy * fix.accuracy) }
 
 fn Run.accepts(self, next: Fix) -> Bool {
-  if next.is_turn_back { return false }
-
-  // A stop at a tip belongs to it, since the U-turn is only free as the path leaves that fix.
-  reach = if @fix.is_turn_back {
-    turns_back.tip_radius
-  } else {
-    max(min_spacing, 1.5 * next.accuracy)
-  }
-
+  if not next.role.is_smoothed { return false }
+  reach = @fix.role.stop_radius else max(min_spacing, 1.5 * next.accuracy)
   next.from - @fix.until <= max_silence and @fix.first.distance_to(next.point) < reach
 }
 
 // Errors among tall buildings last for many seconds, so more samples don't make a fix more
-// accurate. A tip stays where it is, since an average would blunt it.
+// accurate.
 fn Run.add(edit self, next: Fix) {
   @weight += weight_of(next)
   samples = @fix.samples + 1
-  share = if @fix.is_turn_back { 0.0 } else { weight_of(next) / @weight }
+  share = if @fix.role.is_smoothed { weight_of(next) / @weight } else { 0.0 }
   @fix = Fix {
     point: @fix.point.toward(next.point, share),
     accuracy: (F64(samples) / @weight).sqrt(),
@@ -82,7 +75,7 @@ fn Run.add(edit self, next: Fix) {
     last: next.last,
     samples,
     is_scattered: @fix.is_scattered or next.is_scattered,
-    is_turn_back: @fix.is_turn_back,
+    role: @fix.role,
   }
 }
 
@@ -107,7 +100,7 @@ fn fix_of(sample: Sample) -> Fix {
 fn is_spike(before: Fix, fix: Fix, after: Fix) -> Bool {
   // Turning a corner adds up to 0.41 of the straight line.
   corner = 0.45 * before.point.distance_to(after.point)
-  not fix.is_turn_back
+  fix.role.is_smoothed
     and after.from - before.until <= 6
     and earth.detour(before.point, fix.point, after.point) > max(fix.accuracy + 30.0, corner)
 }

@@ -125,7 +125,7 @@ fn Lattice.miss(self, fix: Size, segment: SegmentId) -> F64 {
 
 fn Lattice.miss_cost(self, fix: Size, segment: SegmentId) -> F64 {
   handicap = if @shunned.has(@trail.roads.segments[segment].to) { shun_cost } else { 0.0 }
-  may_drift = @drifting.has(fix) and not @fixes[fix].is_turn_back
+  may_drift = @drifting.has(fix) and @fixes[fix].role.may_drift
   miss = if may_drift { @miss_despite_drift(fix, segment) } else { @miss(fix, segment) }
   (miss / spread(@fixes[fix])).powi(2) / 2.0 + handicap
 }
@@ -161,9 +161,7 @@ type Round { fix: Size, guesses: Map<SegmentId, Guess> = Map() }
 fn Lattice.advance(edit self, fix: Size) {
   var nearby = @trail.roads.ending_near(@fixes[fix].point, radius(@fixes[fix]))
   nearby.retain(segment => @courses[fix].allows(@trail.roads, segment))
-
-  // A path would rather turn at an earlier node, since each meter to a tip costs it two.
-  if @fixes[fix].is_turn_back {
+  if @fixes[fix].role.needs_nearest_node {
     nearby.retain(segment => @is_nearest_on_its_way(fix, segment))
   }
 
@@ -205,7 +203,7 @@ fn Lattice.continue_from(edit self, layer: Layer, edit round: Round) {
   // An arrival that costs more than this can't improve any guess.
   useful = round.guesses.map((segment, guess) => guess.cost - @miss_cost(round.fix, segment)).max()
     else panic("a round has a guess")
-  var search = Search.new(@trail, starts, goal, round.guesses.keys(), from.is_turn_back)
+  var search = Search.new(@trail, starts, goal, round.guesses.keys(), from.role.turns_freely)
   while search.next(edit @trail, useful * meters_per_cost) is some(arrival) {
     segment = @trail.segment(arrival.step)
     cost = arrival.cost / meters_per_cost + @miss_cost(round.fix, segment)

@@ -35,25 +35,25 @@ fn is_before(a: Lead, b: Lead) -> Bool { a.estimate < b.estimate }
 
 pub type Search {
   goal: Goal,
-  may_turn_back: Bool,
+  turns_freely: Bool,
   unreached: Set<SegmentId>,
   unreached_on_mainland: Int,
   leads: Heap<Lead> = Heap(),
   settled: Set<SegmentId> = Set(),
 }
 
-// The targets are segments that end inside the goal. With `may_turn_back`, steering costs nothing
+// The targets are segments that end inside the goal. With `turns_freely`, steering costs nothing
 // at a start.
 pub fn Search.new(
   trail: Trail,
   starts: [Start],
   goal: Goal,
   targets: [SegmentId],
-  may_turn_back: Bool = false,
+  turns_freely: Bool = false,
 ) -> Search {
   unreached = Set.of(targets)
   unreached_on_mainland = unreached.count(target => trail.roads.is_on_mainland(target))
-  var search = Search { goal, may_turn_back, unreached, unreached_on_mainland }
+  var search = Search { goal, turns_freely, unreached, unreached_on_mainland }
   for start, Start { step, cost } in starts {
     segment = trail.segment(step)
     lead = Lead { estimate: cost, cost, meters: 0, start, segment, after: step, exit: none }
@@ -102,7 +102,7 @@ fn Search.offer_exits(edit self, trail: Trail, step: StepId, lead: Lead) {
     if @settled.has(segment) { continue }
     next = trail.roads.segments[segment]
     var cost = lead.cost + F64(next.meters)
-    if not (@may_turn_back and lead.exit is none) {
+    if not (@turns_freely and lead.exit is none) {
       cost += steering_cost(trail.roads.points, trail.roads.segments[lead.segment], next)
     }
 

@@ -1,9 +1,28 @@
-// Finds the samples at which the rider plainly turned back.
+// Finds the samples at which the rider plainly turned back, and says how such a tip is treated.
 //
 // The matcher distrusts a U-turn, since drift could otherwise buy one, and averaging blunts its
 // tip. But drift seldom leads steadily to a place, and then back along the same line.
 import ./earth { Point }
 import ./fixes { Fix, max_silence }
+
+// This near the tip, the rider may stop and the samples may wander, so they don't count.
+const tip_radius = 10.0
+
+// This is all that sets a tip apart from any other fix. The code that condenses and matches fixes
+// reads a column, and never asks whether a fix is a tip.
+// - `is_smoothed`: It may be dropped as a spike, join the run before it, be averaged with the
+//   samples after it, or give way to the median of its neighbors. Each would blunt a tip.
+// - `stop_radius`: Its run takes in just the samples this near, in place of the usual spacing. A
+//   stop at a tip has to belong to it, since the U-turn is only free as the path leaves that fix.
+// - `may_drift`: It may be matched for free to a way beside it, when dead ends are being avoided.
+// - `needs_nearest_node`: It's only matched to the nearest node of each way. A path would rather
+//   turn at an earlier one, since each meter to a tip costs it two.
+// - `turns_freely`: The path pays nothing to turn or make a U-turn as it leaves.
+pub table Role | is_smoothed: Bool | stop_radius: F64? | may_drift: Bool | needs_nearest_node: Bool
+    | turns_freely: Bool {
+  ordinary | true  | none       | true  | false | false
+  tip      | false | tip_radius | false | true  | true
+}
 
 // On each side of a tip, so many `samples` have to lead away for `meters`, and the two sides have
 // to keep together for the first `shared` of those. `min_speed` is in meters per second. A plain
@@ -14,9 +33,6 @@ table Evidence | is_plain: Bool | samples: Int | meters: F64 | shared: F64 | wor
   long  | true  | 4 | 80.0 | 45.0 | 25.0 | 0.0
   faint | false | 1 | 20.0 | 15.0 | 25.0 | 0.0
 }
-
-// This near the tip, the rider may stop and the samples may wander, so they don't count.
-pub const tip_radius = 10.0
 
 // Three tips in a row that are this near each other are the drift of a wait.
 const max_swing = 100.0
@@ -135,7 +151,7 @@ pub fn marked(readings: [Fix]) -> List<Fix> {
   var all = copy readings
   for tip in without_swings(readings, tips_of(readings)) {
     if not Evidence.all.any(each => each.is_plain and is_tip(readings, tip, each)) { continue }
-    all[tip] = Fix { ..readings[tip], point: turning_point(readings, tip), is_turn_back: true }
+    all[tip] = Fix { ..readings[tip], point: turning_point(readings, tip), role: :tip }
   }
 
   all
