@@ -7,20 +7,20 @@ import ./earth { Direction, Point }
 import ./fixes { Fix, radius, spread, steadied }
 import ./roads { Roads, SegmentId }
 
-const same_way = 0.64    // the cosine of 50 degrees
-const gentle_turn = 0.5  // and of 60
+const roughly_along = 0.64  // the cosine of 50 degrees
+const gentle_turn = 0.5     // and of 60
 
 // Where the rider was going at a fix. The two directions only differ at a sharp turn.
 pub type Travel { arrival: Direction, departure: Direction }
 
 fn Travel.follows(self, roads: Roads, segment: SegmentId) -> Bool {
   way = roads.direction(segment) else return false
-  max(way.agreement(@arrival), way.agreement(@departure)) > same_way
+  max(way.agreement(@arrival), way.agreement(@departure)) > roughly_along
 }
 
 fn Travel.opposes(self, roads: Roads, segment: SegmentId) -> Bool {
   way = roads.direction(segment) else return false
-  min(way.agreement(@arrival), way.agreement(@departure)) < -same_way
+  min(way.agreement(@arrival), way.agreement(@departure)) < -roughly_along
 }
 
 // What a fix may be matched to.
@@ -77,9 +77,12 @@ fn course_of(roads: Roads, fix: Fix, travel: Travel) -> Course {
   if nearby.any(segment => travel.follows(roads, segment)) { :along(travel) } else { :lost }
 }
 
+// Samples that are more seconds apart than this are sparse.
+const max_dense_seconds = 6
+
 // Between sparse samples, the median that hides a stray would also hide a lap around a block.
 fn track_point(fixes: [Fix], at: Size) -> Point {
-  if at > 0 and fixes[at].from - fixes[at - 1].until > 6 {
+  if at > 0 and fixes[at].from - fixes[at - 1].until > max_dense_seconds {
     fixes[at].point
   } else {
     steadied(fixes, at)

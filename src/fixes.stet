@@ -84,7 +84,8 @@ pub fn point_of(sample: Sample) -> Point {
   earth.point(F64(sample.latitude) / degree, F64(sample.longitude) / degree)
 }
 
-fn fix_of(sample: Sample) -> Fix {
+// A reading is a fix of just one sample.
+fn reading_of(sample: Sample) -> Fix {
   point = point_of(sample)
   Fix {
     point,
@@ -96,12 +97,16 @@ fn fix_of(sample: Sample) -> Fix {
   }
 }
 
+// With more seconds than this between a sample's two neighbors, the rider may really have been
+// there.
+const max_spike_seconds = 6
+
 // A spike jumps away and straight back, faster than a rider could. It would cut a run in two.
 fn is_spike(before: Fix, fix: Fix, after: Fix) -> Bool {
   // Turning a corner adds up to 0.41 of the straight line.
   corner = 0.45 * before.point.distance_to(after.point)
   fix.role.is_smoothed
-    and after.from - before.until <= 6
+    and after.from - before.until <= max_spike_seconds
     and earth.detour(before.point, fix.point, after.point) > max(fix.accuracy + 30.0, corner)
 }
 
@@ -130,13 +135,12 @@ pub fn of(samples: [Sample]) -> List<Fix> {
 
 pub fn is_useful(sample: Sample) -> Bool { sample.accuracy <= worst_useful_accuracy }
 
-// A reading is a fix of just one sample.
 pub fn readings_of(samples: [Sample]) -> List<Fix> {
   claim every period: LongPeriod {
     if is_silent(samples, period) { are_clear_of(result, period) }
   }
 
-  samples.filter(is_useful).map(fix_of)
+  samples.filter(is_useful).map(reading_of)
 }
 
 // The first and last samples stay on their own, since averaging them would shorten the trip.

@@ -4,10 +4,10 @@ import ./fixes { Fix }
 import ./matcher { Anchor, Match }
 import ./roads { Roads, Segment, max_segment_meters }
 
-const same_way = 0.87    // the cosine of 30 degrees
-const min_lead = 1.0     // Positions are rounded to about a meter.
-const clear_lead = 10.0  // One fix is evidence enough if it's this much nearer to another way.
-const own_segments = 5   // So many on either side of an anchor count as the path's own way.
+const nearly_parallel = 0.87  // the cosine of 30 degrees
+const min_lead = 1.0          // Positions are rounded to about a meter.
+const clear_lead = 10.0       // One fix is evidence enough if it's this much nearer to another way.
+const own_segments = 5        // So many on either side of an anchor count as the path's own way.
 
 // Returns how much nearer a fix is to another way that leads the same way, if the rider could have
 // got onto it, than to the path.
@@ -27,7 +27,7 @@ fn lead_of_other_way(roads: Roads, fix: Fix, path: [Segment], anchor: Anchor) ->
     other = roads.direction(id) else continue
     node = roads.end_point(id)
     is_abreast = other.meters_along(node, fix.point).abs() <= max_segment_meters / 2.0
-    if is_abreast and other.agreement(heading) > same_way {
+    if is_abreast and other.agreement(heading) > nearly_parallel {
       lead = max(lead, miss - other.meters_aside(node, fix.point))
     }
   }

@@ -68,10 +68,10 @@ fn clues_of(readings: [Fix], trip_fixes: [Fix], found: Match) -> List<Clue?> {
   }
 
   // A stray would make the good samples on either side of it seem to wobble.
-  neighbors = readings.filter(reading => not is_stray[fix_of(reading, trip_fixes)])
+  neighbors = readings.filter(reading => not is_stray[find_fix(reading, trip_fixes)])
   List.filled_by(readings.size, at => {
     (here, previous) = (readings[at], try readings.get(at - 1))
-    fix = fix_of(here, trip_fixes)
+    fix = find_fix(here, trip_fixes)
 
     // A spike is in no fix at all, so it was set aside too.
     is_spike = here.point.distance_to(trip_fixes[fix].point) > radius(here)
@@ -80,7 +80,8 @@ fn clues_of(readings: [Fix], trip_fixes: [Fix], found: Match) -> List<Clue?> {
   })
 }
 
-fn fix_of(reading: Fix, trip_fixes: [Fix]) -> Size {
+// Returns the position of the fix that a reading went into, or of the next if it was dropped.
+fn find_fix(reading: Fix, trip_fixes: [Fix]) -> Size {
   trip_fixes.partition_point(fix => fix.until < reading.from)
 }
 
