@@ -3,15 +3,13 @@ import csv
 import net
 import settings
 import tasks
+import ./budgets
 import ./reply { Reply }
 import ./report { Distance, FareCheck, Report }
 import ./request { Request, max_datagram_size }
 import ./trip { Latitude, Longitude, Order, Paid, Sample, Second, units_per_degree }
 
 const usual_size = 1200
-
-// An idle server has answered the first copy before the last is sent, and any has within 30 s.
-const timeouts: List<Duration> = [2s, 10s, 30s]
 
 pub type Error = bad_sample(number: Int) | too_few_samples | too_many_samples | no_reply
 
@@ -78,7 +76,7 @@ fn exchange(socket: net.Socket, trip: Request, size: Size) -> Reply {
   // What the server is busy with may be another copy, so that's only the answer once all have had
   // it.
   var unanswered = 0, was_busy = false
-  for timeout in timeouts {
+  for timeout in budgets.client_timeouts {
     if Udp.write(socket, datagram) is not :sent { break }
     unanswered += 1
     until = Clock.monotonic() + timeout

@@ -4,19 +4,11 @@ import net
 import semaphore
 import tasks
 import server/rate
+import ./budgets { Budget, costliest_question, deadline, quick, slow, slow_lane_wait }
 import ./reply { Reply, is_sent_as }
 import ./report { Report }
 import ./request { Request }
 import ./roads { Roads }
-
-// An ordinary trip takes under a tenth of a second, but a small request can be made to take hours.
-// So each gets a quick try, and those that need more start again, one at a time.
-data Budget { cpu: Duration, memory: Int }
-
-const quick: Budget = Budget { cpu: 500ms, memory: 128 << 20 }
-const slow: Budget = Budget { cpu: 10s, memory: 512 << 20 }
-const slow_lane_wait = 5s
-const deadline = 30s
 
 // This is about a second of ordinary work. Any more are refused at once, and not left in the
 // socket's buffer, where they would keep the server silent long after a flood had ended.
@@ -24,10 +16,6 @@ const max_requests_at_once = 64
 
 shared port Seats = semaphore.Semaphore
 shared port SlowLane = semaphore.Semaphore
-
-// A rider's one question can take two requests, if the first needs more padding. Each may have both
-// of its tries, and a quick one for the copy that the phone sends while it waits.
-const costliest_question: Duration = (quick.cpu * 2 + slow.cpu) * 2
 
 // Each address may keep half a core busy, since many phones share each of a mobile network's.
 const work_ms: rate.Rate = rate.Rate {
