@@ -8,8 +8,9 @@ fn key_of(address: Str) -> Text {
   fake_net.at(address)
   :ok(phone) = Udp.connect("127.0.0.1", 9000) else panic("the server is listening")
   _ = Udp.write(phone, "RIDE")
-  :ok(datagram) = next_datagram(socket) else panic("nothing is lost")
-  quota_key(datagram.sender)
+  var bytes = List<u8>()
+  :ok(_, sender) = Udp.receive(socket, edit bytes, 100) else panic("nothing is lost")
+  quota_key(sender)
 }
 
 test "an IPv6 subscriber's addresses share one quota, and a neighbor has another" {
