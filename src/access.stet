@@ -22,34 +22,6 @@ pub fn Access.is_closed(self) -> Bool { not @forward and not @backward }
 pub fn of(tags: Tags) -> Access {
   claim result.forward == may_ride(tags, :forward) and result.backward == may_ride(tags, :backward)
 
-  // No other tag can override a ban on motorcycles.
-  claim if tags.get("motorcycle") == "no" { not result.forward and not result.backward }
-
-  // A toll road or a footpath is closed, unless the map says something about motorcycles there.
-  claim if not tags.has("motorcycle") {
-    if tags.get("highway") is some(kind) and kind is "motorway" | "motorway_link" | "footway" {
-      not result.forward and not result.backward
-    }
-  }
-
-  // A street that's one-way for any traffic that includes motorcycles can't be ridden the other
-  // way, unless another such tag plainly says that it can.
-  claim if has_oneway(tags, "yes") and result.backward {
-    has_two_way(tags) or has_oneway(tags, "-1") or has_oneway(tags, "reverse")
-  }
-
-  claim if has_oneway(tags, "-1") and result.forward {
-    has_two_way(tags)
-      or has_oneway(tags, "yes")
-      or has_oneway(tags, "true")
-      or has_oneway(tags, "1")
-  }
-
-  // An ordinary street is open.
-  claim if tags.get("highway") == "residential" and (every key, _ in tags { key == "highway" }) {
-    result.forward and result.backward
-  }
-
   if not admits_motorcycles(tags) { return Access { forward: false, backward: false } }
   flow = traffic_flow(tags)
   Access {

@@ -80,6 +80,42 @@ spec fn known_oneway(tags: Tags, key: Str) -> Str? {
   if is_known { value } else { none }
 }
 
+// These check `may_ride` itself, and not the code. `of` is proved to agree with it, so a mistake
+// that both made would go unseen. Each names a harm, without going by how the rules above are
+// written.
+pub proof fn may_ride_does_no_harm(tags: Tags) {
+  // No other tag can override a ban on motorcycles.
+  claim if tags.get("motorcycle") == "no" {
+    not may_ride(tags, :forward) and not may_ride(tags, :backward)
+  }
+
+  // A toll road or a footpath is closed, unless the map says something about motorcycles there.
+  claim if not tags.has("motorcycle") {
+    if tags.get("highway") is some(kind) and kind is "motorway" | "motorway_link" | "footway" {
+      not may_ride(tags, :forward) and not may_ride(tags, :backward)
+    }
+  }
+
+  // A street that's one-way for any traffic that includes motorcycles can't be ridden the other
+  // way, unless another such tag plainly says that it can.
+  claim if has_oneway(tags, "yes") and may_ride(tags, :backward) {
+    has_two_way(tags) or has_oneway(tags, "-1") or has_oneway(tags, "reverse")
+  }
+
+  claim if has_oneway(tags, "-1") and may_ride(tags, :forward) {
+    has_two_way(tags)
+      or has_oneway(tags, "yes")
+      or has_oneway(tags, "true")
+      or has_oneway(tags, "1")
+  }
+
+  // An ordinary street is open.
+  claim if tags.get("highway") == "residential" and (every key, _ in tags { key == "highway" }) {
+    may_ride(tags, :forward) and may_ride(tags, :backward)
+  }
+}
+
+// This and `has_two_way` are only for those checks.
 spec fn has_oneway(tags: Tags, value: Str) -> Bool {
   tags.get("oneway") == value
     or tags.get("oneway:vehicle") == value
