@@ -102,7 +102,7 @@ If a stretch has several reasons, it's given the one with the lowest number.
     02 12 ac02 00 12 64 01       two sections of way 9: 300 m observed, and then 100 m inferred
 
 ### The verdict
-This follows the report just if the request gave a paid distance, and counts toward the room that the reply needs. A refusal has no verdict. [NOTES.md](NOTES.md#other-rules) says how the two figures are worked out.
+This follows the report just if the request gave a paid distance, and counts toward the room that the reply needs. A refusal has no verdict. [NOTES.md](NOTES.md#the-two-figures) says how the two figures are worked out.
 
 | Size | Field |
 |-|-|

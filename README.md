@@ -54,7 +54,7 @@ If `ask` fails, it prints no report, and says why on standard error.
 `serve` exits with 2 if it can't load the map or listen, and with 1 if its socket fails later.
 
 ### The map
-The map is OpenStreetMap data in the OPL text format, which osmium can write. Keep just the `highway` ways and their nodes, since the whole file is read into memory. [NOTES.md](NOTES.md#other-rules) says which of them count as open. Turn restrictions, barriers and bans at certain hours are ignored, so a path may make a forbidden turn, pass a gate, or use a street at a time when it's closed.
+The map is OpenStreetMap data in the OPL text format, which osmium can write. Keep just the `highway` ways and their nodes, since the whole file is read into memory. [NOTES.md](NOTES.md#the-map) says which of them count as open. Turn restrictions, barriers and bans at certain hours are ignored, so a path may make a forbidden turn, pass a gate, or use a street at a time when it's closed.
 
 The server won't start if two neighboring nodes of an open way are over 20 km apart, and it names the way and both nodes. Closed ways aren't checked. **A smaller slip goes unnoticed,** and rides through that street then get a detour or are partly uncovered. **A map file that's cut short can load without a warning** too, and then lacks some of its streets.
 
@@ -69,7 +69,7 @@ Add `--paid` with the meters that you were paid for, from 1 to 1,000,000, and fo
     Distance: 4483 m (2475 m observed, 2008 m inferred)
     ...
 
-The **sure distance** is what you can stand behind. It counts only the straight line across a gap, a detour or strays, and 90% of what's noisy or parallel, or of the rest too if a tenth of the trip is noisy. It's then *trimmed*, by 3% and 50 m. The **shortest legal route** is the fewest meters from your path's start to its end, so it's your answer if you're told that you took a long way round. [NOTES.md](NOTES.md#other-rules) has the exact rules.
+The **sure distance** is what you can stand behind. It counts only the straight line across a gap, a detour or strays, and 90% of what's noisy or parallel, or of the rest too if a tenth of the trip is noisy. It's then *trimmed*, by 3% and 50 m. The **shortest legal route** is the fewest meters from your path's start to its end, so it's your answer if you're told that you took a long way round. [NOTES.md](NOTES.md#the-two-figures) has the exact rules.
 
 The verdict is the first of these that applies.
 
@@ -123,7 +123,7 @@ Those phones state their accuracy honestly. Where samples plainly scatter more t
 The matcher prefers the shortest path that explains the samples, so it tends to read 1 or 2% short with poor samples. On a made-up map of Jakarta's size, the server starts in about a second and takes about 200 MB, and a 10 km trip takes under 0.1 s, or about 0.2 s among tall buildings.
 
 ## Why a distance can be wrong
-The samples can't always tell what was ridden. These are the exceptions to [rule 6 in NOTES.md](NOTES.md#rules-that-must-always-hold), and that page has [the exact rules](NOTES.md#other-rules) for setting samples aside. An error is *marked* if the report lists its stretch as weak evidence. A [faulty map](#the-map) can also make a distance too long or too short.
+The samples can't always tell what was ridden. These are the exceptions to [rule 6 in NOTES.md](NOTES.md#rules-that-must-always-hold), and that page has [the exact rules](NOTES.md#which-samples-are-believed) for setting samples aside. An error is *marked* if the report lists its stretch as weak evidence. A [faulty map](#the-map) can also make a distance too long or too short.
 
 ### My distance is too long
 **Did you wait somewhere?**
@@ -208,7 +208,7 @@ These hold for every map and request, whenever the work finishes. A trip that hi
 A *way* is a road or an alley in the map, and its *nodes* are the points that give its shape. The server cuts the open ways into short *segments*, which make up its road network. A *leg* is the part of a path from one matched position to the next.
 
 **The map**
-- A way is open in a direction just when its tags say so, by [the access rules in NOTES.md](NOTES.md#other-rules).
+- A way is open in a direction just when its tags say so, by [the access rules in NOTES.md](NOTES.md#the-map).
 - The road network has all of the map's open ways and none of its closed ones. Each has the id, the name and the access that its own line gives, and the positions of its own nodes.
 - Each segment lies along its way, leads in a direction that's open, and has its length to within a meter. The rounding doesn't build up: in each open direction, a way's segments add up to its whole length, to the nearest meter.
 - No two neighboring nodes of a way in the network are over 20 km apart.
@@ -231,7 +231,7 @@ A *way* is a road or an alley in the map, and its *nodes* are the points that gi
 
 **The verdict**
 - The paid distance changes only the verdict. A report is the same with any paid distance or none, and the two figures are the same with any. A trip that's near its budget can still be refused for the extra work.
-- The sure distance follows [the rule in NOTES.md](NOTES.md#other-rules), and is never over the distance. Which legs are weak, other than gaps, is only tested.
+- The sure distance follows [the rule in NOTES.md](NOTES.md#the-two-figures), and is never over the distance. Which legs are weak, other than gaps, is only tested.
 - Each leg across a gap counts for no more than its own straight line. Gaps in a row are reported as one stretch, which can count for more than the line between its ends.
 - The network has a route from the path's start to its end that's exactly as long as the shortest legal route, and has none that's shorter. "Legal" goes by the access and one-way rules alone, so that route may make a forbidden turn, pass a gate, or use a street at a time when it's closed.
 - A report has a verdict just if a paid distance was given, and it's the first one in [the table of verdicts](#was-i-paid-short) that applies. A rider who was paid for the whole reported distance is never told that it was short.

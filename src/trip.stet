@@ -65,7 +65,7 @@ pub fn Trip.of(recording: [Sample], order: Order? = none) -> Trip? {
 // The meters that the platform paid for.
 pub type Paid = Int where 1 <= it <= 1_000_000
 
-// A period that's long enough to be a gap. The claims have their own 30 and 100, from NOTES.md, so
+// A period that's long enough to be a gap. The claims have their own 30 and 100, from README.md, so
 // that a change to the code's constants can't change what they say.
 pub data LongPeriod { from: Second, until: Second } where until - from > 30
 

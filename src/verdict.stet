@@ -41,7 +41,7 @@ spec fn differ_only_in_verdict(unasked: Report?, first: Report?, second: Report?
 // With more seconds than this uncovered, what's missing from the distance could hide a shortfall.
 const max_uncovered_seconds = 30
 
-// This has its own copy of the rule in NOTES.md, so that it can't share a slip with the code.
+// This has its own copy of the rule in README.md, so that it can't share a slip with the code.
 spec fn has_right_verdict(checked: FareCheck, report: Report, paid: Int) -> Bool {
   is_under_any_route = paid < sure.trimmed(10 * checked.shortest_route)
   is_short = is_under_any_route or paid < checked.sure_distance
