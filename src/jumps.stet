@@ -28,9 +28,8 @@ const standstill: Move = Move { meters: 0.0, seconds: 1 }
 
 fn could_ride(one: Fix, other: Fix, usual: Move) -> Bool {
   seconds = max(other.from - one.until, one.from - other.until)
-  not Suspect.jump.is_too_fast(Move { meters: one.point.distance_to(other.point), seconds }, [
-    usual,
-  ])
+  line = Move { meters: one.point.distance_to(other.point), seconds }
+  not Suspect.jump.is_too_fast(line, [usual])
 }
 
 // Which way to look from a place, with the step from one fix to the next.

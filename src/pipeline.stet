@@ -28,9 +28,10 @@ pub fn legs_of(roads: Roads, trip: Trip) -> List<Leg> {
   var matched = match_samples(roads, fresh) else return []
 
   // An end is judged by the speed of the path beside it, so that has to be free of jumps by now.
+  // The search for jumps took an earlier look at the ends, but only to know which samples to doubt.
   trip_ends = ends.of(roads, matched.fixes, matched.found)
 
-  // Without a wrong end, the rest is matched afresh, so that the sample that's now at the end isn't
+  // If an end is wrong, the rest is matched afresh, so that the sample that's now at the end isn't
   // part of an average. The new ends aren't judged, so each end loses one sample at most.
   if trip_ends.has_wrong() {
     rest: List<Sample> = match trip_ends.remainder(fresh) {
