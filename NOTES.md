@@ -35,8 +35,8 @@ These are the ones that SPEC.md and README.md don't give.
 - A ride the wrong way, on a closed road or off the map is crossed once, by the cheapest legal route, which may be longer than the ride. Its samples are set aside, even where they touch an open way for under about 100 m, and that stretch is reported as weak. But if legal ways run close beside, they're matched instead, and needn't be weak.
   - If the legal route around a one-way street would be too fast, good samples on either side are set aside until there's time for it, or else the smaller part is reported as uncovered.
   - If a trip begins or ends on a wrong-way stretch, the path goes to that end by the cheapest legal route, as inferred distance, or leaves it uncovered if that route is too long or too fast. Either way it's reported as weak.
-- A turn back, in a dead end or along a street, counts in full if the samples show it. Where they don't, and a legal way through runs within 20 m of them, the path follows that way, at any speed and rate of sampling, and beside a lane of any length.
-  - It's *plain*, and counts to its tip with no cost for the U-turn, if on each side of the tip four or more samples lead steadily away from it, and the two sides keep together. They have to reach 80 m with an accuracy of 25 m or better, or 45 m at about 2 m/s or more with an accuracy of 10 m or better. Samples within 10 m of the tip don't count, so the rider may stop there. Three tips in a row within 100 m of each other are a wait's drift, and aren't plain.
+- A turn back up a dead end counts in full if the samples show it. Where they don't, and a legal way through runs within 20 m of them, the path follows that way, and not one that forces a return. That holds at any speed and rate of sampling, and for a lane of any length.
+  - Anywhere, a turn back is *plain*, and counts to its tip with no cost for the U-turn, if on each side of the tip four or more samples lead steadily away from it, and the two sides keep together. They have to reach 80 m with an accuracy of 25 m or better, or 45 m at about 2 m/s or more with an accuracy of 10 m or better. Samples within 10 m of the tip don't count, so the rider may stop there. Three tips in a row within 100 m of each other are a wait's drift, and aren't plain.
 - A stretch is reported as parallel where another way that leads the same way, and that could have been reached, is nearer to the samples than the path is. One position alone has to be 10 m nearer.
 
 ### The map
